@@ -1,0 +1,45 @@
+// Reads a director's line as a command.
+import ./note { Note }
+import ./piece { Voice }
+import ./refusal { Refusal }
+
+pub type Command = voice(Voice) | drop(name: Text) | help | quit
+
+pub table Verb | form: Str             | purpose: Str {
+  voice        | "VOICE name low high" | "add a voice below the others, or change one"
+  drop         | "DROP name"           | "do without a voice"
+  help         | "HELP"                | "list the commands"
+  quit         | "QUIT"                | "leave"
+}
+
+const max_name_size = 24
+
+pub fn parse(line: [u8]) -> Command {
+  text = line.utf8() else fail Refusal.not_text
+
+  // A refusal may quote a word, which mustn't be able to control a terminal.
+  if text.char_list().any(c => c != '\t' and c.is_unsafe_to_print()) { fail Refusal.not_text }
+
+  words = text.words().list()
+  first = words.first() else fail Refusal.unknown_command
+  verb = Verb.from_name(first.lower_ascii()) else fail Refusal.unknown_command
+  match (verb, words[1..]) {
+    (:voice, [name, low, high]) => :voice(parse_voice(name, low, high))
+    (:drop, [name]) => :drop(parse_name(name))
+    (:help, []) => :help
+    (:quit, []) => :quit
+    else => fail Refusal.usage(verb.form)
+  }
+}
+
+fn parse_voice(name: Str, low: Str, high: Str) -> Voice {
+  Voice { name: parse_name(name), low: parse_note(low), high: parse_note(high) }
+}
+
+fn parse_name(word: Str) -> Text {
+  is_plain = word.bytes.all(byte => byte.is_letter() or byte.is_digit() or byte == '-')
+  if not is_plain or word.size > max_name_size { fail Refusal.bad_voice_name }
+  word.lower_ascii()
+}
+
+fn parse_note(word: Str) -> Note { note.parse(word) else fail Refusal.bad_note(word) }

@@ -1,0 +1,89 @@
+// These tests run the real main on a simulated network and clock.
+import tasks
+import server/scenarios { checkpoint, send_sigterm, wait, write_bytes }
+import ./reply
+
+fn with_server(scenario: fn()) {
+  scenarios.run(main, settings: ["--listen", "127.0.0.1:8090"], scenario)
+}
+
+// Sends text on the named connection, which stays open, and returns what arrives within a second.
+fn send(connection: Str, text: Str) -> Text {
+  write_bytes(connection, text, 1s).bytes().utf8_lossy()
+}
+
+fn connect(connection: Str) { expect send(connection, "") == reply.greeting }
+
+test "a director declares, changes and drops voices" with scenarios {
+  with_server(() => {
+    connect("a")
+    expect send("a", "VOICE Soprano C4 G5\r\n") == "OK soprano C4-G5\n"
+    expect send("a", "\n voice bass  G2 C4\n") == "OK soprano C4-G5, bass G2-C4\n"
+    expect send("a", "VOICE soprano D4 Eb5\n") == "OK soprano D4-Eb5, bass G2-C4\n"
+    expect send("a", "DROP soprano\n") == "OK bass G2-C4\n"
+
+    goodbye = write_bytes("a", "QUIT\nHELP\n", 1s)
+    expect goodbye.bytes() == "OK goodbye\n"
+    expect goodbye.is_closed()
+  })
+}
+
+test "a bad line is refused, and the dialogue goes on" with scenarios {
+  with_server(() => {
+    connect("a")
+    _ = send("a", "VOICE alto G3 C5\n")
+    for (line, why) in [
+      ("sing", "that isn't a command, and HELP lists them"),
+      ("DROP", "write DROP name"),
+      ("DROP tenor", "there's no voice called tenor"),
+      ("VOICE alto C5 G3", "give the lowest note first"),
+      ("VOICE alto G3 H5", "H5 isn't a note like C4, F#3 or Bb2"),
+      ("VOICE alto: G3 C5", "a voice's name is up to 24 letters from a to z, digits and hyphens"),
+      ("VOICE alto G3 \u{1b}[2J", "send plain text, in UTF-8"),
+    ] {
+      expect send("a", "{line}\n") == "ERR {why}\n"
+    }
+
+    expect write_bytes("a", [0xff, '\n'], 1s).bytes() == "ERR send plain text, in UTF-8\n"
+    expect send("a", "x".repeat(20_000) + "\n") == "ERR that line is too long\n"
+    expect send("a", "VOICE bass G2 C4\n") == "OK alto G3-C5, bass G2-C4\n"
+  })
+}
+
+test "a choir has at most eight voices" with scenarios {
+  with_server(() => {
+    connect("a")
+    for i in 0..8 { expect send("a", "VOICE v{i} C3 C5\n").starts_with("OK") }
+    expect send("a", "VOICE v8 C3 C5\n") == "ERR a choir can have at most 8 voices\n"
+    expect send("a", "VOICE v7 C3 C4\n").ends_with("v7 C3-C4\n")
+  })
+}
+
+test "directors who talk at once each have their own choir" with scenarios {
+  with_server(() => {
+    for i in 0..3 { connect("{i}") }
+    replies = simulate(only: [], () => tasks.map_index(3, i => send("{i}", "VOICE v{i} C3 C5\n")))
+    expect replies == ["OK v0 C3-C5\n", "OK v1 C3-C5\n", "OK v2 C3-C5\n"]
+  })
+}
+
+test "a director may think for up to an hour" with scenarios {
+  with_server(() => {
+    connect("a")
+    wait(59m)
+    expect send("a", "HELP\n").starts_with("  VOICE name low high")
+    wait(61m)
+    expect send("a", "") == "BYE you were silent for too long\n"
+  })
+}
+
+test "a shutdown doesn't wait for an idle director" with scenarios {
+  with_server(() => {
+    connect("a")
+    since = checkpoint()
+    send_sigterm()
+    expect since.exit_codes() == [0]
+    expect checkpoint().at - since.at < 1000
+    expect send("a", "") == "BYE the server is stopping\n"
+  })
+}

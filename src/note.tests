@@ -1,0 +1,26 @@
+test "notes have their MIDI pitches" {
+  (text, pitch) = each(
+    ("C4", 60),
+    ("A4", 69),
+    ("F#3", 54),
+    ("Bb2", 46),
+    ("Cb4", 59),
+    ("B#3", 60),
+    ("Ebb4", 62),
+    ("Cbb0", 10),
+    ("B##8", 121),
+  )
+  expect parse(text)?.pitch == pitch
+}
+
+test "every note is written as it was read" {
+  letter = each("A", "B", "C", "D", "E", "F", "G")
+  sign = each("", "#", "b", "##", "bb")
+  text = "{letter}{sign}{each(0..9)}"
+  expect parse(text)?.text() == text
+}
+
+test "anything else isn't a note" {
+  expect parse(each("", "C", "4", "H4", "c4", "C9", "C44", "C-1", "C#b4", "C###4", "é4", "Cé"))
+    is none
+}

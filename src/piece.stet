@@ -1,0 +1,33 @@
+// All that a director has told us: who is singing, what they sing, and how it should be arranged.
+import ./note { Note }
+import ./refusal { Refusal }
+
+const max_voices = 8
+
+// One section of the choir.
+pub data Voice { name: Text, low: Note, high: Note }
+
+pub type Piece {
+  // These are in order from the top. The first sings the melody, and a voice's index is its "part".
+  pub readonly voices: List<Voice> = [],
+}
+
+pub fn Piece.new() -> Piece { Piece {} }
+
+fn Piece.find_part(self, name: Str) -> Size? { @voices.find_where(voice => voice.name == name) }
+
+// Adds a voice below the others, or replaces the one that has its name.
+pub fn Piece.declare(edit self, voice: Voice) {
+  if voice.low.pitch > voice.high.pitch { fail Refusal.upside_down_range }
+  if @find_part(voice.name) is some(part) {
+    @voices[part] = voice
+  } else {
+    if @voices.size >= max_voices { fail Refusal.too_many_voices(max_voices) }
+    @voices.push(voice)
+  }
+}
+
+pub fn Piece.drop(edit self, name: Str) {
+  part = @find_part(name) else fail Refusal.unknown_voice(name)
+  _ = @voices.remove(part)
+}

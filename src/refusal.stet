@@ -1,0 +1,26 @@
+// Why a line was refused. A refused line changes nothing.
+
+pub type Refusal =
+  | not_text
+  | line_too_long
+  | unknown_command
+  | usage(Text)
+  | bad_note(Text)
+  | bad_voice_name
+  | upside_down_range
+  | too_many_voices(limit: Int)
+  | unknown_voice(Text)
+
+pub fn Refusal.message(self) -> Text {
+  match self {
+    :not_text => "send plain text, in UTF-8"
+    :line_too_long => "that line is too long"
+    :unknown_command => "that isn't a command, and HELP lists them"
+    :usage(form) => "write {form}"
+    :bad_note(word) => "{word} isn't a note like C4, F#3 or Bb2"
+    :bad_voice_name => "a voice's name is up to 24 letters from a to z, digits and hyphens"
+    :upside_down_range => "give the lowest note first"
+    :too_many_voices(limit) => "a choir can have at most {limit} voices"
+    :unknown_voice(name) => "there's no voice called {name}"
+  }
+}

@@ -1,0 +1,27 @@
+// What the server says. A reply is any number of indented lines, and then one that isn't indented.
+import ./command { Command, Verb }
+import ./piece { Piece }
+import ./refusal { Refusal }
+import ./session { Session }
+
+pub const greeting = "OK Harmony for Sunday's Singers. Who is singing? HELP lists the commands.\n"
+
+pub fn refused(refusal: Refusal) -> Text { "ERR {refusal.message()}\n" }
+
+// The reply to a command that has been carried out, and has left the session as it's given.
+pub fn accepted(command: Command, session: Session) -> Text {
+  if command is :help { return help() }
+  match session {
+    :drafting(piece) => summary(piece)
+    :ended => "OK goodbye\n"
+  }
+}
+
+fn help() -> Text {
+  Verb.all.map(verb => "  {verb.form.pad_end(30)}{verb.purpose}\n").join("") + "OK\n"
+}
+
+fn summary(piece: Piece) -> Text {
+  voices = piece.voices.map(voice => "{voice.name} {voice.low.text()}-{voice.high.text()}")
+  "OK {if voices.is_empty() { "no voices" } else { voices.join(", ") }}\n"
+}
