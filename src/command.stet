@@ -1,15 +1,24 @@
 // Reads a director's line as a command.
+import ./chord { Chord }
 import ./note { Note }
 import ./piece { Voice }
 import ./refusal { Refusal }
 
-pub type Command = voice(Voice) | drop(name: Text) | help | quit
+pub type Command =
+  | voice(Voice)
+  | drop(name: Text)
+  | melody(List<(Note, Chord?)>)
+  | clear
+  | help
+  | quit
 
-pub table Verb | form: Str             | purpose: Str {
-  voice        | "VOICE name low high" | "add a voice below the others, or change one"
-  drop         | "DROP name"           | "do without a voice"
-  help         | "HELP"                | "list the commands"
-  quit         | "QUIT"                | "leave"
+pub table Verb | form: Str               | purpose: Str {
+  voice        | "VOICE name low high"   | "add a voice below the others, or change one"
+  drop         | "DROP name"             | "do without a voice"
+  melody       | "MELODY note:chord ..." | "add to the melody, as in MELODY E4:C D4:G7 F4 E4:C"
+  clear        | "CLEAR"                 | "start the melody again"
+  help         | "HELP"                  | "list the commands"
+  quit         | "QUIT"                  | "leave"
 }
 
 const max_name_size = 24
@@ -26,6 +35,8 @@ pub fn parse(line: [u8]) -> Command {
   match (verb, words[1..]) {
     (:voice, [name, low, high]) => :voice(parse_voice(name, low, high))
     (:drop, [name]) => :drop(parse_name(name))
+    (:melody, [_, ..]) => :melody(words[1..].map(parse_step))
+    (:clear, []) => :clear
     (:help, []) => :help
     (:quit, []) => :quit
     else => fail Refusal.usage(verb.form)
@@ -43,3 +54,10 @@ fn parse_name(word: Str) -> Text {
 }
 
 fn parse_note(word: Str) -> Note { note.parse(word) else fail Refusal.bad_note(word) }
+
+fn parse_step(word: Str) -> (Note, Chord?) {
+  (note_text, after_colon) = word.cut(':')
+  sung = note.parse(note_text) else fail Refusal.bad_note(word)
+  chord_text = after_colon else return (sung, none)
+  (sung, chord.parse(chord_text) else fail Refusal.bad_chord(word))
+}

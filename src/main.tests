@@ -59,6 +59,20 @@ test "a choir has at most eight voices" with scenarios {
   })
 }
 
+test "a melody is submitted a phrase at a time, and a bad phrase adds nothing" with scenarios {
+  with_server(() => {
+    connect("a")
+    expect send("a", "MELODY E4 D4:G\n") == "ERR the first note needs a chord, as in E4:C\n"
+    expect send("a", "MELODY E4:C D4:G7\n") == "OK 2 notes, ending on D4:G7\n"
+    expect send("a", "MELODY E4:C D4:Gx\n")
+      == "ERR D4:Gx has no chord like C, F#m, Bb7 or G/B after its colon\n"
+    expect send("a", "MELODY F4\n") == "OK 3 notes, ending on F4:G7\n"
+    expect send("a", "MELODY{" C4".repeat(998)}\n") == "ERR a melody can have at most 1,000 notes\n"
+    expect send("a", "MELODY{" C4".repeat(997)}\n") == "OK 1,000 notes, ending on C4:G7\n"
+    expect send("a", "CLEAR\n") == "OK no melody\n"
+  })
+}
+
 test "directors who talk at once each have their own choir" with scenarios {
   with_server(() => {
     for i in 0..3 { connect("{i}") }

@@ -1,15 +1,21 @@
 // All that a director has told us: who is singing, what they sing, and how it should be arranged.
+import ./chord { Chord }
 import ./note { Note }
 import ./refusal { Refusal }
 
 const max_voices = 8
+const max_steps = 1000
 
 // One section of the choir.
 pub data Voice { name: Text, low: Note, high: Note }
 
+// A note of the melody, and the chord under it. The lower parts get one note for each step.
+pub data Step { note: Note, chord: Chord }
+
 pub type Piece {
   // These are in order from the top. The first sings the melody, and a voice's index is its "part".
   pub readonly voices: List<Voice> = [],
+  pub readonly melody: List<Step> = [],
 }
 
 pub fn Piece.new() -> Piece { Piece {} }
@@ -31,3 +37,14 @@ pub fn Piece.drop(edit self, name: Str) {
   part = @find_part(name) else fail Refusal.unknown_voice(name)
   _ = @voices.remove(part)
 }
+
+// Adds a phrase to the melody. A note that has no chord keeps the one before it.
+pub fn Piece.add_phrase(edit self, phrase: [(Note, Chord?)]) {
+  if phrase.size > max_steps - @melody.size { fail Refusal.melody_too_long(max_steps) }
+  for (note, named) in phrase {
+    chord = named else @melody.last()?.chord else fail Refusal.no_first_chord
+    @melody.push(Step { note, chord })
+  }
+}
+
+pub fn Piece.clear_melody(edit self) { @melody.clear() }

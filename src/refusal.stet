@@ -6,10 +6,13 @@ pub type Refusal =
   | unknown_command
   | usage(Text)
   | bad_note(Text)
+  | bad_chord(Text)
   | bad_voice_name
   | upside_down_range
   | too_many_voices(limit: Int)
   | unknown_voice(Text)
+  | melody_too_long(limit: Int)
+  | no_first_chord
 
 pub fn Refusal.message(self) -> Text {
   match self {
@@ -18,9 +21,12 @@ pub fn Refusal.message(self) -> Text {
     :unknown_command => "that isn't a command, and HELP lists them"
     :usage(form) => "write {form}"
     :bad_note(word) => "{word} isn't a note like C4, F#3 or Bb2"
+    :bad_chord(word) => "{word} has no chord like C, F#m, Bb7 or G/B after its colon"
     :bad_voice_name => "a voice's name is up to 24 letters from a to z, digits and hyphens"
     :upside_down_range => "give the lowest note first"
     :too_many_voices(limit) => "a choir can have at most {limit} voices"
     :unknown_voice(name) => "there's no voice called {name}"
+    :melody_too_long(limit) => "a melody can have at most {limit.with_commas()} notes"
+    :no_first_chord => "the first note needs a chord, as in E4:C"
   }
 }

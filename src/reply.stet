@@ -12,7 +12,8 @@ pub fn refused(refusal: Refusal) -> Text { "ERR {refusal.message()}\n" }
 pub fn accepted(command: Command, session: Session) -> Text {
   if command is :help { return help() }
   match session {
-    :drafting(piece) => summary(piece)
+    :drafting(piece) if command is :melody(_) | :clear => "OK {melody_summary(piece)}\n"
+    :drafting(piece) => "OK {choir_summary(piece)}\n"
     :ended => "OK goodbye\n"
   }
 }
@@ -21,7 +22,12 @@ fn help() -> Text {
   Verb.all.map(verb => "  {verb.form.pad_end(30)}{verb.purpose}\n").join("") + "OK\n"
 }
 
-fn summary(piece: Piece) -> Text {
+fn choir_summary(piece: Piece) -> Text {
   voices = piece.voices.map(voice => "{voice.name} {voice.low.text()}-{voice.high.text()}")
-  "OK {if voices.is_empty() { "no voices" } else { voices.join(", ") }}\n"
+  if voices.is_empty() { "no voices" } else { voices.join(", ") }
+}
+
+fn melody_summary(piece: Piece) -> Text {
+  last = piece.melody.last() else return "no melody"
+  "{piece.melody.size.with_noun("note", "notes")}, ending on {last.note.text()}:{last.chord.text()}"
 }

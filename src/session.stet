@@ -13,6 +13,8 @@ pub fn Session.after(self, command: Command) -> Session {
   match command {
     :voice(voice) => next.declare(voice)
     :drop(name) => next.drop(name)
+    :melody(phrase) => next.add_phrase(phrase)
+    :clear => next.clear_melody()
     :help => {}
     :quit => return :ended
   }
