@@ -1,0 +1,42 @@
+// What an arrangement has to obey. What it merely prefers is in taste.stet.
+import ./note { Pitch }
+import ./piece { Piece }
+
+// The notes that are sung together at one step, with one for each part, from the top.
+pub type Voicing = List<Pitch>
+
+// Whether a part may sing this pitch at this step, whatever the others sing.
+pub fn may_sing(piece: Piece, at: Size, part: Size, pitch: Pitch) -> Bool {
+  step = piece.melody[at]
+  voice = piece.voices[part]
+  is_called_for = if part == 0 { pitch == step.note.pitch } else { step.chord.has(pitch) }
+  is_called_for and voice.low.pitch <= pitch <= voice.high.pitch
+}
+
+// Every pitch that a part may sing at this step.
+pub fn choices(piece: Piece, at: Size, part: Size) -> List<Pitch> {
+  var found = List<Pitch>()
+  for pitch in 0..128 {
+    if may_sing(piece, at, part, pitch) { found.push(pitch) }
+  }
+
+  found
+}
+
+// Every way to sing this step in which no parts cross.
+pub fn voicings(piece: Piece, at: Size) -> List<Voicing> {
+  var found: List<Voicing> = [[]]
+  for part in 0..piece.voices.size { found = add_part_below(found, choices(piece, at, part)) }
+  found
+}
+
+fn add_part_below(uppers: [Voicing], pitches: [Pitch]) -> List<Voicing> {
+  var found = List<Voicing>()
+  for upper in uppers {
+    for pitch in pitches {
+      if upper.is_empty() or pitch <= upper[upper.size - 1] { found.push(upper + [pitch]) }
+    }
+  }
+
+  found
+}
