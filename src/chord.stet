@@ -60,3 +60,5 @@ pub fn Chord.role(self, pitch: Int) -> Role? {
 }
 
 pub fn Chord.has(self, pitch: Int) -> Bool { @role(pitch) is not none }
+
+pub fn Chord.name_of(self, pitch: Int) -> Int? { @name(try @role(pitch)) }

@@ -5,20 +5,26 @@ import ./piece { Voice }
 import ./refusal { Refusal }
 
 pub type Command =
-  | voice(Voice)
-  | drop(name: Text)
+  | change(Change)
   | melody(List<(Note, Chord?)>)
   | clear
+  | arrange
+  | finish
   | help
   | quit
+
+// A change to how the melody is arranged, which can be made both before and during revision.
+pub type Change = voice(Voice) | drop(name: Text)
 
 pub table Verb | form: Str               | purpose: Str {
   voice        | "VOICE name low high"   | "add a voice below the others, or change one"
   drop         | "DROP name"             | "do without a voice"
   melody       | "MELODY note:chord ..." | "add to the melody, as in MELODY E4:C D4:G7 F4 E4:C"
   clear        | "CLEAR"                 | "start the melody again"
+  arrange      | "ARRANGE"               | "settle the melody and start revising, or show the arrangement again"
+  finish       | "FINISH"                | "print a line for each section, and leave"
   help         | "HELP"                  | "list the commands"
-  quit         | "QUIT"                  | "leave"
+  quit         | "QUIT"                  | "leave without the parts"
 }
 
 const max_name_size = 24
@@ -33,10 +39,12 @@ pub fn parse(line: [u8]) -> Command {
   first = words.first() else fail Refusal.unknown_command
   verb = Verb.from_name(first.lower_ascii()) else fail Refusal.unknown_command
   match (verb, words[1..]) {
-    (:voice, [name, low, high]) => :voice(parse_voice(name, low, high))
-    (:drop, [name]) => :drop(parse_name(name))
+    (:voice, [name, low, high]) => :change(:voice(parse_voice(name, low, high)))
+    (:drop, [name]) => :change(:drop(parse_name(name)))
     (:melody, [_, ..]) => :melody(words[1..].map(parse_step))
     (:clear, []) => :clear
+    (:arrange, []) => :arrange
+    (:finish, []) => :finish
     (:help, []) => :help
     (:quit, []) => :quit
     else => fail Refusal.usage(verb.form)

@@ -73,6 +73,50 @@ test "a melody is submitted a phrase at a time, and a bad phrase adds nothing" w
   })
 }
 
+const duet = "VOICE women C4 G5\nVOICE men A2 C4\nMELODY E4:C F4:Bb G4:Eb\n"
+
+test "finishing prints a line for each section, and ends the dialogue" with scenarios {
+  with_server(() => {
+    connect("a")
+    _ = send("a", duet)
+    expect send("a", "ARRANGE\n") == """
+               1   2   3
+               C   Bb  Eb
+        women  E4  F4  G4
+        men    C3  D3  Eb3
+      OK arranged
+
+      """
+
+    parts = write_bytes("a", "FINISH\n", 1s)
+    expect parts.bytes() == "  women: E4 F4 G4\n  men: C3 D3 Eb3\nOK finished\n"
+    expect parts.is_closed()
+  })
+}
+
+test "a range can be changed during revision, but the melody can't" with scenarios {
+  with_server(() => {
+    connect("a")
+    _ = send("a", duet + "ARRANGE\n")
+    expect send("a", "MELODY C4\nCLEAR\n") == "ERR the melody was settled by ARRANGE\n".repeat(2)
+    expect send("a", "DROP women\n") == "ERR women has the melody\n"
+    expect send("a", "VOICE men C3 C3\n").contains("men    C3  .   .\nIMPOSSIBLE at chord 2 (Bb)")
+    expect send("a", "FINISH\n")
+      == "ERR there are no parts to print while chord 2 can't be reached\n"
+    expect send("a", "DROP men\nFINISH\n").ends_with("\n  women: E4 F4 G4\nOK finished\n")
+  })
+}
+
+test "there's nothing to arrange without a voice and a melody" with scenarios {
+  with_server(() => {
+    connect("a")
+    expect send("a", "ARRANGE\n") == "ERR declare a VOICE first\n"
+    _ = send("a", "VOICE all C4 C5\n")
+    expect send("a", "ARRANGE\n") == "ERR submit a MELODY first\n"
+    expect send("a", "FINISH\n") == "ERR ARRANGE the piece first\n"
+  })
+}
+
 test "directors who talk at once each have their own choir" with scenarios {
   with_server(() => {
     for i in 0..3 { connect("{i}") }

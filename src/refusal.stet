@@ -13,6 +13,12 @@ pub type Refusal =
   | unknown_voice(Text)
   | melody_too_long(limit: Int)
   | no_first_chord
+  | no_voices
+  | no_melody
+  | not_arranged
+  | melody_is_settled
+  | has_the_melody(voice: Text)
+  | unfinished(chord_number: Int)
 
 pub fn Refusal.message(self) -> Text {
   match self {
@@ -28,5 +34,11 @@ pub fn Refusal.message(self) -> Text {
     :unknown_voice(name) => "there's no voice called {name}"
     :melody_too_long(limit) => "a melody can have at most {limit.with_commas()} notes"
     :no_first_chord => "the first note needs a chord, as in E4:C"
+    :no_voices => "declare a VOICE first"
+    :no_melody => "submit a MELODY first"
+    :not_arranged => "ARRANGE the piece first"
+    :melody_is_settled => "the melody was settled by ARRANGE"
+    :has_the_melody(voice) => "{voice} has the melody"
+    :unfinished(number) => "there are no parts to print while chord {number} can't be reached"
   }
 }

@@ -1,7 +1,9 @@
 // What the server says. A reply is any number of indented lines, and then one that isn't indented.
+import ./arrangement { Arrangement }
 import ./command { Command, Verb }
 import ./piece { Piece }
 import ./refusal { Refusal }
+import ./score
 import ./session { Session }
 
 pub const greeting = "OK Harmony for Sunday's Singers. Who is singing? HELP lists the commands.\n"
@@ -14,8 +16,15 @@ pub fn accepted(command: Command, session: Session) -> Text {
   match session {
     :drafting(piece) if command is :melody(_) | :clear => "OK {melody_summary(piece)}\n"
     :drafting(piece) => "OK {choir_summary(piece)}\n"
-    :ended => "OK goodbye\n"
+    :revising(current) => score.overview(current) + verdict(current)
+    :finished(final) => score.parts(final) + "OK finished\n"
+    :abandoned => "OK goodbye\n"
   }
+}
+
+fn verdict(arrangement: Arrangement) -> Text {
+  at = arrangement.first_unreachable() else return "OK arranged\n"
+  "IMPOSSIBLE at chord {at + 1} ({arrangement.piece.melody[at].chord.text()})\n"
 }
 
 fn help() -> Text {

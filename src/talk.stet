@@ -14,13 +14,13 @@ pub const options: listener.Options = listener.Options {
   read_timeout: 60s,
   shutdown_timeout: 4s,
   files_per_connection: 0,
-  limits: tasks.Limits { cpu: :per_slice(10s), memory: 4 << 20 },
+  limits: tasks.Limits { cpu: :per_slice(10s), memory: 256 << 20 },
 }
 
 pub fn handle_connection(edit connection: listener.Connection) {
   connection.send(reply.greeting)
   var current = session.new()
-  while current is not :ended {
+  while not current.is_over() {
     connection.mark_idle()
     line = connection.read_line(max_line_size) catch :too_long {
       connection.skip_line()

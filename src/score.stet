@@ -1,0 +1,66 @@
+// Writes an arrangement out for people to read. Every line is indented, as a reply's lines are.
+import ./arrangement { Arrangement }
+import ./note
+import ./piece { Piece }
+
+const steps_per_system = 12
+
+// A line for each section, to hand out to its singers.
+pub fn parts(arrangement: Arrangement) -> Text {
+  piece = arrangement.piece
+  var text = ""
+  for part, voice in piece.voices {
+    text.add("  {voice.name}:")
+    for at, voicing in arrangement.voicings {
+      text.add(" {note_text(piece, at, part, voicing[part])}")
+    }
+
+    text.add("\n")
+  }
+
+  text
+}
+
+// A table to revise from, with a numbered column for each chord, cut into lengths that fit a
+// screen.
+pub fn overview(arrangement: Arrangement) -> Text {
+  piece = arrangement.piece
+  labels: List<Text> = ["", ""] + piece.voices.map(voice => copy voice.name)
+  columns = List.filled_by(piece.melody.size, at => column(arrangement, at))
+  columns.chunks(steps_per_system).map(system => lay_out([copy labels] + system)).join("  \n")
+}
+
+fn column(arrangement: Arrangement, at: Size) -> List<Text> {
+  piece = arrangement.piece
+  ["{at + 1}", piece.melody[at].chord.text()]
+    + List.filled_by(piece.voices.size, part => cell(arrangement, at, part))
+}
+
+// From the first unreachable chord on, only what the director gave is known.
+fn cell(arrangement: Arrangement, at: Size, part: Size) -> Text {
+  piece = arrangement.piece
+  if arrangement.voicings.get(at) is some(voicing) {
+    return note_text(piece, at, part, voicing[part])
+  }
+
+  if part == 0 { piece.melody[at].note.text() } else { "." }
+}
+
+fn lay_out(columns: [List<Text>]) -> Text {
+  widths = columns.map(cells => cells.map(cell => cell.size).max() else 0)
+  var text = ""
+  for row in 0..columns[0].size {
+    var line = ""
+    for index, cells in columns { line.add("  {cells[row].pad_end(widths[index])}") }
+    text.add("{line.trim_end()}\n")
+  }
+
+  text
+}
+
+// The melody keeps the director's spelling, and an added note is spelled as its chord spells it.
+fn note_text(piece: Piece, at: Size, part: Size, pitch: Int) -> Text {
+  step = piece.melody[at]
+  if part == 0 { return note.spell(step.note.name, pitch) }
+  note.spell(step.chord.name_of(pitch) else panic("an added note isn't in its chord"), pitch)
+}
