@@ -1,5 +1,6 @@
 // Reads a director's line as a command.
 import ./chord { Chord }
+import ./interval { Interval }
 import ./note { Note }
 import ./piece { Voice }
 import ./refusal { Refusal }
@@ -14,17 +15,18 @@ pub type Command =
   | quit
 
 // A change to how the melody is arranged, which can be made both before and during revision.
-pub type Change = voice(Voice) | drop(name: Text)
+pub type Change = voice(Voice) | drop(name: Text) | forbid(List<Interval>)
 
-pub table Verb | form: Str               | purpose: Str {
-  voice        | "VOICE name low high"   | "add a voice below the others, or change one"
-  drop         | "DROP name"             | "do without a voice"
-  melody       | "MELODY note:chord ..." | "add to the melody, as in MELODY E4:C D4:G7 F4 E4:C"
-  clear        | "CLEAR"                 | "start the melody again"
-  arrange      | "ARRANGE"               | "settle the melody and start revising, or show the arrangement again"
-  finish       | "FINISH"                | "print a line for each section, and leave"
-  help         | "HELP"                  | "list the commands"
-  quit         | "QUIT"                  | "leave without the parts"
+pub table Verb | form: Str                              | purpose: Str {
+  voice        | "VOICE name low high [LEAP semitones]" | "add a voice below the others, or change one"
+  drop         | "DROP name"                            | "do without a voice"
+  forbid       | "FORBID interval ..."                  | "set the forbidden parallels: fifths octaves, say, or none"
+  melody       | "MELODY note:chord ..."                | "add to the melody, as in MELODY E4:C D4:G7 F4 E4:C"
+  clear        | "CLEAR"                                | "start the melody again"
+  arrange      | "ARRANGE"                              | "settle the melody and start revising, or show the arrangement again"
+  finish       | "FINISH"                               | "print a line for each section, and leave"
+  help         | "HELP"                                 | "list the commands"
+  quit         | "QUIT"                                 | "leave without the parts"
 }
 
 const max_name_size = 24
@@ -39,8 +41,13 @@ pub fn parse(line: [u8]) -> Command {
   first = words.first() else fail Refusal.unknown_command
   verb = Verb.from_name(first.lower_ascii()) else fail Refusal.unknown_command
   match (verb, words[1..]) {
-    (:voice, [name, low, high]) => :change(:voice(parse_voice(name, low, high)))
+    (:voice, [name, low, high]) => :change(:voice(parse_voice(name, low, high, none)))
+    (:voice, [name, low, high, leap, size]) if leap.equals_no_case_ascii("leap") => {
+      :change(:voice(parse_voice(name, low, high, parse_count(size, verb))))
+    }
     (:drop, [name]) => :change(:drop(parse_name(name)))
+    (:forbid, [word]) if word.equals_no_case_ascii("none") => :change(:forbid([]))
+    (:forbid, [_, ..]) => :change(:forbid(words[1..].map(parse_interval)))
     (:melody, [_, ..]) => :melody(words[1..].map(parse_step))
     (:clear, []) => :clear
     (:arrange, []) => :arrange
@@ -51,8 +58,8 @@ pub fn parse(line: [u8]) -> Command {
   }
 }
 
-fn parse_voice(name: Str, low: Str, high: Str) -> Voice {
-  Voice { name: parse_name(name), low: parse_note(low), high: parse_note(high) }
+fn parse_voice(name: Str, low: Str, high: Str, max_leap: Size?) -> Voice {
+  Voice { name: parse_name(name), low: parse_note(low), high: parse_note(high), max_leap }
 }
 
 fn parse_name(word: Str) -> Text {
@@ -68,4 +75,13 @@ fn parse_step(word: Str) -> (Note, Chord?) {
   sung = note.parse(note_text) else fail Refusal.bad_note(word)
   chord_text = after_colon else return (sung, none)
   (sung, chord.parse(chord_text) else fail Refusal.bad_chord(word))
+}
+
+fn parse_interval(word: Str) -> Interval {
+  Interval.from_name(word.lower_ascii()) else fail Refusal.bad_interval(word)
+}
+
+fn parse_count(word: Str, verb: Verb) -> Size {
+  number = word.parse_digits(10) else fail Refusal.usage(verb.form)
+  Size.of(number) else fail Refusal.usage(verb.form)
 }

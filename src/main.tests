@@ -107,6 +107,21 @@ test "a range can be changed during revision, but the melody can't" with scenari
   })
 }
 
+test "forbidden parallels and leaps are set while drafting, and changed while revising"
+    with scenarios {
+  with_server(() => {
+    connect("a")
+    _ = send("a", duet)
+    expect send("a", "FORBID octaves Thirds octaves\n") == "OK no parallel thirds or octaves\n"
+    expect send("a", "FORBID ninths\n").starts_with("ERR ninths isn't one of seconds, thirds,")
+    expect send("a", "VOICE men A2 C4 leap 1\n") == "OK women C4-G5, men A2-C4 leap 1\n"
+    expect send("a", "VOICE men A2 C4 leap -1\n").starts_with("ERR write VOICE")
+    _ = send("a", "VOICE men C3 Eb3\n")
+    expect send("a", "ARRANGE\n").contains("IMPOSSIBLE at chord 2 (Bb)")
+    expect send("a", "FORBID none\n").ends_with("men    C3  D3  Eb3\nOK arranged\n")
+  })
+}
+
 test "there's nothing to arrange without a voice and a melody" with scenarios {
   with_server(() => {
     connect("a")

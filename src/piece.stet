@@ -1,13 +1,14 @@
 // All that a director has told us: who is singing, what they sing, and how it should be arranged.
 import ./chord { Chord }
+import ./interval { Interval }
 import ./note { Note }
 import ./refusal { Refusal }
 
 const max_voices = 8
 const max_steps = 1000
 
-// One section of the choir.
-pub data Voice { name: Text, low: Note, high: Note }
+// One section of the choir. `max_leap` is the most semitones that it can move at once.
+pub data Voice { name: Text, low: Note, high: Note, max_leap: Size? }
 
 // A note of the melody, and the chord under it. The lower parts get one note for each step.
 pub data Step { note: Note, chord: Chord }
@@ -16,6 +17,7 @@ pub type Piece {
   // These are in order from the top. The first sings the melody, and a voice's index is its "part".
   pub readonly voices: List<Voice> = [],
   pub readonly melody: List<Step> = [],
+  pub readonly forbidden: List<Interval> = [],
 }
 
 pub fn Piece.new() -> Piece { Piece {} }
@@ -48,3 +50,8 @@ pub fn Piece.add_phrase(edit self, phrase: [(Note, Chord?)]) {
 }
 
 pub fn Piece.clear_melody(edit self) { @melody.clear() }
+
+// Replaces the list of forbidden parallels.
+pub fn Piece.forbid(edit self, intervals: [Interval]) {
+  @forbidden = Interval.all.filter(interval => intervals.has(interval))
+}

@@ -1,5 +1,7 @@
 // Why a line was refused. A refused line changes nothing.
 
+import ./interval { Interval }
+
 pub type Refusal =
   | not_text
   | line_too_long
@@ -7,6 +9,7 @@ pub type Refusal =
   | usage(Text)
   | bad_note(Text)
   | bad_chord(Text)
+  | bad_interval(Text)
   | bad_voice_name
   | upside_down_range
   | too_many_voices(limit: Int)
@@ -28,6 +31,7 @@ pub fn Refusal.message(self) -> Text {
     :usage(form) => "write {form}"
     :bad_note(word) => "{word} isn't a note like C4, F#3 or Bb2"
     :bad_chord(word) => "{word} has no chord like C, F#m, Bb7 or G/B after its colon"
+    :bad_interval(word) => "{word} isn't one of {Interval.all.map(each => each.name).join(", ")}"
     :bad_voice_name => "a voice's name is up to 24 letters from a to z, digits and hyphens"
     :upside_down_range => "give the lowest note first"
     :too_many_voices(limit) => "a choir can have at most {limit} voices"

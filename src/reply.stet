@@ -1,7 +1,7 @@
 // What the server says. A reply is any number of indented lines, and then one that isn't indented.
 import ./arrangement { Arrangement }
 import ./command { Command, Verb }
-import ./piece { Piece }
+import ./piece { Piece, Voice }
 import ./refusal { Refusal }
 import ./score
 import ./session { Session }
@@ -14,8 +14,7 @@ pub fn refused(refusal: Refusal) -> Text { "ERR {refusal.message()}\n" }
 pub fn accepted(command: Command, session: Session) -> Text {
   if command is :help { return help() }
   match session {
-    :drafting(piece) if command is :melody(_) | :clear => "OK {melody_summary(piece)}\n"
-    :drafting(piece) => "OK {choir_summary(piece)}\n"
+    :drafting(piece) => "OK {summary(command, piece)}\n"
     :revising(current) => score.overview(current) + verdict(current)
     :finished(final) => score.parts(final) + "OK finished\n"
     :abandoned => "OK goodbye\n"
@@ -28,12 +27,30 @@ fn verdict(arrangement: Arrangement) -> Text {
 }
 
 fn help() -> Text {
-  Verb.all.map(verb => "  {verb.form.pad_end(30)}{verb.purpose}\n").join("") + "OK\n"
+  Verb.all.map(verb => "  {verb.form.pad_end(38)}{verb.purpose}\n").join("") + "OK\n"
+}
+
+// Describes the part of a draft that the command changed.
+fn summary(command: Command, piece: Piece) -> Text {
+  match command {
+    :melody(_) | :clear => melody_summary(piece)
+    :change(:forbid(_)) => parallels_summary(piece)
+    else => choir_summary(piece)
+  }
 }
 
 fn choir_summary(piece: Piece) -> Text {
-  voices = piece.voices.map(voice => "{voice.name} {voice.low.text()}-{voice.high.text()}")
-  if voices.is_empty() { "no voices" } else { voices.join(", ") }
+  if piece.voices.is_empty() { "no voices" } else { piece.voices.map(voice_summary).join(", ") }
+}
+
+fn voice_summary(voice: Voice) -> Text {
+  leap = if voice.max_leap is some(limit) { " leap {limit}" } else { "" }
+  "{voice.name} {voice.low.text()}-{voice.high.text()}{leap}"
+}
+
+fn parallels_summary(piece: Piece) -> Text {
+  if piece.forbidden.is_empty() { return "any parallels" }
+  "no parallel {piece.forbidden.map(each => each.name).join(" or ")}"
 }
 
 fn melody_summary(piece: Piece) -> Text {

@@ -1,4 +1,5 @@
 // What an arrangement has to obey. What it merely prefers is in taste.stet.
+import ./interval { Interval }
 import ./note { Pitch }
 import ./piece { Piece }
 
@@ -39,4 +40,34 @@ fn add_part_below(uppers: [Voicing], pitches: [Pitch]) -> List<Voicing> {
   }
 
   found
+}
+
+// Whether the choir may go from one voicing straight to another.
+pub fn may_follow(piece: Piece, before: [Pitch], after: [Pitch]) -> Bool {
+  not has_wide_leap(piece, before, after) and not has_parallel(piece.forbidden, before, after)
+}
+
+fn has_wide_leap(piece: Piece, before: [Pitch], after: [Pitch]) -> Bool {
+  for part, voice in piece.voices {
+    if voice.max_leap is some(limit) and (after[part] - before[part]).abs() > limit { return true }
+  }
+
+  false
+}
+
+// Two parts are parallel if they move in the same direction, and keep the same interval.
+fn has_parallel(forbidden: [Interval], before: [Pitch], after: [Pitch]) -> Bool {
+  for lower in 0..after.size {
+    direction = (after[lower] - before[lower]).sign()
+    if direction == 0 { continue }
+    for upper in 0..lower {
+      if (after[upper] - before[upper]).sign() != direction { continue }
+      kept = interval.between(before[upper], before[lower])
+      if kept == interval.between(after[upper], after[lower]) and forbidden.has(kept) {
+        return true
+      }
+    }
+  }
+
+  false
 }

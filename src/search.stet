@@ -28,7 +28,7 @@ fn extend(piece: Piece, at: Size, paths: [Frozen<Path>]) -> List<Frozen<Path>> {
     sound = taste.sound_cost(piece, at, voicing)
     if at == 0 {
       longer.push(Frozen.of(Path { last: voicing, earlier: none, cost: sound }))
-    } else if best_approach(paths, voicing) is some((index, cost)) {
+    } else if best_approach(piece, paths, voicing) is some((index, cost)) {
       longer.push(Frozen.of(Path { last: voicing, earlier: paths[index], cost: cost + sound }))
     }
   }
@@ -39,13 +39,13 @@ fn extend(piece: Piece, at: Size, paths: [Frozen<Path>]) -> List<Frozen<Path>> {
 
 // Returns the index of the best path from which to move to this voicing, and the cost of getting
 // there. The paths have to be in order of cost.
-fn best_approach(paths: [Frozen<Path>], voicing: Voicing) -> (Size, Int)? {
+fn best_approach(piece: Piece, paths: [Frozen<Path>], voicing: Voicing) -> (Size, Int)? {
   var best: (Size, Int)? = none
   for index, path in paths {
     if best is some((_, lowest)) and path.cost >= lowest { break }
     cost = path.cost + taste.motion_cost(path.last, voicing)
     if best is some((_, lowest)) and cost >= lowest { continue }
-    best = (index, cost)
+    if rules.may_follow(piece, path.last, voicing) { best = (index, cost) }
   }
 
   best

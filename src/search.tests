@@ -36,3 +36,28 @@ test "it stops before the first step that can't be sung" {
 test "one voice just sings the melody" {
   expect arrange(samples.piece("VOICE all C4 G5\nMELODY E4:C F4")) == [[64], [65]]
 }
+
+test "a forbidden parallel is avoided, even at the price of a leap" {
+  script = "VOICE a C4 G5\nVOICE b A2 D3\nMELODY G4:C A4:Dm\n"
+  expect part(arrange(samples.piece(script + "FORBID octaves")), 1) == [48, 50]
+  expect part(arrange(samples.piece(script + "FORBID fifths")), 1) == [48, 45]
+}
+
+test "held fifths and fifths in contrary motion aren't parallel" {
+  rules = "VOICE a C4 G5\nFORBID fifths\n"
+  expect arrange(samples.piece(rules + "VOICE b C3 C3\nMELODY G4:C G4")).size == 2
+  expect arrange(samples.piece(rules + "VOICE b C3 D3\nMELODY G5:C A4:D")).size == 2
+  expect arrange(samples.piece(rules + "VOICE b C3 D3\nMELODY G4:C A4:D")).size == 1
+}
+
+test "an uncertain bass never leaps further than it can" {
+  piece = samples.piece(full_choir + hymn + "DROP tenor\nVOICE bass A2 A3 LEAP 2")
+  bass = part(arrange(piece), 2)
+  expect bass.size == 16
+  for at in 1..16 { expect (bass[at] - bass[at - 1]).abs() <= 2 }
+}
+
+test "it looks ahead, and gives up a better first chord to reach the second" {
+  piece = samples.piece("VOICE a C4 G5\nVOICE b C3 F#3 LEAP 0\nMELODY E4:C E4:E")
+  expect part(arrange(piece), 1) == [52, 52]
+}

@@ -67,5 +67,6 @@ fn apply(edit piece: Piece, change: Change) {
   match change {
     :voice(voice) => piece.declare(voice)
     :drop(name) => piece.drop(name)
+    :forbid(intervals) => piece.forbid(intervals)
   }
 }
