@@ -1,7 +1,7 @@
 // Reads a director's line as a command.
 import ./chord { Chord }
 import ./interval { Interval }
-import ./note { Note }
+import ./note { Note, Pitch }
 import ./piece { Voice }
 import ./refusal { Refusal }
 
@@ -10,6 +10,8 @@ pub type Command =
   | melody(List<(Note, Chord?)>)
   | clear
   | arrange
+  | pin(name: Text, at: Size, pitch: Pitch)
+  | unpin(name: Text, at: Size)
   | finish
   | help
   | quit
@@ -24,6 +26,8 @@ pub table Verb | form: Str                              | purpose: Str {
   melody       | "MELODY note:chord ..."                | "add to the melody, as in MELODY E4:C D4:G7 F4 E4:C"
   clear        | "CLEAR"                                | "start the melody again"
   arrange      | "ARRANGE"                              | "settle the melody and start revising, or show the arrangement again"
+  pin          | "PIN name chord-number note"           | "insist on a note, as in PIN alto 3 E4"
+  unpin        | "UNPIN name chord-number"              | "let it be chosen again"
   finish       | "FINISH"                               | "print a line for each section, and leave"
   help         | "HELP"                                 | "list the commands"
   quit         | "QUIT"                                 | "leave without the parts"
@@ -51,6 +55,9 @@ pub fn parse(line: [u8]) -> Command {
     (:melody, [_, ..]) => :melody(words[1..].map(parse_step))
     (:clear, []) => :clear
     (:arrange, []) => :arrange
+    (:pin, [name, number, sung]) =>
+      :pin(parse_name(name), parse_index(number, verb), parse_note(sung).pitch)
+    (:unpin, [name, number]) => :unpin(parse_name(name), parse_index(number, verb))
     (:finish, []) => :finish
     (:help, []) => :help
     (:quit, []) => :quit
@@ -84,4 +91,9 @@ fn parse_interval(word: Str) -> Interval {
 fn parse_count(word: Str, verb: Verb) -> Size {
   number = word.parse_digits(10) else fail Refusal.usage(verb.form)
   Size.of(number) else fail Refusal.usage(verb.form)
+}
+
+// Directors count chords from 1.
+fn parse_index(word: Str, verb: Verb) -> Size {
+  Size.of(parse_count(word, verb) - 1) else fail Refusal.usage(verb.form)
 }

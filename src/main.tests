@@ -122,6 +122,55 @@ test "forbidden parallels and leaps are set while drafting, and changed while re
   })
 }
 
+test "a pin is sung, and the other notes make way for it" with scenarios {
+  with_server(() => {
+    connect("a")
+    _ = send("a", duet + "ARRANGE\n")
+    expect send("a", "PIN men 2 Bb3\n").ends_with("men    C4  Bb3*  Eb3\nOK arranged\n")
+    expect send("a", "PIN men 1 G3\nFINISH\n").ends_with("men: G3 Bb3 Eb3\nOK finished\n")
+  })
+}
+
+test "pins that can't be sung name the first unreachable chord, until they're removed"
+    with scenarios {
+  with_server(() => {
+    connect("a")
+    _ = send("a", duet + "VOICE men A2 C4 LEAP 4\nARRANGE\nPIN men 1 C4\n")
+    expect send("a", "PIN men 3 Bb2\n") == """
+               1    2    3
+               C    Bb   Eb
+        women  E4   F4   G4
+        men    C4*  Bb3  Bb2*
+      IMPOSSIBLE at chord 3 (Eb): every way from chord 2 has too wide a leap
+
+      """
+    expect send("a", "PIN men 2 E3\n")
+      .ends_with("chord 2 (Bb): the pin E3 in men isn't in the chord\n")
+    expect send("a", "UNPIN men 2\n").contains("IMPOSSIBLE at chord 3")
+    expect send("a", "UNPIN men 1\n").ends_with("OK arranged\n")
+  })
+}
+
+test "only a lower part's note can be pinned, and a dropped voice takes its pins with it"
+    with scenarios {
+  with_server(() => {
+    connect("a")
+    _ = send("a", duet)
+    expect send("a", "PIN men 1 C3\n") == "ERR ARRANGE the piece first\n"
+    before = send("a", "ARRANGE\n")
+    expect send("a", "PIN women 1 G4\n") == "ERR women has the melody\n"
+    expect send("a", "PIN tenor 1 G3\n") == "ERR there's no voice called tenor\n"
+    expect send("a", "PIN men 4 G3\n") == "ERR the last chord is number 3\n"
+    for number in ["0", "-1", "x", "9223372036854775807", "99999999999999999999"] {
+      expect send("a", "PIN men {number} G3\n") == "ERR write PIN name chord-number note\n"
+    }
+
+    expect send("a", "UNPIN men 1\n") == "ERR that note isn't pinned\n"
+    _ = send("a", "PIN men 1 G3\nDROP men\n")
+    expect send("a", "VOICE men A2 C4\n") == before
+  })
+}
+
 test "there's nothing to arrange without a voice and a melody" with scenarios {
   with_server(() => {
     connect("a")

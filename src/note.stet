@@ -15,6 +15,9 @@ const letters = "FCGDAEB"
 // How many semitones the name is above C, from 0 to 11.
 pub fn pitch_class(name: Int) -> Int { (name.floor_mod(12) * 7) % 12 }
 
+// The commonest name for a pitch, which is one of the twelve from Eb to G#.
+pub fn usual_name(pitch: Int) -> Int { (pitch.floor_mod(12) * 7 + 3) % 12 - 3 }
+
 // This is negative for flats.
 fn sharps(name: Int) -> Int { (name + 1).floor_div(7) }
 

@@ -24,3 +24,8 @@ test "anything else isn't a note" {
   expect parse(each("", "C", "4", "H4", "c4", "C9", "C44", "C-1", "C#b4", "C###4", "é4", "Cé"))
     is none
 }
+
+test "every pitch has a usual name" {
+  names = List.filled_by(12, i => spell(usual_name(60 + i), 60 + i))
+  expect names.join(" ") == "C4 C#4 D4 Eb4 E4 F4 F#4 G4 G#4 A4 Bb4 B4"
+}

@@ -1,7 +1,7 @@
 // All that a director has told us: who is singing, what they sing, and how it should be arranged.
 import ./chord { Chord }
 import ./interval { Interval }
-import ./note { Note }
+import ./note { Note, Pitch }
 import ./refusal { Refusal }
 
 const max_voices = 8
@@ -18,6 +18,8 @@ pub type Piece {
   pub readonly voices: List<Voice> = [],
   pub readonly melody: List<Step> = [],
   pub readonly forbidden: List<Interval> = [],
+  // The pinned pitches, by the voice's name and the step.
+  pub readonly pins: Map<(Text, Size), Int> = Map(),
 }
 
 pub fn Piece.new() -> Piece { Piece {} }
@@ -38,6 +40,7 @@ pub fn Piece.declare(edit self, voice: Voice) {
 pub fn Piece.drop(edit self, name: Str) {
   part = @find_part(name) else fail Refusal.unknown_voice(name)
   _ = @voices.remove(part)
+  @pins.retain((place, _) => place.0 != name)
 }
 
 // Adds a phrase to the melody. A note that has no chord keeps the one before it.
@@ -54,4 +57,26 @@ pub fn Piece.clear_melody(edit self) { @melody.clear() }
 // Replaces the list of forbidden parallels.
 pub fn Piece.forbid(edit self, intervals: [Interval]) {
   @forbidden = Interval.all.filter(interval => intervals.has(interval))
+}
+
+pub fn Piece.pinned(self, at: Size, part: Size) -> Int? {
+  pitch = try @pins.get((copy @voices[part].name, at))
+  pitch
+}
+
+// Any pitch can be pinned. If it can't be sung there, the search stops at that chord.
+pub fn Piece.pin(edit self, name: Str, at: Size, pitch: Pitch) {
+  @check_place(name, at)
+  @pins[(Text(name), at)] = pitch
+}
+
+pub fn Piece.unpin(edit self, name: Str, at: Size) {
+  @check_place(name, at)
+  if @pins.swap_remove((Text(name), at)) is none { fail Refusal.not_pinned }
+}
+
+fn Piece.check_place(self, name: Str, at: Size) {
+  part = @find_part(name) else fail Refusal.unknown_voice(name)
+  if part == 0 { fail Refusal.has_the_melody(name) }
+  if at >= @melody.size { fail Refusal.unknown_chord(last: @melody.size) }
 }

@@ -21,6 +21,8 @@ pub type Refusal =
   | not_arranged
   | melody_is_settled
   | has_the_melody(voice: Text)
+  | unknown_chord(last: Int)
+  | not_pinned
   | unfinished(chord_number: Int)
 
 pub fn Refusal.message(self) -> Text {
@@ -43,6 +45,8 @@ pub fn Refusal.message(self) -> Text {
     :not_arranged => "ARRANGE the piece first"
     :melody_is_settled => "the melody was settled by ARRANGE"
     :has_the_melody(voice) => "{voice} has the melody"
+    :unknown_chord(last) => "the last chord is number {last}"
+    :not_pinned => "that note isn't pinned"
     :unfinished(number) => "there are no parts to print while chord {number} can't be reached"
   }
 }

@@ -1,6 +1,7 @@
 // What the server says. A reply is any number of indented lines, and then one that isn't indented.
 import ./arrangement { Arrangement }
 import ./command { Command, Verb }
+import ./obstacle
 import ./piece { Piece, Voice }
 import ./refusal { Refusal }
 import ./score
@@ -23,7 +24,8 @@ pub fn accepted(command: Command, session: Session) -> Text {
 
 fn verdict(arrangement: Arrangement) -> Text {
   at = arrangement.first_unreachable() else return "OK arranged\n"
-  "IMPOSSIBLE at chord {at + 1} ({arrangement.piece.melody[at].chord.text()})\n"
+  chord = arrangement.piece.melody[at].chord.text()
+  "IMPOSSIBLE at chord {at + 1} ({chord}): {obstacle.explain(arrangement.piece, at)}\n"
 }
 
 fn help() -> Text {

@@ -11,7 +11,9 @@ pub fn may_sing(piece: Piece, at: Size, part: Size, pitch: Pitch) -> Bool {
   step = piece.melody[at]
   voice = piece.voices[part]
   is_called_for = if part == 0 { pitch == step.note.pitch } else { step.chord.has(pitch) }
-  is_called_for and voice.low.pitch <= pitch <= voice.high.pitch
+  is_called_for
+    and (piece.pinned(at, part) else pitch) == pitch
+    and voice.low.pitch <= pitch <= voice.high.pitch
 }
 
 // Every pitch that a part may sing at this step.

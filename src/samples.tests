@@ -24,6 +24,9 @@ pub fn piece(script: Str) -> Piece {
     current = current.after(command.parse(line)) catch e { panic("{line}: {e.message()}") }
   }
 
-  :drafting(drafted) = current else panic("the piece isn't a draft")
-  drafted
+  match current {
+    :drafting(drafted) => drafted
+    :revising(arrangement) => arrangement.piece
+    else => panic("the dialogue is over")
+  }
 }

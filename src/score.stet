@@ -36,14 +36,14 @@ fn column(arrangement: Arrangement, at: Size) -> List<Text> {
     + List.filled_by(piece.voices.size, part => cell(arrangement, at, part))
 }
 
-// From the first unreachable chord on, only what the director gave is known.
+// A pin is marked with a star. From the first unreachable chord on, only what the director gave is
+// known.
 fn cell(arrangement: Arrangement, at: Size, part: Size) -> Text {
   piece = arrangement.piece
-  if arrangement.voicings.get(at) is some(voicing) {
-    return note_text(piece, at, part, voicing[part])
-  }
-
-  if part == 0 { piece.melody[at].note.text() } else { "." }
+  if piece.pinned(at, part) is some(pitch) { return "{note_text(piece, at, part, pitch)}*" }
+  if part == 0 { return piece.melody[at].note.text() }
+  voicing = arrangement.voicings.get(at) else return "."
+  note_text(piece, at, part, voicing[part])
 }
 
 fn lay_out(columns: [List<Text>]) -> Text {
@@ -59,8 +59,9 @@ fn lay_out(columns: [List<Text>]) -> Text {
 }
 
 // The melody keeps the director's spelling, and an added note is spelled as its chord spells it.
-fn note_text(piece: Piece, at: Size, part: Size, pitch: Int) -> Text {
+// Only a pin can be outside its chord.
+pub fn note_text(piece: Piece, at: Size, part: Size, pitch: Int) -> Text {
   step = piece.melody[at]
   if part == 0 { return note.spell(step.note.name, pitch) }
-  note.spell(step.chord.name_of(pitch) else panic("an added note isn't in its chord"), pitch)
+  note.spell(step.chord.name_of(pitch) else note.usual_name(pitch), pitch)
 }

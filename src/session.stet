@@ -34,7 +34,7 @@ fn draft(piece: Piece, command: Command) -> Session {
     :melody(phrase) => next.add_phrase(phrase)
     :clear => next.clear_melody()
     :arrange => return :revising(Arrangement(next))
-    :finish => fail Refusal.not_arranged
+    :pin(_, _, _) | :unpin(_, _) | :finish => fail Refusal.not_arranged
     :help => {}
     :quit => return :abandoned
   }
@@ -43,24 +43,22 @@ fn draft(piece: Piece, command: Command) -> Session {
 }
 
 fn revise(current: Arrangement, command: Command) -> Session {
+  var next = copy current.piece
   match command {
-    :change(change) => {
-      if change is :drop(name) and name == current.piece.voices[0].name {
-        fail Refusal.has_the_melody(name)
-      }
-
-      var next = copy current.piece
-      apply(edit next, change)
-      :revising(Arrangement(next))
-    }
+    :change(:drop(name)) if name == next.voices[0].name => fail Refusal.has_the_melody(name)
+    :change(change) => apply(edit next, change)
+    :pin(name, at, pitch) => next.pin(name, at, pitch)
+    :unpin(name, at) => next.unpin(name, at)
     :melody(_) | :clear => fail Refusal.melody_is_settled
-    :arrange | :help => :revising(copy current)
+    :arrange | :help => return :revising(copy current)
     :finish => {
       if current.first_unreachable() is some(at) { fail Refusal.unfinished(at + 1) }
-      :finished(copy current)
+      return :finished(copy current)
     }
-    :quit => :abandoned
+    :quit => return :abandoned
   }
+
+  :revising(Arrangement(next))
 }
 
 fn apply(edit piece: Piece, change: Change) {

@@ -1,0 +1,32 @@
+// Tells a director what's in the way at a step that can't be reached.
+import ./piece { Piece }
+import ./rules
+import ./score
+
+// `at` has to be the first step that can't be reached.
+pub fn explain(piece: Piece, at: Size) -> Text {
+  for part in 0..piece.voices.size {
+    if rules.choices(piece, at, part).is_empty() { return explain_silence(piece, at, part) }
+  }
+
+  if rules.voicings(piece, at).is_empty() { return "the parts would have to cross" }
+
+  // The step can be sung by itself, so the trouble is in getting there.
+  var causes = List<Text>()
+  if not piece.forbidden.is_empty() { causes.push("a forbidden parallel") }
+  if piece.voices.any(voice => voice.max_leap is not none) { causes.push("too wide a leap") }
+  "every way from chord {at} has {causes.join(" or ")}"
+}
+
+// Says why a part has no note at all.
+fn explain_silence(piece: Piece, at: Size, part: Size) -> Text {
+  step = piece.melody[at]
+  name = piece.voices[part].name
+  if part == 0 {
+    return "the melody's {step.note.text()} is out of range for {name}"
+  }
+
+  pitch = piece.pinned(at, part) else return "none of its notes is in range for {name}"
+  fault = if step.chord.has(pitch) { "is out of range" } else { "isn't in the chord" }
+  "the pin {score.note_text(piece, at, part, pitch)} in {name} {fault}"
+}
