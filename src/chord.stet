@@ -36,9 +36,10 @@ pub fn parse(text: Str) -> Chord? {
   if rest.is_empty() { Chord { root, quality, bass } } else { none }
 }
 
-pub fn Chord.text(self) -> Text {
-  slash = if @bass is some(bass) { "/{note.name_text(bass)}" } else { "" }
-  "{note.name_text(@root)}{@quality.suffix}{slash}"
+// Writes the chord in a key that's this many fifths higher.
+pub fn Chord.text(self, fifths: Int = 0) -> Text {
+  slash = if @bass is some(bass) { "/{note.name_text(bass + fifths)}" } else { "" }
+  "{note.name_text(@root + fifths)}{@quality.suffix}{slash}"
 }
 
 // The name of the note that has this role, if the chord has one.
@@ -58,7 +59,3 @@ pub fn Chord.role(self, pitch: Int) -> Role? {
     @name(role) is some(name) and note.pitch_class(name) == pitch.floor_mod(12)
   })
 }
-
-pub fn Chord.has(self, pitch: Int) -> Bool { @role(pitch) is not none }
-
-pub fn Chord.name_of(self, pitch: Int) -> Int? { @name(try @role(pitch)) }

@@ -17,6 +17,8 @@ const shapes: List<(Text, List<Int>)> = [
   ("add9", [0, 2, 4, 7]),
 ]
 
+fn Chord.has(self, pitch: Int) -> Bool { @role(pitch) is not none }
+
 fn read(text: Str) -> Chord { parse(text) else panic("{text} isn't a chord") }
 
 test "every chord, on every root, has just the notes that a chord book gives it" {

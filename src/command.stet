@@ -1,6 +1,7 @@
 // Reads a director's line as a command.
 import ./chord { Chord }
 import ./interval { Interval }
+import ./key { Shift }
 import ./note { Note, Pitch }
 import ./piece { Voice }
 import ./refusal { Refusal }
@@ -12,6 +13,8 @@ pub type Command =
   | arrange
   | pin(name: Text, at: Size, pitch: Pitch)
   | unpin(name: Text, at: Size)
+  | key(Shift)
+  | agree
   | finish
   | help
   | quit
@@ -28,6 +31,8 @@ pub table Verb | form: Str                              | purpose: Str {
   arrange      | "ARRANGE"                              | "settle the melody and start revising, or show the arrangement again"
   pin          | "PIN name chord-number note"           | "insist on a note, as in PIN alto 3 E4"
   unpin        | "UNPIN name chord-number"              | "let it be chosen again"
+  key          | "KEY semitones"                        | "try a shift from the submitted key, from -24 to +24"
+  agree        | "AGREE"                                | "adopt the key that was just tried"
   finish       | "FINISH"                               | "print a line for each section, and leave"
   help         | "HELP"                                 | "list the commands"
   quit         | "QUIT"                                 | "leave without the parts"
@@ -58,6 +63,8 @@ pub fn parse(line: [u8]) -> Command {
     (:pin, [name, number, sung]) =>
       :pin(parse_name(name), parse_index(number, verb), parse_note(sung).pitch)
     (:unpin, [name, number]) => :unpin(parse_name(name), parse_index(number, verb))
+    (:key, [shift]) => :key(parse_shift(shift))
+    (:agree, []) => :agree
     (:finish, []) => :finish
     (:help, []) => :help
     (:quit, []) => :quit
@@ -96,4 +103,9 @@ fn parse_count(word: Str, verb: Verb) -> Size {
 // Directors count chords from 1.
 fn parse_index(word: Str, verb: Verb) -> Size {
   Size.of(parse_count(word, verb) - 1) else fail Refusal.usage(verb.form)
+}
+
+fn parse_shift(word: Str) -> Shift {
+  number = word.to_int() else fail Refusal.bad_shift
+  Shift.of(number) else fail Refusal.bad_shift
 }

@@ -171,6 +171,45 @@ test "only a lower part's note can be pinned, and a dropped voice takes its pins
   })
 }
 
+test "a new key is only tried until it's agreed, and the chords and pins move with it"
+    with scenarios {
+  with_server(() => {
+    connect("a")
+    _ = send("a", duet + "ARRANGE\n")
+    before = send("a", "PIN men 1 G3\n")
+    expect send("a", "KEY +2\n") == """
+               1    2   3
+               D    C   F
+        women  F#4  G4  A4
+        men    A3*  E3  F3
+        Trying 2 semitones up. AGREE adopts it, and ARRANGE goes back.
+      OK arranged
+
+      """
+    expect send("a", "FINISH\nPIN men 1 D3\n")
+      == "ERR AGREE to the new key, or go back with ARRANGE\n".repeat(2)
+    expect send("a", "ARRANGE\n") == before
+    expect send("a", "AGREE\n") == "ERR try a KEY first\n"
+
+    _ = send("a", "KEY 5\nKEY 2\nHELP\nAGREE\nPIN men 2 C4\n")
+    expect send("a", "KEY 0\n").contains("women  E4   F4    G4\n  men    G3*  Bb3*")
+    expect send("a", "ARRANGE\nFINISH\n")
+      .ends_with("women: F#4 G4 A4\n  men: A3 C4 F3\nOK finished\n")
+  })
+}
+
+test "a shift of key brings a melody into range" with scenarios {
+  with_server(() => {
+    connect("a")
+    expect send("a", duet + "VOICE women C4 F4\nARRANGE\n")
+      .ends_with("IMPOSSIBLE at chord 3 (Eb): the melody's G4 is out of range for women\n")
+    expect send("a", "KEY -1\n")
+      .ends_with("chord 3 (D): the melody's F#4 is out of range for women\n")
+    expect send("a", "KEY -25\n") == "ERR a shift is a number of semitones, from -24 to +24\n"
+    expect send("a", "KEY -2\nAGREE\nFINISH\n").contains("women: D4 Eb4 F4\n")
+  })
+}
+
 test "there's nothing to arrange without a voice and a melody" with scenarios {
   with_server(() => {
     connect("a")

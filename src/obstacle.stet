@@ -20,13 +20,12 @@ pub fn explain(piece: Piece, at: Size) -> Text {
 
 // Says why a part has no note at all.
 fn explain_silence(piece: Piece, at: Size, part: Size) -> Text {
-  step = piece.melody[at]
   name = piece.voices[part].name
   if part == 0 {
-    return "the melody's {step.note.text()} is out of range for {name}"
+    return "the melody's {score.note_text(piece, at, part, piece.tune(at))} is out of range for {name}"
   }
 
   pitch = piece.pinned(at, part) else return "none of its notes is in range for {name}"
-  fault = if step.chord.has(pitch) { "is out of range" } else { "isn't in the chord" }
+  fault = if piece.role(at, pitch) is none { "isn't in the chord" } else { "is out of range" }
   "the pin {score.note_text(piece, at, part, pitch)} in {name} {fault}"
 }

@@ -1,6 +1,7 @@
 // All that a director has told us: who is singing, what they sing, and how it should be arranged.
-import ./chord { Chord }
+import ./chord { Chord, Role }
 import ./interval { Interval }
+import ./key { Key, Shift }
 import ./note { Note, Pitch }
 import ./refusal { Refusal }
 
@@ -16,7 +17,9 @@ pub data Step { note: Note, chord: Chord }
 pub type Piece {
   // These are in order from the top. The first sings the melody, and a voice's index is its "part".
   pub readonly voices: List<Voice> = [],
+  // The melody and the pins stay in the submitted key, and `key` is applied as they're read.
   pub readonly melody: List<Step> = [],
+  pub readonly key: Key = Key { shift: 0, fifths: 0 },
   pub readonly forbidden: List<Interval> = [],
   // The pinned pitches, by the voice's name and the step.
   pub readonly pins: Map<(Text, Size), Int> = Map(),
@@ -59,15 +62,29 @@ pub fn Piece.forbid(edit self, intervals: [Interval]) {
   @forbidden = Interval.all.filter(interval => intervals.has(interval))
 }
 
+pub fn Piece.change_key(edit self, shift: Shift) {
+  names: List<Int> = @melody.flat_map(step => [Int(step.note.name), Int(step.chord.root)])
+  @key = key.choose(shift, names)
+}
+
+// The melody's pitch at this step, in the present key.
+pub fn Piece.tune(self, at: Size) -> Int { @melody[at].note.pitch + @key.shift }
+
+// What a pitch in the present key is to the chord at this step, if it belongs to it.
+pub fn Piece.role(self, at: Size, pitch: Int) -> Role? {
+  @melody[at].chord.role(pitch - @key.shift)
+}
+
+// The pitch that's pinned here, in the present key.
 pub fn Piece.pinned(self, at: Size, part: Size) -> Int? {
   pitch = try @pins.get((copy @voices[part].name, at))
-  pitch
+  pitch + @key.shift
 }
 
 // Any pitch can be pinned. If it can't be sung there, the search stops at that chord.
 pub fn Piece.pin(edit self, name: Str, at: Size, pitch: Pitch) {
   @check_place(name, at)
-  @pins[(Text(name), at)] = pitch
+  @pins[(Text(name), at)] = pitch - @key.shift
 }
 
 pub fn Piece.unpin(edit self, name: Str, at: Size) {

@@ -10,6 +10,7 @@ pub type Refusal =
   | bad_note(Text)
   | bad_chord(Text)
   | bad_interval(Text)
+  | bad_shift
   | bad_voice_name
   | upside_down_range
   | too_many_voices(limit: Int)
@@ -23,6 +24,8 @@ pub type Refusal =
   | has_the_melody(voice: Text)
   | unknown_chord(last: Int)
   | not_pinned
+  | no_proposal
+  | key_undecided
   | unfinished(chord_number: Int)
 
 pub fn Refusal.message(self) -> Text {
@@ -34,6 +37,7 @@ pub fn Refusal.message(self) -> Text {
     :bad_note(word) => "{word} isn't a note like C4, F#3 or Bb2"
     :bad_chord(word) => "{word} has no chord like C, F#m, Bb7 or G/B after its colon"
     :bad_interval(word) => "{word} isn't one of {Interval.all.map(each => each.name).join(", ")}"
+    :bad_shift => "a shift is a number of semitones, from -24 to +24"
     :bad_voice_name => "a voice's name is up to 24 letters from a to z, digits and hyphens"
     :upside_down_range => "give the lowest note first"
     :too_many_voices(limit) => "a choir can have at most {limit} voices"
@@ -47,6 +51,8 @@ pub fn Refusal.message(self) -> Text {
     :has_the_melody(voice) => "{voice} has the melody"
     :unknown_chord(last) => "the last chord is number {last}"
     :not_pinned => "that note isn't pinned"
+    :no_proposal => "try a KEY first"
+    :key_undecided => "AGREE to the new key, or go back with ARRANGE"
     :unfinished(number) => "there are no parts to print while chord {number} can't be reached"
   }
 }

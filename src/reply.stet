@@ -1,6 +1,7 @@
 // What the server says. A reply is any number of indented lines, and then one that isn't indented.
 import ./arrangement { Arrangement }
 import ./command { Command, Verb }
+import ./key { Key }
 import ./obstacle
 import ./piece { Piece, Voice }
 import ./refusal { Refusal }
@@ -17,15 +18,21 @@ pub fn accepted(command: Command, session: Session) -> Text {
   match session {
     :drafting(piece) => "OK {summary(command, piece)}\n"
     :revising(current) => score.overview(current) + verdict(current)
+    :proposing(_, proposal) =>
+      score.overview(proposal) + question(proposal.piece.key) + verdict(proposal)
     :finished(final) => score.parts(final) + "OK finished\n"
     :abandoned => "OK goodbye\n"
   }
 }
 
+fn question(key: Key) -> Text {
+  "  Trying {key.text()}. AGREE adopts it, and ARRANGE goes back.\n"
+}
+
 fn verdict(arrangement: Arrangement) -> Text {
   at = arrangement.first_unreachable() else return "OK arranged\n"
-  chord = arrangement.piece.melody[at].chord.text()
-  "IMPOSSIBLE at chord {at + 1} ({chord}): {obstacle.explain(arrangement.piece, at)}\n"
+  piece = arrangement.piece
+  "IMPOSSIBLE at chord {at + 1} ({score.chord_text(piece, at)}): {obstacle.explain(piece, at)}\n"
 }
 
 fn help() -> Text {

@@ -8,9 +8,13 @@ pub type Voicing = List<Pitch>
 
 // Whether a part may sing this pitch at this step, whatever the others sing.
 pub fn may_sing(piece: Piece, at: Size, part: Size, pitch: Pitch) -> Bool {
-  step = piece.melody[at]
   voice = piece.voices[part]
-  is_called_for = if part == 0 { pitch == step.note.pitch } else { step.chord.has(pitch) }
+  is_called_for = if part == 0 {
+    pitch == piece.tune(at)
+  } else {
+    piece.role(at, pitch) is not none
+  }
+
   is_called_for
     and (piece.pinned(at, part) else pitch) == pitch
     and voice.low.pitch <= pitch <= voice.high.pitch

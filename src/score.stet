@@ -32,7 +32,7 @@ pub fn overview(arrangement: Arrangement) -> Text {
 
 fn column(arrangement: Arrangement, at: Size) -> List<Text> {
   piece = arrangement.piece
-  ["{at + 1}", piece.melody[at].chord.text()]
+  ["{at + 1}", chord_text(piece, at)]
     + List.filled_by(piece.voices.size, part => cell(arrangement, at, part))
 }
 
@@ -41,7 +41,7 @@ fn column(arrangement: Arrangement, at: Size) -> List<Text> {
 fn cell(arrangement: Arrangement, at: Size, part: Size) -> Text {
   piece = arrangement.piece
   if piece.pinned(at, part) is some(pitch) { return "{note_text(piece, at, part, pitch)}*" }
-  if part == 0 { return piece.melody[at].note.text() }
+  if part == 0 { return note_text(piece, at, part, piece.tune(at)) }
   voicing = arrangement.voicings.get(at) else return "."
   note_text(piece, at, part, voicing[part])
 }
@@ -62,6 +62,15 @@ fn lay_out(columns: [List<Text>]) -> Text {
 // Only a pin can be outside its chord.
 pub fn note_text(piece: Piece, at: Size, part: Size, pitch: Int) -> Text {
   step = piece.melody[at]
-  if part == 0 { return note.spell(step.note.name, pitch) }
-  note.spell(step.chord.name_of(pitch) else note.usual_name(pitch), pitch)
+  name = if part == 0 {
+    Int(step.note.name)
+  } else if piece.role(at, pitch) is some(role) and step.chord.name(role) is some(in_chord) {
+    in_chord
+  } else {
+    return note.spell(note.usual_name(pitch), pitch)
+  }
+
+  note.spell(name + piece.key.fifths, pitch)
 }
+
+pub fn chord_text(piece: Piece, at: Size) -> Text { piece.melody[at].chord.text(piece.key.fifths) }

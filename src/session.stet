@@ -9,6 +9,8 @@ pub type Session =
   // The melody is settled, and each change is arranged at once. A change that makes the piece
   // impossible is kept, since the director's next one may mend it.
   | revising(Arrangement)
+  // A new key has been shown, but isn't in force unless the director agrees to it.
+  | proposing(current: Arrangement, proposal: Arrangement)
   | finished(Arrangement)
   | abandoned
 
@@ -23,6 +25,7 @@ pub fn Session.after(self, command: Command) -> Session {
   match self {
     :drafting(piece) => draft(piece, command)
     :revising(current) => revise(current, command)
+    :proposing(current, proposal) => decide(current, proposal, command)
     :finished(_) | :abandoned => panic("the dialogue is over")
   }
 }
@@ -34,7 +37,7 @@ fn draft(piece: Piece, command: Command) -> Session {
     :melody(phrase) => next.add_phrase(phrase)
     :clear => next.clear_melody()
     :arrange => return :revising(Arrangement(next))
-    :pin(_, _, _) | :unpin(_, _) | :finish => fail Refusal.not_arranged
+    :pin(_, _, _) | :unpin(_, _) | :key(_) | :agree | :finish => fail Refusal.not_arranged
     :help => {}
     :quit => return :abandoned
   }
@@ -49,6 +52,11 @@ fn revise(current: Arrangement, command: Command) -> Session {
     :change(change) => apply(edit next, change)
     :pin(name, at, pitch) => next.pin(name, at, pitch)
     :unpin(name, at) => next.unpin(name, at)
+    :key(shift) => {
+      next.change_key(shift)
+      return :proposing(copy current, Arrangement(next))
+    }
+    :agree => fail Refusal.no_proposal
     :melody(_) | :clear => fail Refusal.melody_is_settled
     :arrange | :help => return :revising(copy current)
     :finish => {
@@ -59,6 +67,17 @@ fn revise(current: Arrangement, command: Command) -> Session {
   }
 
   :revising(Arrangement(next))
+}
+
+// Until the director has decided, it would be unclear which key a pin or the parts are meant for.
+fn decide(current: Arrangement, proposal: Arrangement, command: Command) -> Session {
+  match command {
+    :agree => :revising(copy proposal)
+    :help => :proposing(copy current, copy proposal)
+    :arrange | :key(_) | :quit => revise(current, command)
+    :change(_) | :melody(_) | :clear | :pin(_, _, _) | :unpin(_, _) | :finish =>
+      fail Refusal.key_undecided
+  }
 }
 
 fn apply(edit piece: Piece, change: Change) {

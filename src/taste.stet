@@ -49,12 +49,12 @@ pub fn motion_cost(before: [Pitch], after: [Pitch]) -> Int {
 // The cost of how one step sounds by itself.
 pub fn sound_cost(piece: Piece, at: Size, voicing: Voicing) -> Int {
   chord = piece.melody[at].chord
-  roles = voicing.map(pitch => chord.role(pitch))
+  roles = voicing.map(pitch => piece.role(at, pitch))
 
   // A piece should begin and end on a firm bass.
   bass_weight = if at == 0 or at == piece.melody.size - 1 { 4 } else { 1 }
   balance_cost(chord, roles)
-    + bass_weight * bass_cost(chord, voicing[voicing.size - 1])
+    + bass_weight * bass_cost(chord, voicing[voicing.size - 1] - piece.key.shift)
     + spacing_cost(voicing)
 }
 
@@ -66,9 +66,10 @@ fn balance_cost(chord: Chord, roles: [Role?]) -> Int {
   })
 }
 
-fn bass_cost(chord: Chord, pitch: Pitch) -> Int {
+// `pitch` is in the submitted key, as the chord is.
+fn bass_cost(chord: Chord, pitch: Int) -> Int {
   name = chord.bass else return inversion_cost(chord.role(pitch))
-  if note.pitch_class(name) == pitch % 12 { 0 } else { wrong_bass_cost }
+  if note.pitch_class(name) == pitch.floor_mod(12) { 0 } else { wrong_bass_cost }
 }
 
 // Neighbors should be on different notes, and within an octave unless one is the lowest part.
