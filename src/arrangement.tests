@@ -1,0 +1,175 @@
+// Compares the printed parts with a model that tries every arrangement. The model is written from
+// the spec, in plain semitones, and shares only the costs in taste.stet with the real search.
+import random
+import ./note
+import ./samples
+import ./score
+import ./taste
+
+data Singer { low: Int, high: Int, max_leap: Int }
+
+// These are all in the key that's sung, except for `chord_name`.
+data Beat { tune: Int, chord_name: Text, tones: List<Int>, pins: Map<Int, Int> }
+data Case { singers: List<Singer>, beats: List<Beat>, forbidden: List<Text>, shift: Int }
+
+const chords: List<(Text, List<Int>)> = [
+  ("C", [0, 4, 7]),
+  ("Dm", [2, 5, 9]),
+  ("G7", [7, 11, 2, 5]),
+  ("F/A", [5, 9, 0]),
+  ("Bb", [10, 2, 5]),
+  ("C/D", [0, 4, 7, 2]),
+  ("F#dim7", [6, 9, 0, 3]),
+]
+
+const interval_names: List<Text> = [
+  "octaves", "seconds", "seconds", "thirds", "thirds", "fourths",
+  "tritones", "fifths", "sixths", "sixths", "sevenths", "sevenths",
+]
+
+fn random_case(seed: u64) -> Case {
+  var rng = random.new(seed)
+  shift = rng.below(13) - 6
+  var singers = List<Singer>(), beats = List<Beat>(), forbidden = List<Text>()
+  for part in 0..1 + rng.below(4) {
+    low = 60 - 5 * part + rng.below(5)
+    singers.push(
+      if part == 0 {
+        Singer { low, high: 75, max_leap: 10 }
+      } else {
+        Singer { low, high: low + 3 + rng.below(9), max_leap: 1 + rng.below(9) }
+      }
+    )
+  }
+
+  for _ in 0..1 + rng.below(4) {
+    (chord_name, classes) = chords[rng.below(chords.size)]
+    var pins = Map<Int, Int>()
+    for part in 1..singers.size {
+      if rng.below(12) == 0 { pins[part] = singers[part].low - 1 + rng.below(9) }
+    }
+
+    tones = classes.map(class => (class + shift).floor_mod(12))
+    beats.push(Beat { tune: 63 + rng.below(14), chord_name, tones, pins })
+  }
+
+  for name in interval_names {
+    if rng.below(3) == 0 { forbidden.push(name) }
+  }
+
+  Case { singers, beats, forbidden, shift }
+}
+
+fn written(pitch: Int) -> Text { note.spell(note.usual_name(pitch), pitch) }
+
+fn Case.script(self) -> Text {
+  var text = "FORBID {if @forbidden.is_empty() { "none" } else { @forbidden.join(" ") }}\n"
+  for part, singer in @singers {
+    text.add("VOICE v{part} {written(singer.low)} {written(singer.high)} LEAP {singer.max_leap}\n")
+  }
+
+  for beat in @beats {
+    text.add("MELODY {written(beat.tune - @shift)}:{beat.chord_name}\n")
+  }
+
+  text.add("ARRANGE\nKEY {@shift}\nAGREE\n")
+  for at, beat in @beats {
+    for part, pitch in beat.pins { text.add("PIN v{part} {at + 1} {written(pitch)}\n") }
+  }
+
+  text
+}
+
+// Whether these notes, for the top few parts, can be sung after the rows that are given.
+fn Case.allows(self, rows: [Voicing], row: Voicing) -> Bool {
+  beat = @beats[rows.size]
+  for part, pitch in row {
+    if pitch < @singers[part].low or pitch > @singers[part].high { return false }
+    if part == 0 and pitch != beat.tune { return false }
+    if part > 0 and (not beat.tones.has(pitch % 12) or pitch > row[part - 1]) { return false }
+    if beat.pins.get(part) is some(pinned) and pinned != pitch { return false }
+    before = rows.last() else continue
+    if (pitch - before[part]).abs() > @singers[part].max_leap { return false }
+    for upper in 0..part {
+      is_similar = (pitch - before[part]) * (row[upper] - before[upper]) > 0
+      was = interval_names[(before[upper] - before[part]) % 12]
+      now = interval_names[(row[upper] - pitch) % 12]
+      if is_similar and was == now and @forbidden.has(now) { return false }
+    }
+  }
+
+  true
+}
+
+// Every arrangement of as many chords as can be reached.
+fn Case.longest_arrangements(self) -> List<List<Voicing>> {
+  var found: List<List<Voicing>> = [[]]
+  for _ in @beats {
+    var longer = List<List<Voicing>>()
+    for rows in found {
+      var partial: List<Voicing> = [[]]
+      for singer in @singers {
+        var wider = List<Voicing>()
+        for row in partial {
+          for pitch in singer.low..=singer.high {
+            next = copy row + [note.Pitch(pitch)]
+            if @allows(rows, next) { wider.push(next) }
+          }
+        }
+
+        partial = wider
+      }
+
+      for row in partial { longer.push(copy rows + [row]) }
+    }
+
+    if longer.is_empty() { break }
+    found = longer
+  }
+
+  found
+}
+
+fn cost(piece: Piece, rows: [Voicing]) -> Int {
+  var total = 0
+  for at, row in rows {
+    total += taste.sound_cost(piece, at, row)
+    if at > 0 { total += taste.motion_cost(rows[at - 1], row) }
+  }
+
+  total
+}
+
+// Reads the printed parts back, as a row for each chord.
+fn printed_rows(arrangement: Arrangement) -> List<Voicing> {
+  var rows = List.filled(arrangement.voicings.size, Voicing())
+  for line in score.parts(arrangement).lines() {
+    for at, word in line.words().list()[1..] {
+      rows[at].push(note.parse(word)?.pitch else panic("{word} isn't a note"))
+    }
+  }
+
+  rows
+}
+
+// Returns whether the whole piece could be arranged.
+fn compare_with_model(case: Case) -> Bool {
+  piece = samples.piece(case.script())
+  arrangement = Arrangement(piece)
+  rows = printed_rows(arrangement)
+  allowed = case.longest_arrangements()
+  expect allowed.has(rows)
+  expect cost(piece, rows) == allowed.map(other => cost(piece, other)).min()
+  expect (arrangement.first_unreachable() else case.beats.size) == allowed[0].size
+  rows.size == case.beats.size
+}
+
+test "the parts are the cheapest that the model allows, and reach as far" (seed: u64) {
+  _ = compare_with_model(random_case(seed))
+}
+
+test "the model's cases include plenty of possible pieces, and of impossible ones" {
+  possible =
+    List.filled_by(1000, seed => compare_with_model(random_case(u64(seed)))).count(each => each)
+  expect 250 < possible < 750
+}
