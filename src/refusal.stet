@@ -27,6 +27,9 @@ pub type Refusal =
   | no_proposal
   | key_undecided
   | unfinished(chord_number: Int)
+  | too_many_choices
+  | busy
+  | server_bug
 
 pub fn Refusal.message(self) -> Text {
   match self {
@@ -54,5 +57,9 @@ pub fn Refusal.message(self) -> Text {
     :no_proposal => "try a KEY first"
     :key_undecided => "AGREE to the new key, or go back with ARRANGE"
     :unfinished(number) => "there are no parts to print while chord {number} can't be reached"
+    :too_many_choices =>
+      "there are too many choices to search, so narrow the ranges or drop a voice"
+    :busy => "the server is busy, so try again"
+    :server_bug => "the server has a bug, and couldn't do that"
   }
 }

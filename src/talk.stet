@@ -1,23 +1,26 @@
 // Handles one connection. Each has a session of its own, and they share nothing.
+import cores
 import net
 import tasks
 import server/listener
-import ./command
+import ./command { Command }
 import ./refusal { Refusal }
 import ./reply
 import ./session { Session }
 
 const max_line_size = 16 << 10
+const search_memory = 64 << 20
 
 pub const options: listener.Options = listener.Options {
   idle_timeout: 1h,  // A director may try a passage with the choir before the next line.
   read_timeout: 60s,
   shutdown_timeout: 4s,
   files_per_connection: 0,
-  limits: tasks.Limits { cpu: :per_slice(10s), memory: 256 << 20 },
+  memory_per_connection: 2 << 20,  // the longest piece, in two keys, with every note pinned
+  limits: tasks.Limits { cpu: :per_slice(10s), memory: 2 * search_memory },
 }
 
-pub fn handle_connection(edit connection: listener.Connection) {
+pub fn handle_connection(edit connection: listener.Connection, search_time: Duration) {
   connection.send(reply.greeting)
   var current = session.new()
   while not current.is_over() {
@@ -30,17 +33,48 @@ pub fn handle_connection(edit connection: listener.Connection) {
 
     if line.trim().is_empty() { continue }
 
+    connection.flush()  // Earlier replies shouldn't wait for this line's search.
+
     // A typing slip doesn't close the connection, since that would lose the piece. A client that's
     // speaking some other protocol can't reach anything but its own session.
-    answer = respond(edit current, line) catch Refusal(refusal) { reply.refused(refusal) }
+    answer = respond(edit current, line, search_time) catch Refusal(refusal) {
+      reply.refused(refusal)
+    }
+
     connection.send(answer)
   }
 }
 
-fn respond(edit current: Session, line: [u8]) -> Text {
+// Any command may start a search, and a wide enough choir has more voicings than could ever be
+// tried. So the work is done on another thread, within limits, and is kept only if it finishes.
+fn respond(edit current: Session, line: [u8], search_time: Duration) -> Text {
   request = command.parse(line)
-  current = current.after(request)
-  reply.accepted(request, current)
+  limits = tasks.Limits { cpu: :total(search_time), memory: search_memory }
+  outcome = tasks.isolated(
+    limits,
+    () => cores.compute(() => carry_out(current, request)),
+  ) catch tasks.StopReport(report) {
+    fail refusal_for(report)
+  }
+
+  (next, answer) = outcome else fail Refusal.busy
+  current = next
+  answer
+}
+
+fn carry_out(current: Session, request: Command) -> (Session, Text) {
+  next = current.after(request)
+  answer = reply.accepted(request, next)
+  (next, answer)
+}
+
+fn refusal_for(report: tasks.StopReport) -> Refusal {
+  match report.reason {
+    :memory if report.out_of_shared_memory => :busy
+    :cpu | :memory => :too_many_choices
+    :canceled | :shutdown => :busy
+    :panic => :server_bug
+  }
 }
 
 // The listener calls this whenever a connection ends, unless handle_connection returned normally.

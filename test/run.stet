@@ -3,6 +3,7 @@
 import exec
 import net
 import settings
+import tasks
 import unix
 import server/listener
 
@@ -31,19 +32,81 @@ fn with_director(port: net.Port, talk: fn(edit listener.Connection) fails listen
   talk(edit director)
 }
 
-fn main() {
+fn with_server<E>(search_time: Str, scenario: fn(net.Port) fails E) {
   program = Env.get("PROGRAM") else panic("PROGRAM isn't set")
   port = settings.port("PORT") else panic("PORT isn't set")
-  command = exec.any_program(program, ["--listen", "127.0.0.1:{port}"])
+  command =
+    exec.any_program(program, ["--listen", "127.0.0.1:{port}", "--search-time", search_time])
   :started(server) = exec.start(command, exec.Start { output: :pipe, error: :inherit })
     else panic("the server didn't start")
   if Exec.stream(server, :output)?.next() is none { panic("the server didn't start") }
 
-  with_director(port, director => check(edit director, "VOICE alto G3 C5", "OK alto G3-C5"))
+  scenario(port)
 
   // On Windows, :term is a kill.
   stopped = exec.stop(server, :term, 10s)
   if stopped is not :exited(0) and Process.system() is not :windows {
     panic("the server didn't stop cleanly")
   }
+}
+
+const phrase = " G4:G F#4:D E4:Em D4:Bm G4:Em A4:D7 B4:G C5:C B4:G A4:D7"
+const too_many = "ERR there are too many choices"
+
+// Declares the most voices and the longest melody that are allowed.
+fn draft_largest(edit director: listener.Connection, ranges: [Str]) {
+  for section, range in ranges {
+    for half in 0..2 {
+      check(edit director, "VOICE v{2 * section + half} {range}", "OK")
+    }
+  }
+
+  check(edit director, "FORBID fifths", "OK")
+  check(edit director, "MELODY{phrase.repeat(100)}", "OK 1,000 notes")
+}
+
+fn arrange_largest(edit director: listener.Connection) {
+  draft_largest(edit director, ["C4 E5", "A3 B4", "D3 E4", "G2 B3"])
+  check(edit director, "ARRANGE", "OK arranged")
+  check(edit director, "FINISH", "OK finished")
+}
+
+fn revise_hymn(edit director: listener.Connection) {
+  check(edit director, "VOICE soprano C4 G5", "OK")
+  check(edit director, "VOICE alto G3 C5", "OK")
+  check(edit director, "VOICE bass A2 A3 LEAP 5", "OK")
+  check(edit director, "MELODY{phrase.repeat(6)}", "OK")
+  check(edit director, "ARRANGE", "OK arranged")
+  check(edit director, "PIN alto 59 F4", "IMPOSSIBLE at chord 59 (G)")
+  check(edit director, "PIN alto 59 G4", "OK arranged")
+  check(edit director, "KEY -2", "OK arranged")
+  check(edit director, "AGREE", "OK arranged")
+  check(edit director, "FINISH", "OK finished")
+}
+
+fn run_out_of_memory(edit director: listener.Connection) {
+  for part in 0..8 { check(edit director, "VOICE v{part} C0 B8", "OK") }
+  check(edit director, "MELODY B8:G7", "OK")
+  check(edit director, "ARRANGE", too_many)
+  for part in 2..8 { check(edit director, "DROP v{part}", "OK v0") }
+  check(edit director, "ARRANGE", "OK arranged")
+}
+
+fn run_out_of_time(edit director: listener.Connection) {
+  draft_largest(edit director, ["C4 G5", "G3 C5", "C3 G4", "F2 C4"])
+  check(edit director, "ARRANGE", too_many)
+  for part in [1, 3, 5, 7] { check(edit director, "DROP v{part}", "OK v0") }
+  check(edit director, "ARRANGE", "OK arranged")
+}
+
+fn main() {
+  with_server("100s", port => {
+    _ = tasks.map_index(100, index => with_director(port, director => match index {
+      0 => arrange_largest(edit director)
+      1 => run_out_of_memory(edit director)
+      else => revise_hymn(edit director)
+    }))
+  })
+
+  with_server("500ms", port => with_director(port, director => run_out_of_time(edit director)))
 }
