@@ -1,10 +1,13 @@
 // A piece together with its notes, so that the notes can't be those of an earlier version.
 import ./piece { Piece }
+import ./promises { is_longest, is_singable }
 import ./refusal { Refusal }
 import ./rules { Voicing }
 import ./search
 
 pub type Arrangement { pub readonly piece: Piece, pub readonly voicings: List<Voicing> }
+  claim is_singable(@piece, @voicings)
+  claim is_longest(@piece, @voicings.size)
 
 pub fn Arrangement.new(take piece: Piece) -> Arrangement {
   if piece.voices.is_empty() { fail Refusal.no_voices }

@@ -1,5 +1,6 @@
 // Finds the best arrangement, by keeping the cheapest way to reach each voicing of each step.
 import ./piece { Piece }
+import ./promises { is_fit_move, is_fit_voicing, is_longest, is_singable }
 import ./rules { Voicing }
 import ./taste
 
@@ -7,11 +8,46 @@ import ./taste
 // are freed, so a long melody takes little more memory than a short one.
 type Path { last: Voicing, earlier: Frozen<Path>?, cost: Int }
 
+spec fn Path.sung(self) -> [Voicing] {
+  claim result.size >= 1 and result[result.size - 1] == @last
+
+  earlier = @earlier else return [@last]
+  earlier.sung() + [@last]
+}
+
+// Each path is a singable start of this many steps.
+spec fn are_singable(piece: Piece, steps: Int, paths: [Frozen<Path>]) -> Bool {
+  every path in paths {
+    path.sung().size == steps and is_singable(piece, path.sung())
+  }
+}
+
+spec fn reaches(paths: [Frozen<Path>], voicing: Voicing) -> Bool {
+  any path in paths { path.last == voicing }
+}
+
+// Wherever a singable arrangement could be after this many steps, one of the paths is there too.
+spec fn miss_nothing(piece: Piece, steps: Int, paths: [Frozen<Path>]) -> Bool {
+  every rival: List<Voicing> {
+    if 0 < steps <= rival.size and is_singable(piece, rival) { reaches(paths, rival[steps - 1]) }
+  }
+}
+
+spec fn can_approach(piece: Piece, paths: [Frozen<Path>], voicing: Voicing) -> Bool {
+  any path in paths { is_fit_move(piece, path.last, voicing) }
+}
+
 // Returns a voicing for each step. If the piece is impossible, the list stops just before the first
 // step that can't be reached.
 pub fn arrange(piece: Piece) -> List<Voicing> {
+  claim is_singable(piece, result)
+  claim is_longest(piece, result.size)
+
   var paths = List<Frozen<Path>>()
   for at in 0..piece.melody.size {
+    invariant paths.is_empty() == (at == 0)
+    invariant are_singable(piece, at, paths) and miss_nothing(piece, at, paths)
+
     longer = extend(piece, at, paths)
     if longer.is_empty() { break }
     paths = longer
@@ -23,8 +59,19 @@ pub fn arrange(piece: Piece) -> List<Voicing> {
 
 // Returns the cheapest path to each voicing that can be reached at this step, cheapest first.
 fn extend(piece: Piece, at: Size, paths: [Frozen<Path>]) -> List<Frozen<Path>> {
+  proved require at < piece.melody.size
+  proved require are_singable(piece, at, paths) and miss_nothing(piece, at, paths)
+  claim are_singable(piece, at + 1, result)
+  claim miss_nothing(piece, at + 1, result)
+
   var longer = List<Frozen<Path>>()
-  for voicing in rules.voicings(piece, at) {
+  voicings = rules.voicings(piece, at)
+  for done, voicing in voicings {
+    invariant are_singable(piece, at + 1, longer)
+    invariant every seen in voicings[..done] {
+      if at == 0 or can_approach(piece, paths, seen) { reaches(longer, seen) }
+    }
+
     sound = taste.sound_cost(piece, at, voicing)
     if at == 0 {
       longer.push(Frozen.of(Path { last: voicing, earlier: none, cost: sound }))
@@ -40,6 +87,13 @@ fn extend(piece: Piece, at: Size, paths: [Frozen<Path>]) -> List<Frozen<Path>> {
 // Returns the index of the best path from which to move to this voicing, and the cost of getting
 // there. The paths have to be in order of cost.
 fn best_approach(piece: Piece, paths: [Frozen<Path>], voicing: Voicing) -> (Size, Int)? {
+  proved require voicing.size == piece.voices.size
+  proved require every path in paths { path.last.size == voicing.size }
+  claim (result is not none) == can_approach(piece, paths, voicing)
+  claim if result is some((index, _)) {
+    index < paths.size and is_fit_move(piece, paths[index].last, voicing)
+  }
+
   var best: (Size, Int)? = none
   for index, path in paths {
     if best is some((_, lowest)) and path.cost >= lowest { break }
@@ -52,6 +106,8 @@ fn best_approach(piece: Piece, paths: [Frozen<Path>], voicing: Voicing) -> (Size
 }
 
 fn Path.voicings(self) -> List<Voicing> {
+  claim result == @sung()
+
   earlier = @earlier else return [@last]
   earlier.voicings() + [@last]
 }
