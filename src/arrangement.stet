@@ -18,5 +18,24 @@ pub fn Arrangement.new(take piece: Piece) -> Arrangement {
 
 // The first step that can't be reached, or none if the whole piece has been arranged.
 pub fn Arrangement.first_unreachable(self) -> Size? {
+  claim match result {
+    some(at) => at == @voicings.size and at < @piece.melody.size
+    none => @voicings.size == @piece.melody.size
+  }
+
   if @voicings.size < @piece.melody.size { @voicings.size } else { none }
+}
+
+// Whatever the director has asked for, no section is left without a note, is sent outside its
+// range, or sings above any section that's higher than it.
+pub proof fn nobody_is_let_down(arrangement: Arrangement, at: Size, upper: Size, lower: Size) {
+  require at < arrangement.voicings.size, upper <= lower < arrangement.piece.voices.size
+
+  claim lower < arrangement.voicings[at].size
+  claim arrangement.piece.voices[lower].low.pitch
+    <= arrangement.voicings[at][lower]
+    <= arrangement.piece.voices[lower].high.pitch
+  claim arrangement.voicings[at][lower] <= arrangement.voicings[at][upper]
+
+  if upper < lower { nobody_is_let_down(arrangement, at, upper, lower - 1) }
 }

@@ -1,7 +1,6 @@
 // What the server says. A reply is any number of indented lines, and then one that isn't indented.
 import ./arrangement { Arrangement }
 import ./command { Command, Verb }
-import ./key { Key }
 import ./obstacle
 import ./piece { Piece, Voice }
 import ./refusal { Refusal }
@@ -18,15 +17,15 @@ pub fn accepted(command: Command, session: Session) -> Text {
   match session {
     :drafting(piece) => "OK {summary(command, piece)}\n"
     :revising(current) => score.overview(current) + verdict(current)
-    :proposing(_, proposal) =>
-      score.overview(proposal) + question(proposal.piece.key) + verdict(proposal)
+    :proposing(proposal) => preview(proposal.tried)
     :finished(final) => score.parts(final) + "OK finished\n"
     :abandoned => "OK goodbye\n"
   }
 }
 
-fn question(key: Key) -> Text {
-  "  Trying {key.text()}. AGREE adopts it, and ARRANGE goes back.\n"
+fn preview(tried: Arrangement) -> Text {
+  question = "  Trying {tried.piece.key.text()}. AGREE adopts it, and ARRANGE goes back.\n"
+  score.overview(tried) + question + verdict(tried)
 }
 
 fn verdict(arrangement: Arrangement) -> Text {

@@ -9,12 +9,38 @@ pub type Session =
   // The melody is settled, and each change is arranged at once. A change that makes the piece
   // impossible is kept, since the director's next one may mend it.
   | revising(Arrangement)
-  // A new key has been shown, but isn't in force unless the director agrees to it.
-  | proposing(current: Arrangement, proposal: Arrangement)
+  | proposing(Proposal)
   | finished(Arrangement)
   | abandoned
 
-pub fn new() -> Session { :drafting(Piece()) }
+// A new key that has been shown, but isn't in force unless the director agrees to it.
+pub type Proposal { current: Arrangement, pub readonly tried: Arrangement }
+  claim @tried.piece.melody == @current.piece.melody
+
+pub fn new() -> Session {
+  claim result is :drafting(piece) and piece.key.shift == 0
+
+  :drafting(Piece())
+}
+
+// The piece that the director has agreed to.
+spec fn Session.in_force(self) -> Piece? {
+  match self {
+    :drafting(piece) => piece
+    :revising(arrangement) | :finished(arrangement) => arrangement.piece
+    :proposing(proposal) => proposal.current.piece
+    :abandoned => none
+  }
+}
+
+// Whether the session's arrangement gives this note to this voice, if it gets that far.
+spec fn Session.sings(self, name: Text, at: Size, pitch: Int) -> Bool {
+  :revising(arrangement) = self else return false
+  voicing = arrangement.voicings.get(at) else return true
+  every part, voice in arrangement.piece.voices {
+    if voice.name == name { part < voicing.size and voicing[part] == pitch }
+  }
+}
 
 pub fn Session.is_over(self) -> Bool { self is :finished(_) | :abandoned }
 
@@ -22,10 +48,32 @@ pub fn Session.is_over(self) -> Bool { self is :finished(_) | :abandoned }
 pub fn Session.after(self, command: Command) -> Session {
   require not @is_over()
 
+  // Once it's settled, the melody stays settled and never changes. Only agreeing changes the key.
+  claim if succeeds and @in_force() is some(before) and result.in_force() is some(now) {
+    (self is :drafting(_) or (result is not :drafting(_) and now.melody == before.melody))
+      and (command is :agree or now.key.shift == before.key.shift)
+  }
+
+  // The key that's tried is the one that was asked for, and the one that's adopted was tried.
+  claim if succeeds and command is :key(shift) {
+    result is :proposing(proposal) and proposal.tried.piece.key.shift == shift
+  }
+
+  claim if succeeds and command is :agree {
+    self is :proposing(proposal) and result is :revising(now) and identical(now, proposal.tried)
+  }
+
+  claim if succeeds and command is :pin(name, at, pitch) { result.sings(name, at, pitch) }
+
+  // Nobody is handed a part that stops before the end.
+  claim if succeeds and result is :finished(final) {
+    final.voicings.size == final.piece.melody.size
+  }
+
   match self {
     :drafting(piece) => draft(piece, command)
     :revising(current) => revise(current, command)
-    :proposing(current, proposal) => decide(current, proposal, command)
+    :proposing(proposal) => decide(proposal, command)
     :finished(_) | :abandoned => panic("the dialogue is over")
   }
 }
@@ -54,7 +102,7 @@ fn revise(current: Arrangement, command: Command) -> Session {
     :unpin(name, at) => next.unpin(name, at)
     :key(shift) => {
       next.change_key(shift)
-      return :proposing(copy current, Arrangement(next))
+      return :proposing(Proposal { current: copy current, tried: Arrangement(next) })
     }
     :agree => fail Refusal.no_proposal
     :melody(_) | :clear => fail Refusal.melody_is_settled
@@ -70,11 +118,11 @@ fn revise(current: Arrangement, command: Command) -> Session {
 }
 
 // Until the director has decided, it would be unclear which key a pin or the parts are meant for.
-fn decide(current: Arrangement, proposal: Arrangement, command: Command) -> Session {
+fn decide(proposal: Proposal, command: Command) -> Session {
   match command {
-    :agree => :revising(copy proposal)
-    :help => :proposing(copy current, copy proposal)
-    :arrange | :key(_) | :quit => revise(current, command)
+    :agree => :revising(copy proposal.tried)
+    :help => :proposing(copy proposal)
+    :arrange | :key(_) | :quit => revise(proposal.current, command)
     :change(_) | :melody(_) | :clear | :pin(_, _, _) | :unpin(_, _) | :finish =>
       fail Refusal.key_undecided
   }
