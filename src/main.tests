@@ -1,6 +1,6 @@
 // These tests run the real main on a simulated network and clock.
 import tasks
-import server/scenarios { checkpoint, send_sigterm, wait, write_bytes }
+import server/scenarios { checkpoint, send_sigterm, wait, write_bytes, write_bytes_until }
 import ./reply
 
 fn with_server(scenario: fn()) {
@@ -225,6 +225,21 @@ test "directors who talk at once each have their own choir" with scenarios {
     for i in 0..3 { connect("{i}") }
     replies = simulate(only: [], () => tasks.map_index(3, i => send("{i}", "VOICE v{i} C3 C5\n")))
     expect replies == ["OK v0 C3-C5\n", "OK v1 C3-C5\n", "OK v2 C3-C5\n"]
+  })
+}
+
+test "directors who revise at once each get their own key and pins" with scenarios {
+  with_server(() => {
+    scripts = ["PIN men 1 G3\n", "KEY 2\nAGREE\n", "KEY 2\nARRANGE\n"]
+    replies = simulate(only: [], () => tasks.map_index(3, i => {
+      write_bytes_until("{i}", "{duet}ARRANGE\n{scripts[i]}FINISH\n", 10s, got => got.is_closed())
+        .bytes()
+        .utf8_lossy()
+    }))
+
+    expect replies[0].ends_with("women: E4 F4 G4\n  men: G3 D3 Eb3\nOK finished\n")
+    expect replies[1].ends_with("women: F#4 G4 A4\n  men: D3 E3 F3\nOK finished\n")
+    expect replies[2].ends_with("women: E4 F4 G4\n  men: C3 D3 Eb3\nOK finished\n")
   })
 }
 

@@ -1,0 +1,47 @@
+// Random dialogues, in which commands come in any order and often make the piece impossible.
+import random
+import ./reply
+import ./samples
+
+fn pick(edit rng: random.Rng, words: [Str]) -> Text { words[rng.below(words.size)] }
+
+fn random_line(edit rng: random.Rng) -> Text {
+  voice = pick(edit rng, ["soprano", "alto", "bass", "descant"])
+  sung = pick(edit rng, ["Cbb0", "G2", "D3", "B#3", "D4", "Fb4", "G4", "B4", "B##8"])
+  chord = pick(edit rng, ["", ":G", ":Fbbdim7", ":B##aug/Cb", ":Em7/A", ":x"])
+  low = pick(edit rng, ["G2 E3", "B3 G4", "Cbb0 C0", "B8 B##8", "E4 C4"])
+  pick(edit rng, [
+    "VOICE {voice} {low}",
+    "VOICE {voice} {low} LEAP {rng.below(8)}",
+    "DROP {voice}",
+    "FORBID {pick(edit rng, ["none", "fifths octaves", "thirds sixths"])}",
+    "MELODY {sung}{chord}",
+    "ARRANGE",
+    "ARRANGE",
+    "PIN {voice} {rng.below(5)} {sung}",
+    "UNPIN {voice} {rng.below(5)}",
+    "KEY {rng.below(51) - 25}",
+    "AGREE",
+    "HELP",
+    pick(edit rng, ["CLEAR", "FINISH", "{voice} {sung}"]),
+  ])
+}
+
+fn answer(edit current: Session, line: Str) -> Text {
+  request = command.parse(line)
+  current = current.after(request)
+  reply.accepted(request, current)
+}
+
+test "every line gets a reply that ends with its only status line" (seed: u64) {
+  var rng = random.new(seed)
+  var current =
+    Session.drafting(samples.piece("VOICE soprano C4 G5\nVOICE alto G3 C5\nMELODY G4:G A4:D"))
+  for _ in 0..60 {
+    if current.is_over() { break }
+    text = answer(edit current, random_line(edit rng)) catch refusal { reply.refused(refusal) }
+    lines = text.lines()
+    expect text.ends_with("\n") and lines[..lines.size - 1].all(line => line.starts_with("  "))
+    expect lines[lines.size - 1].words().first() is some("OK" | "ERR" | "IMPOSSIBLE")
+  }
+}
