@@ -16,3 +16,22 @@
 5. A note that I pinned is the note that's sung.
 6. I'm told "impossible" only if it is, and the chord that's named is the first that can't be reached.
 7. A line that's refused changes nothing, and no other director can change my piece.
+
+## Other rules
+- Two parts are parallel if both move the same way and keep the same kind of interval, whether or not
+  they're neighbors. Extra octaves are ignored, so unisons count as octaves. Major and minor count as
+  one kind. Intervals go by sound, and not by spelling. Held notes and contrary motion aren't parallel.
+- Every melody note is a numbered chord, even if it only keeps the chord before it. It needn't belong
+  to that chord. There's no rhythm.
+- The note after a slash belongs to the chord. The lowest part is steered to it, but it takes a pin
+  to insist.
+- A pin that can't be sung, even one outside its chord, is kept and makes the piece impossible.
+- `VOICE` for a name that's known keeps its place and its pins, and replaces its range and leap. A
+  `LEAP` on the top voice applies to the melody.
+- `DROP` removes a voice's pins. After `ARRANGE`, the voice with the melody can't be dropped.
+- While a key is being tried, only `AGREE`, `ARRANGE`, `KEY`, `HELP` and `QUIT` are accepted. A key
+  can be agreed even if the piece is impossible in it.
+- A new key is spelled to stay near the natural notes, with flats on a tie. A shift by whole octaves
+  keeps the director's spelling.
+- Commands and voices' names ignore case, but notes and chords don't. Blank lines get no reply.
+- A line that isn't a command is refused without closing the connection, so a slip doesn't lose the piece.

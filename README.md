@@ -1,8 +1,122 @@
 # Harmony for Sunday's Singers
 
-A TCP dialogue that arranges a melody and its chords for the choir that's actually there.
+A TCP dialogue that arranges a melody and its chords for the choir that's actually there. You say who
+is singing and what they can manage, and it writes the lower parts. Then you pin the notes that you
+prefer, or try another key, and it prints a line for each section.
 
     stet build
     tmp/main --listen 127.0.0.1:7440
 
-Connect with `nc 127.0.0.1 7440`, and send `HELP`.
+Connect with `nc 127.0.0.1 7440`. There's no sign-in and nothing is saved: a piece lasts as long as
+its connection.
+
+## A Sunday with no tenors, and one uncertain bass
+What the director types is marked with `>`.
+
+    > VOICE soprano C4 E5
+    OK soprano C4-E5
+    > VOICE alto G3 C5
+    OK soprano C4-E5, alto G3-C5
+    > VOICE bass A2 A3 LEAP 5
+    OK soprano C4-E5, alto G3-C5, bass A2-A3 leap 5
+    > FORBID fifths octaves
+    OK no parallel fifths or octaves
+    > MELODY G4:G G4 F#4:D E4:Em D4:Bm G4:Em A4:D B4:G
+    OK 8 notes, ending on B4:G
+    > ARRANGE
+               1   2   3    4   5   6   7    8
+               G   G   D    Em  Bm  Em  D    G
+      soprano  G4  G4  F#4  E4  D4  G4  A4   B4
+      alto     B3  B3  A3   G3  B3  B3  D4   D4
+      bass     G3  G3  D3   E3  B2  E3  F#3  G3
+    OK arranged
+    > PIN bass 5 D3
+               1   2   3    4   5    6   7    8
+               G   G   D    Em  Bm   Em  D    G
+      soprano  G4  G4  F#4  E4  D4   G4  A4   B4
+      alto     B3  B3  A3   B3  B3   B3  D4   D4
+      bass     G3  G3  D3   G3  D3*  E3  F#3  G3
+    OK arranged
+    > PIN alto 4 E3
+               1   2   3    4    5    6   7   8
+               G   G   D    Em   Bm   Em  D   G
+      soprano  G4  G4  F#4  E4   D4   G4  A4  B4
+      alto     B3  B3  A3   E3*  .    .   .   .
+      bass     G3  G3  D3   .    D3*  .   .   .
+    IMPOSSIBLE at chord 4 (Em): the pin E3 in alto is out of range
+    > UNPIN alto 4
+               1   2   3    4   5    6   7    8
+               G   G   D    Em  Bm   Em  D    G
+      soprano  G4  G4  F#4  E4  D4   G4  A4   B4
+      alto     B3  B3  A3   B3  B3   B3  D4   D4
+      bass     G3  G3  D3   G3  D3*  E3  F#3  G3
+    OK arranged
+    > KEY +1
+               1    2    3    4    5     6    7    8
+               Ab   Ab   Eb   Fm   Cm    Fm   Eb   Ab
+      soprano  Ab4  Ab4  G4   F4   Eb4   Ab4  Bb4  C5
+      alto     C4   C4   Bb3  C4   C4    C4   Eb4  Eb4
+      bass     Ab3  Ab3  Eb3  Ab3  Eb3*  F3   G3   Ab3
+      Trying 1 semitone up. AGREE adopts it, and ARRANGE goes back.
+    OK arranged
+    > AGREE
+               1    2    3    4    5     6    7    8
+               Ab   Ab   Eb   Fm   Cm    Fm   Eb   Ab
+      soprano  Ab4  Ab4  G4   F4   Eb4   Ab4  Bb4  C5
+      alto     C4   C4   Bb3  C4   C4    C4   Eb4  Eb4
+      bass     Ab3  Ab3  Eb3  Ab3  Eb3*  F3   G3   Ab3
+    OK arranged
+    > FINISH
+      soprano: Ab4 Ab4 G4 F4 Eb4 Ab4 Bb4 C5
+      alto: C4 C4 Bb3 C4 C4 C4 Eb4 Eb4
+      bass: Ab3 Ab3 Eb3 Ab3 Eb3 F3 G3 Ab3
+    OK finished
+
+## Commands
+Send one on each line. A reply is any number of indented lines, and then one that begins with `OK`,
+`IMPOSSIBLE` or `ERR`. After `ERR`, nothing has changed. After `IMPOSSIBLE`, your change stands, and
+you can go on revising. The server says `BYE` if it's full or stopping, or you're silent for an hour.
+
+| Command | What it does |
+|-|-|
+| `VOICE name low high [LEAP semitones]` | Adds a voice below the others, or changes one. The first voice sings the melody. `LEAP` is the furthest that it can move at once. |
+| `DROP name` | Does without a voice. |
+| `FORBID interval ...` | Sets the forbidden parallels: any of `seconds thirds fourths tritones fifths sixths sevenths octaves`, or `none`, which is how you start. |
+| `MELODY note:chord ...` | Adds to the melody. A note with no chord keeps the one before. |
+| `CLEAR` | Starts the melody again. |
+| `ARRANGE` | Settles the melody and starts revision, where each change is arranged at once. Later, it shows the arrangement again. |
+| `PIN name chord-number note` | Insists on a note in a lower part. |
+| `UNPIN name chord-number` | Lets it be chosen again. |
+| `KEY semitones` | Tries the piece this far from the key that you submitted. `ARRANGE` goes back. |
+| `AGREE` | Adopts the key that was tried. |
+| `FINISH` | Prints a line for each section, and closes the connection. |
+| `HELP`, `QUIT` | Lists the commands, or leaves without the parts. |
+
+Notes are written like `F#3` or `Bb2`, and middle C is `C4`. A chord is a root, then nothing or one of
+`m dim aug sus2 sus4 6 m6 7 maj7 m7 m7b5 dim7 7sus4 add9`, and perhaps a bass, as in `G7/B`.
+
+A piece can have 8 voices and 1,000 notes, and move two octaves either way. A line can have 16 KB.
+A four-part hymn takes milliseconds, and the largest piece, in ordinary ranges, about 15 seconds.
+A command that needs more than 64 MB, or 30 seconds of processor time, is refused. `--search-time 2m`
+allows longer.
+
+## What's proved
+These hold for the notes that are chosen. src/promises.stet states the first three.
+- The top voice has the melody, every added note belongs to its chord, and every pinned note is sung.
+  Nobody goes outside their range or their leap.
+- No parts cross, and no two move in a forbidden parallel.
+- A piece is found impossible only if no arrangement keeps those rules, and the chord that's found is
+  the first that none can reach. Only a whole arrangement can be finished.
+- After `ARRANGE`, the melody and its chords never change. Only `AGREE` changes the key, and only to
+  the one that was tried.
+
+## What's only tested
+- Which notes a chord has, and which interval two notes make. The proofs take both as given.
+- Reading commands, recording the ranges and parallels that they give, and keeping pins from one
+  revision to the next.
+- Spelling and printing the notes, and the words that name an unreachable chord and say why.
+- That the arrangement is the best by the costs in src/taste.stet, which favor small steps, whole
+  chords and a firm bass. The printed parts of small pieces are compared with a model that tries
+  every arrangement.
+- That a refused line changes nothing, that directors don't affect each other's pieces, and the
+  limits on time and memory.
