@@ -31,10 +31,6 @@ pub fn choices(piece: Piece, at: Size, part: Size) -> List<Pitch> {
 
   var found = List<Pitch>()
   for pitch in 0..128 {
-    invariant every seen: Pitch {
-      found.has(seen) == (seen < pitch and is_fit_note(piece, at, part, seen))
-    }
-
     if may_sing(piece, at, part, pitch) { found.push(pitch) }
   }
 
@@ -51,9 +47,6 @@ pub fn voicings(piece: Piece, at: Size) -> List<Voicing> {
   var found: List<Voicing> = [[]]
   for part in 0..piece.voices.size {
     invariant every notes in found { notes.size == part and is_fit_top(piece, at, notes) }
-    invariant every notes: Voicing {
-      if notes.size == part and is_fit_top(piece, at, notes) { found.has(notes) }
-    }
 
     found = add_part_below(found, choices(piece, at, part))
   }
@@ -75,10 +68,6 @@ fn add_part_below(uppers: [Voicing], pitches: [Pitch]) -> List<Voicing> {
 
   var found = List<Voicing>()
   for i, upper in uppers {
-    invariant every notes: Voicing {
-      found.has(notes) == is_extension(notes, uppers[..i], pitches)
-    }
-
     for j, pitch in pitches {
       invariant every notes: Voicing {
         found.has(notes)

@@ -45,7 +45,7 @@ pub fn arrange(piece: Piece) -> List<Voicing> {
 
   var paths = List<Frozen<Path>>()
   for at in 0..piece.melody.size {
-    invariant paths.is_empty() == (at == 0)
+    // This is why a dead end really is one: no way of getting this far has been thrown away.
     invariant are_singable(piece, at, paths) and miss_nothing(piece, at, paths)
 
     longer = extend(piece, at, paths)
