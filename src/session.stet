@@ -1,6 +1,7 @@
 // Where one dialogue stands, and how each command moves it on.
 import ./arrangement { Arrangement }
 import ./command { Change, Command }
+import ./edits
 import ./piece { Piece }
 import ./refusal { Refusal }
 
@@ -48,10 +49,14 @@ pub fn Session.is_over(self) -> Bool { self is :finished(_) | :abandoned }
 pub fn Session.after(self, command: Command) -> Session {
   require not @is_over()
 
-  // Once it's settled, the melody stays settled and never changes. Only agreeing changes the key.
+  // The piece changes only as the command says.
   claim if succeeds and @in_force() is some(before) and result.in_force() is some(now) {
-    (self is :drafting(_) or (result is not :drafting(_) and now.melody == before.melody))
-      and (command is :agree or now.key.shift == before.key.shift)
+    edits.keeps_melody(before, command, now) and edits.keeps_key(before, command, now)
+  }
+
+  // Once it's settled, the melody stays settled and never changes.
+  claim if succeeds and self is not :drafting(_) and result.in_force() is some(now) {
+    result is not :drafting(_) and @in_force() is some(before) and now.melody == before.melody
   }
 
   // The key that's tried is the one that was asked for, and the one that's adopted was tried.
