@@ -1,5 +1,6 @@
 // All that a director has told us: who is singing, what they sing, and how it should be arranged.
 import ./chord { Chord, Role }
+import ./edits
 import ./interval { Interval }
 import ./key { Key, Shift }
 import ./note { Note, Pitch }
@@ -24,6 +25,10 @@ pub type Piece {
   // The pinned pitches, by the voice's name and the step.
   pub readonly pins: Map<(Text, Size), Int> = Map(),
 }
+  // A name means one voice, so a command can't change one and leave its twin as it was.
+  claim every lower in 0..@voices.size {
+    every upper in 0..lower { @voices[upper].name != @voices[lower].name }
+  }
 
 pub fn Piece.new() -> Piece { Piece {} }
 
@@ -48,6 +53,8 @@ pub fn Piece.drop(edit self, name: Str) {
 
 // Adds a phrase to the melody. A note that has no chord keeps the one before it.
 pub fn Piece.add_phrase(edit self, phrase: [(Note, Chord?)]) {
+  claim if succeeds { edits.is_continued(old @melody, phrase, @melody) }
+
   if phrase.size > max_steps - @melody.size { fail Refusal.melody_too_long(max_steps) }
   for (note, named) in phrase {
     chord = named else @melody.last()?.chord else fail Refusal.no_first_chord

@@ -16,10 +16,15 @@ pub type Session =
 
 // A new key that has been shown, but isn't in force unless the director agrees to it.
 pub type Proposal { current: Arrangement, pub readonly tried: Arrangement }
-  claim @tried.piece.melody == @current.piece.melody
+  claim edits.differs_only_in_key(@current.piece, @tried.piece)
 
 pub fn new() -> Session {
-  claim result is :drafting(piece) and piece.key.shift == 0
+  claim result is :drafting(piece)
+    and piece.voices.is_empty()
+    and piece.melody.is_empty()
+    and piece.key.shift == 0
+    and piece.forbidden.is_empty()
+    and piece.pins.is_empty()
 
   :drafting(Piece())
 }
@@ -51,7 +56,11 @@ pub fn Session.after(self, command: Command) -> Session {
 
   // The piece changes only as the command says.
   claim if succeeds and @in_force() is some(before) and result.in_force() is some(now) {
-    edits.keeps_melody(before, command, now) and edits.keeps_key(before, command, now)
+    edits.keeps_melody(before, command, now)
+      and edits.keeps_key(before, command, now)
+      and edits.keeps_voices(before, command, now)
+      and edits.keeps_forbidden(before, command, now)
+      and edits.keeps_pins(before, command, now)
   }
 
   // Once it's settled, the melody stays settled and never changes.
