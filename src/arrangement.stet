@@ -6,6 +6,7 @@ import ./rules { Voicing }
 import ./search
 
 pub type Arrangement { pub readonly piece: Piece, pub readonly voicings: List<Voicing> }
+  claim not @piece.voices.is_empty() and not @piece.melody.is_empty()
   claim is_singable(@piece, @voicings)
   claim is_longest(@piece, @voicings.size)
 

@@ -1,8 +1,8 @@
-// What each command does to what the director has told us, in terms for the claims to use.
-// Each rule names the commands that may touch its part of the piece. Any other command, including
-// one that's added later, has to leave that part alone.
+// What each command does to a piece, and when it's valid, in terms for the claims to use.
+// Each `keeps` rule names the commands that may touch its part of the piece. Any other command,
+// including one that's added later, has to leave that part alone.
 import ./chord { Chord }
-import ./command { Command }
+import ./command { Change, Command }
 import ./interval { Interval }
 import ./note { Note }
 import ./piece { Piece, Step }
@@ -76,4 +76,45 @@ pub spec fn differs_only_in_key(a: Piece, b: Piece) -> Bool {
     and a.melody == b.melody
     and a.forbidden == b.forbidden
     and identical(a.pins, b.pins)
+}
+
+spec fn has_voice(piece: Piece, name: Text) -> Bool { piece.voices.any(each => each.name == name) }
+
+spec fn is_lower_voice(piece: Piece, name: Text) -> Bool {
+  has_voice(piece, name) and piece.voices[0].name != name
+}
+
+// The limits here are README.md's, and are written out so that the code's can't drift from them.
+spec fn is_valid_change(piece: Piece, change: Change) -> Bool {
+  match change {
+    :voice(voice) => voice.low.pitch <= voice.high.pitch
+      and (has_voice(piece, voice.name) or piece.voices.size < 8)
+    :drop(name) => has_voice(piece, name)
+    :forbid(_) => true
+  }
+}
+
+pub spec fn is_valid_in_draft(piece: Piece, command: Command) -> Bool {
+  match command {
+    :change(change) => is_valid_change(piece, change)
+    :melody(phrase) => piece.melody.size + phrase.size <= 1000
+      and not (piece.melody.is_empty() and phrase.first() is some((_, none)))
+    :arrange => not piece.voices.is_empty() and not piece.melody.is_empty()
+    :clear | :help | :quit => true
+    :pin(_, _, _) | :unpin(_, _) | :key(_) | :agree | :finish => false
+  }
+}
+
+// `reached` is how many of the piece's steps can be arranged.
+pub spec fn is_valid_in_revision(piece: Piece, reached: Int, command: Command) -> Bool {
+  match command {
+    :change(:drop(name)) => is_lower_voice(piece, name)
+    :change(change) => is_valid_change(piece, change)
+    :pin(name, at, _) => is_lower_voice(piece, name) and at < piece.melody.size
+    :unpin(name, at) =>
+      is_lower_voice(piece, name) and at < piece.melody.size and piece.pins.has((name, at))
+    :finish => reached == piece.melody.size
+    :key(_) | :arrange | :help | :quit => true
+    :melody(_) | :clear | :agree => false
+  }
 }

@@ -48,11 +48,36 @@ spec fn Session.sings(self, name: Text, at: Size, pitch: Int) -> Bool {
   }
 }
 
+spec fn Session.allows(self, command: Command) -> Bool {
+  match self {
+    :drafting(piece) => edits.is_valid_in_draft(piece, command)
+    :revising(current) => edits.is_valid_in_revision(current.piece, current.voicings.size, command)
+    :proposing(_) => command is :agree | :arrange | :key(_) | :help | :quit
+    :finished(_) | :abandoned => false
+  }
+}
+
+// Whether the command leaves the dialogue at the stage that it should.
+spec fn Session.leads_to(self, command: Command, next: Session) -> Bool {
+  match command {
+    :quit => next is :abandoned
+    :finish => next is :finished(_)
+    :key(_) => next is :proposing(_)
+    :arrange | :agree => next is :revising(_)
+    :help => identical(next, self)
+    else => if self is :drafting(_) { next is :drafting(_) } else { next is :revising(_) }
+  }
+}
+
 pub fn Session.is_over(self) -> Bool { self is :finished(_) | :abandoned }
 
 // Returns a new session, so a command that fails or is stopped leaves this one as it was.
 pub fn Session.after(self, command: Command) -> Session {
   require not @is_over()
+
+  // A session that refused everything, or threw the piece away, would keep all the other claims.
+  claim succeeds == @allows(command)
+  claim if succeeds { @leads_to(command, result) }
 
   // The piece changes only as the command says.
   claim if succeeds and @in_force() is some(before) and result.in_force() is some(now) {
