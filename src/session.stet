@@ -41,7 +41,7 @@ spec fn Session.in_force(self) -> Piece? {
 
 // Whether the session's arrangement gives this note to this voice, if it gets that far.
 spec fn Session.sings(self, name: Text, at: Size, pitch: Int) -> Bool {
-  :revising(arrangement) = self else return false
+  :revising(arrangement) | :finished(arrangement) = self else return false
   voicing = arrangement.voicings.get(at) else return true
   every part, voice in arrangement.piece.voices {
     if voice.name == name { part < voicing.size and voicing[part] == pitch }
@@ -103,6 +103,18 @@ pub fn Session.after(self, command: Command) -> Session {
   }
 
   claim if succeeds and command is :pin(name, at, pitch) { result.sings(name, at, pitch) }
+
+  // A revision never takes a pinned note from its singers unless it asks to, in whatever key.
+  claim if succeeds and result is :revising(now) | :finished(now) and @in_force() is some(before) {
+    every (name, at), pinned in before.pins {
+      edits.lifts_pin(command, name, at) or result.sings(name, at, pinned + now.piece.key.shift)
+    }
+  }
+
+  // Nor does it hand the melody to another section.
+  claim if succeeds and self is :revising(before) and result.in_force() is some(now) {
+    now.voices.first()?.name == before.piece.voices[0].name
+  }
 
   // Nobody is handed a part that stops before the end.
   claim if succeeds and result is :finished(final) {

@@ -48,6 +48,9 @@ pub fn handle_connection(edit connection: listener.Connection, search_time: Dura
 // Any command may start a search, and a wide enough choir has more voicings than could ever be
 // tried. So the work is done on another thread, within limits, and is kept only if it finishes.
 fn respond(edit current: Session, line: [u8], search_time: Duration) -> Text {
+  // However a line comes to be refused, even by a limit or a bug, it changes nothing.
+  claim if fails { identical(current, old current) }
+
   request = command.parse(line)
   limits = tasks.Limits { cpu: :total(search_time), memory: search_memory }
   outcome = tasks.isolated(
