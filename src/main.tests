@@ -94,6 +94,28 @@ test "finishing prints a line for each section, and ends the dialogue" with scen
   })
 }
 
+test "a long piece goes on in another table, and its parts are printed to the end" with scenarios {
+  with_server(() => {
+    connect("a")
+    _ = send("a", "VOICE women C4 G5\nVOICE men C3 D3\nMELODY E4:C{" E4".repeat(11)} F4:Bb G4:C\n")
+    expect send("a", "ARRANGE\n") == """
+               1   2   3   4   5   6   7   8   9   10  11  12
+               C   C   C   C   C   C   C   C   C   C   C   C
+        women  E4  E4  E4  E4  E4  E4  E4  E4  E4  E4  E4  E4
+        men    C3  C3  C3  C3  C3  C3  C3  C3  C3  C3  C3  C3
+      {"  "}
+               13  14
+               Bb  C
+        women  F4  G4
+        men    D3  C3
+      OK arranged
+
+      """
+    expect send("a", "FINISH\n")
+      == "  women:{" E4".repeat(12)} F4 G4\n  men:{" C3".repeat(12)} D3 C3\nOK finished\n"
+  })
+}
+
 test "a range can be changed during revision, but the melody can't" with scenarios {
   with_server(() => {
     connect("a")

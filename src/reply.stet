@@ -13,6 +13,11 @@ pub fn refused(refusal: Refusal) -> Text { "ERR {refusal.message()}\n" }
 
 // The reply to a command that has been carried out, and has left the session as it's given.
 pub fn accepted(command: Command, session: Session) -> Text {
+  // The parts go out whole.
+  claim if command is :finish and session is :finished(final) {
+    result.starts_with(score.parts(final))
+  }
+
   if command is :help { return help() }
   match session {
     :drafting(piece) => "OK {summary(command, piece)}\n"
@@ -29,6 +34,13 @@ fn preview(tried: Arrangement) -> Text {
 }
 
 fn verdict(arrangement: Arrangement) -> Text {
+  // The chord that's named is the one after the last that any arrangement can reach.
+  claim if arrangement.voicings.size == arrangement.piece.melody.size {
+    result == "OK arranged\n"
+  } else {
+    result.starts_with("IMPOSSIBLE at chord {arrangement.voicings.size + 1} (")
+  }
+
   at = arrangement.first_unreachable() else return "OK arranged\n"
   piece = arrangement.piece
   "IMPOSSIBLE at chord {at + 1} ({score.chord_text(piece, at)}): {obstacle.explain(piece, at)}\n"

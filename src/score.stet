@@ -5,8 +5,19 @@ import ./piece { Piece }
 
 const steps_per_system = 12
 
+// A section's name, and then its note at every step that has been arranged.
+spec fn part_line(arrangement: Arrangement, part: Int) -> [u8] {
+  piece = arrangement.piece
+  notes = range_list(0, arrangement.voicings.size)
+    .flat_map(at => " {note_text(piece, at, part, arrangement.voicings[at][part])}".bytes)
+  "  {piece.voices[part].name}:".bytes + notes + "\n".bytes
+}
+
 // A line for each section, to hand out to its singers.
 pub fn parts(arrangement: Arrangement) -> Text {
+  claim result.bytes
+    == range_list(0, arrangement.piece.voices.size).flat_map(part => part_line(arrangement, part))
+
   piece = arrangement.piece
   var text = ""
   for part, voice in piece.voices {

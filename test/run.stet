@@ -7,28 +7,38 @@ import tasks
 import unix
 import server/listener
 
-// Sends one line, and returns the reply's last line, which is the only one that isn't indented.
-fn ask(edit director: listener.Connection, line: Str) -> Text {
+// The status is a reply's last line, which is the only one that isn't indented.
+data Reply { rows: List<Text>, status: Text }
+
+fn ask(edit director: listener.Connection, line: Str) -> Reply {
   director.send("{line}\n")
-  last_line(edit director)
+  read_reply(edit director)
 }
 
-fn last_line(edit director: listener.Connection) -> Text {
+fn read_reply(edit director: listener.Connection) -> Reply {
+  var rows = List<Text>()
   loop {
     line = director.read_line(1 << 20).utf8_lossy()
-    if not line.starts_with(" ") { return line }
+    if not line.starts_with(" ") { return Reply { rows, status: line } }
+    rows.push(line)
   }
 }
 
+// Sends one line, checks how its status line starts, and returns the rows above that.
+fn rows_for(edit director: listener.Connection, line: Str, start: Str) -> List<Text> {
+  Reply { rows, status } = ask(edit director, line)
+  if not status.starts_with(start) { panic("{line.first_bytes(40)} got: {status}") }
+  rows
+}
+
 fn check(edit director: listener.Connection, line: Str, start: Str) {
-  answer = ask(edit director, line)
-  if not answer.starts_with(start) { panic("{line.first_bytes(40)} got: {answer}") }
+  _ = rows_for(edit director, line, start)
 }
 
 fn with_director(port: net.Port, talk: fn(edit listener.Connection) fails listener.EndReason) {
   socket = net.connect("127.0.0.1", port)
   var director = listener.wrap_outgoing(socket.id(), 120s)
-  if not last_line(edit director).starts_with("OK") { panic("there was no greeting") }
+  if not read_reply(edit director).status.starts_with("OK") { panic("there was no greeting") }
   talk(edit director)
 }
 
@@ -67,8 +77,24 @@ fn draft_largest(edit director: listener.Connection, ranges: [Str]) {
 
 fn arrange_largest(edit director: listener.Connection) {
   draft_largest(edit director, ["C4 E5", "A3 B4", "D3 E4", "G2 B3"])
-  check(edit director, "ARRANGE", "OK arranged")
-  check(edit director, "FINISH", "OK finished")
+  tables = rows_for(edit director, "ARRANGE", "OK arranged")
+  parts = rows_for(edit director, "FINISH", "OK finished")
+  if parts.size != 8 { panic("there are {parts.size} parts") }
+  for part in 0..8 {
+    notes = notes_in(parts, "v{part}:")
+    if notes.size != 1000 { panic("v{part} has {notes.size} notes") }
+    if notes != notes_in(tables, "v{part}") { panic("v{part} isn't what the tables showed") }
+  }
+
+  melody = phrase.repeat(100).words().map(step => Text(step.cut(':').0))
+  if notes_in(parts, "v0:") != melody { panic("the melody has changed") }
+}
+
+// All that follows the label, in the rows that begin with it.
+fn notes_in(rows: [Text], label: Str) -> List<Text> {
+  rows
+    .filter_map(row => row.strip_prefix("  {label} "))
+    .flat_map(rest => rest.words().map(word => Text(word)))
 }
 
 fn revise_hymn(edit director: listener.Connection) {
