@@ -1,31 +1,11 @@
-// Compares the printed parts with a model that tries every arrangement. The model is written from
-// the spec, in plain semitones, and shares only the costs in taste.stet with the real search.
+// Compares the printed parts with every arrangement that the model allows. The two share only the
+// costs in taste.stet.
 import random
+import ./model { Beat, Case, Singer, chords, interval_names, pitch_of, written }
 import ./note
 import ./samples
 import ./score
 import ./taste
-
-data Singer { low: Int, high: Int, max_leap: Int }
-
-// These are all in the key that's sung, except for `chord_name`.
-data Beat { tune: Int, chord_name: Text, tones: List<Int>, pins: Map<Int, Int> }
-data Case { singers: List<Singer>, beats: List<Beat>, forbidden: List<Text>, shift: Int }
-
-const chords: List<(Text, List<Int>)> = [
-  ("C", [0, 4, 7]),
-  ("Dm", [2, 5, 9]),
-  ("G7", [7, 11, 2, 5]),
-  ("F/A", [5, 9, 0]),
-  ("Bb", [10, 2, 5]),
-  ("C/D", [0, 4, 7, 2]),
-  ("F#dim7", [6, 9, 0, 3]),
-]
-
-const interval_names: List<Text> = [
-  "octaves", "seconds", "seconds", "thirds", "thirds", "fourths",
-  "tritones", "fifths", "sixths", "sixths", "sevenths", "sevenths",
-]
 
 fn random_case(seed: u64) -> Case {
   var rng = random.new(seed)
@@ -60,13 +40,9 @@ fn random_case(seed: u64) -> Case {
   Case { singers, beats, forbidden, shift }
 }
 
-fn written(pitch: Int) -> Text { note.spell(note.usual_name(pitch), pitch) }
-
 fn Case.script(self) -> Text {
   var text = "FORBID {if @forbidden.is_empty() { "none" } else { @forbidden.join(" ") }}\n"
-  for part, singer in @singers {
-    text.add("VOICE v{part} {written(singer.low)} {written(singer.high)} LEAP {singer.max_leap}\n")
-  }
+  for part, singer in @singers { text.add("VOICE v{part} {singer.words()}\n") }
 
   for beat in @beats {
     text.add("MELODY {written(beat.tune - @shift)}:{beat.chord_name}\n")
@@ -80,47 +56,13 @@ fn Case.script(self) -> Text {
   text
 }
 
-// Whether these notes, for the top few parts, can be sung after the rows that are given.
-fn Case.allows(self, rows: [Voicing], row: Voicing) -> Bool {
-  beat = @beats[rows.size]
-  for part, pitch in row {
-    if pitch < @singers[part].low or pitch > @singers[part].high { return false }
-    if part == 0 and pitch != beat.tune { return false }
-    if part > 0 and (not beat.tones.has(pitch % 12) or pitch > row[part - 1]) { return false }
-    if beat.pins.get(part) is some(pinned) and pinned != pitch { return false }
-    before = rows.last() else continue
-    if (pitch - before[part]).abs() > @singers[part].max_leap { return false }
-    for upper in 0..part {
-      is_similar = (pitch - before[part]) * (row[upper] - before[upper]) > 0
-      was = interval_names[(before[upper] - before[part]) % 12]
-      now = interval_names[(row[upper] - pitch) % 12]
-      if is_similar and was == now and @forbidden.has(now) { return false }
-    }
-  }
-
-  true
-}
-
 // Every arrangement of as many chords as can be reached.
 fn Case.longest_arrangements(self) -> List<List<Voicing>> {
   var found: List<List<Voicing>> = [[]]
   for _ in @beats {
     var longer = List<List<Voicing>>()
     for rows in found {
-      var partial: List<Voicing> = [[]]
-      for singer in @singers {
-        var wider = List<Voicing>()
-        for row in partial {
-          for pitch in singer.low..=singer.high {
-            next = copy row + [note.Pitch(pitch)]
-            if @allows(rows, next) { wider.push(next) }
-          }
-        }
-
-        partial = wider
-      }
-
-      for row in partial { longer.push(copy rows + [row]) }
+      for row in @rows_after(rows.size, rows.last() else []) { longer.push(copy rows + [row]) }
     }
 
     if longer.is_empty() { break }
@@ -144,9 +86,7 @@ fn cost(piece: Piece, rows: [Voicing]) -> Int {
 fn printed_rows(arrangement: Arrangement) -> List<Voicing> {
   var rows = List.filled(arrangement.voicings.size, Voicing())
   for line in score.parts(arrangement).lines() {
-    for at, word in line.words().list()[1..] {
-      rows[at].push(note.parse(word)?.pitch else panic("{word} isn't a note"))
-    }
+    for at, word in line.words().list()[1..] { rows[at].push(note.Pitch(pitch_of(word))) }
   }
 
   rows

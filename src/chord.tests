@@ -1,3 +1,5 @@
+import ./model
+
 // These are in semitones, as a chord book gives them, where the code counts in fifths.
 const shapes: List<(Text, List<Int>)> = [
   ("", [0, 4, 7]),
@@ -42,6 +44,21 @@ test "a slash adds its note to the chord" {
   expect read("C/Bb").role(46) == :bass
   expect not read("C/Bb").has(47)
   expect read("F#m7/C#").text() == "F#m7/C#"
+}
+
+test "a slash adds nothing else, and takes nothing away" {
+  names = ["C", "C#", "Db", "D", "Eb", "Fb", "E#", "F#", "G", "Ab", "A", "Cbb", "B"]
+  for root in names {
+    for bass in names {
+      for (suffix, _) in shapes {
+        (plain, slashed) = (read("{root}{suffix}"), read("{root}{suffix}/{bass}"))
+        added = model.split_name(bass).0.floor_mod(12)
+        for pitch in 0..12 {
+          expect slashed.has(pitch) == (plain.has(pitch) or pitch == added)
+        }
+      }
+    }
+  }
 }
 
 test "a chord's notes are spelled from its root" {

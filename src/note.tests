@@ -1,3 +1,5 @@
+import ./model
+
 test "notes have their MIDI pitches" {
   (text, pitch) = each(
     ("C4", 60),
@@ -18,6 +20,18 @@ test "every note is written as it was read" {
   sign = each("", "#", "b", "##", "bb")
   text = "{letter}{sign}{each(0..9)}"
   expect parse(text)?.text() == text
+  expect parse(text) is some(read) and read.pitch == model.pitch_of(text)
+}
+
+// A shift of key can take a name beyond double sharps, and a pin below the lowest octave.
+test "however a pitch is spelled, a singer reads it as that pitch" {
+  for name in -60..=60 {
+    for pitch in -48..176 {
+      if pitch_class(name) == pitch.floor_mod(12) {
+        expect model.pitch_of(spell(name, pitch)) == pitch
+      }
+    }
+  }
 }
 
 test "anything else isn't a note" {

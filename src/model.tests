@@ -1,0 +1,98 @@
+// A model of the music, written from the spec in plain semitones. It calls none of the server's
+// code, even to read or write a note, so that one slip can't change both.
+import ./note { Pitch }
+
+pub data Singer { low: Int, high: Int, max_leap: Int? }
+
+// These are all in the key that's sung, except for `chord_name`.
+pub data Beat { tune: Int, chord_name: Text, tones: List<Int>, pins: Map<Int, Int> }
+pub data Case { singers: List<Singer>, beats: List<Beat>, forbidden: List<Text>, shift: Int }
+
+// The notes that are sung together, from the top.
+pub type Row = List<Pitch>
+
+pub const chords: List<(Text, List<Int>)> = [
+  ("C", [0, 4, 7]),
+  ("Dm", [2, 5, 9]),
+  ("G7", [7, 11, 2, 5]),
+  ("F/A", [5, 9, 0]),
+  ("Bb", [10, 2, 5]),
+  ("C/D", [0, 4, 7, 2]),
+  ("F#dim7", [6, 9, 0, 3]),
+]
+
+pub const interval_names: List<Text> = [
+  "octaves", "seconds", "seconds", "thirds", "thirds", "fourths",
+  "tritones", "fifths", "sixths", "sixths", "sevenths", "sevenths",
+]
+
+const note_names: List<Text> = ["C", "Db", "D", "D#", "E", "F", "Gb", "G", "Ab", "A", "A#", "B"]
+
+pub fn written(pitch: Int) -> Text { "{note_names[pitch % 12]}{pitch / 12 - 1}" }
+
+// What follows the name in a VOICE command.
+pub fn Singer.words(self) -> Text {
+  leap = if @max_leap is some(limit) { " LEAP {limit}" } else { "" }
+  "{written(@low)} {written(@high)}{leap}"
+}
+
+// Reads a letter and any sharps or flats. Returns the semitones above C, and the rest of the word.
+pub fn split_name(word: Str) -> (Int, Text) {
+  var semitones = note_names.find(word[..1]) else panic("{word} doesn't start with a note")
+  var at = 1
+  while word.get(at) is some('#' | 'b') {
+    semitones += if word[at] == '#' { 1 } else { -1 }
+    at += 1
+  }
+
+  (semitones, word[at..])
+}
+
+pub fn pitch_of(word: Str) -> Int {
+  (semitones, rest) = split_name(word)
+  octave = rest.to_int() else panic("{word} has no octave")
+  12 * (octave + 1) + semitones
+}
+
+// Whether these notes, for the top few parts, can be sung at this beat. At the first beat, `before`
+// is empty.
+pub fn Case.allows(self, at: Size, before: [Pitch], row: [Pitch]) -> Bool {
+  beat = @beats[at]
+  for part, pitch in row {
+    if pitch < @singers[part].low or pitch > @singers[part].high { return false }
+    if part == 0 and pitch != beat.tune { return false }
+    if part > 0 and (not beat.tones.has(pitch % 12) or pitch > row[part - 1]) { return false }
+    if beat.pins.get(part) is some(pinned) and pinned != pitch { return false }
+    if at == 0 { continue }
+    if @singers[part].max_leap is some(limit) and (pitch - before[part]).abs() > limit {
+      return false
+    }
+
+    for upper in 0..part {
+      is_similar = (pitch - before[part]) * (row[upper] - before[upper]) > 0
+      was = interval_names[(before[upper] - before[part]) % 12]
+      now = interval_names[(row[upper] - pitch) % 12]
+      if is_similar and was == now and @forbidden.has(now) { return false }
+    }
+  }
+
+  true
+}
+
+// Every way to sing this beat, after the row before it.
+pub fn Case.rows_after(self, at: Size, before: [Pitch]) -> List<Row> {
+  var partial: List<Row> = [[]]
+  for singer in @singers {
+    var wider = List<Row>()
+    for row in partial {
+      for pitch in singer.low..=singer.high {
+        next = copy row + [Pitch(pitch)]
+        if @allows(at, before, next) { wider.push(next) }
+      }
+    }
+
+    partial = wider
+  }
+
+  partial
+}
