@@ -96,3 +96,16 @@ pub fn Case.rows_after(self, at: Size, before: [Pitch]) -> List<Row> {
 
   partial
 }
+
+// How many beats some arrangement can get through.
+pub fn Case.reach(self) -> Size {
+  var reached: List<Row> = [[]]
+  for at in 0..@beats.size {
+    var next = Set<Row>()
+    for before in reached { next.extend(@rows_after(at, before)) }
+    if next.is_empty() { return at }
+    reached = next.keys()
+  }
+
+  @beats.size
+}
