@@ -2,6 +2,7 @@
 import random
 import ./director { Director, Order, Place }
 import ./model { Singer }
+import ./rehearsal
 import ./reply
 import ./samples
 
@@ -80,4 +81,37 @@ test "each revision leaves the earlier pins and parallels in force" {
   ]
   for order in orders { give(edit current, edit leader, order) }
   expect leader.stage == :finished
+}
+
+// Gives random orders, and after each one tries FINISH on a copy. Returns the director as it was
+// after each order.
+fn rehearse(seed: u64) -> List<Director> {
+  var rng = random.new(seed), current = new(), leader = Director {}, history = List<Director>()
+  for _ in 0..50 {
+    give(edit current, edit leader, rehearsal.next_order(edit rng, leader))
+    var last = copy current, leaving = copy leader
+    give(edit last, edit leaving, :finish)
+    history.push(leaving)
+  }
+
+  history
+}
+
+test "after each of a run of orders, the table and the parts agree with the model" (seed: u64) {
+  set_time_limit(120s)
+  _ = rehearse(seed)
+}
+
+test "those runs include long pieces, with pins in a new key, that can and can't be finished" {
+  set_time_limit(120s)
+  seen = List.filled_by(30, seed => rehearse(u64(seed))).flat_map(history => copy history)
+  rich = seen.filter(each => {
+    each.melody.size > 12
+      and each.pins.size > 1
+      and each.shift != 0
+      and not each.forbidden.is_empty()
+  })
+
+  expect rich.count(each => each.stage is :finished) >= 20
+  expect rich.count(each => each.stage is :revising and each.case().reach() >= 12) >= 20
 }
