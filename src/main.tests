@@ -1,6 +1,9 @@
 // These tests run the real main on a simulated network and clock.
+import random
 import tasks
 import server/scenarios { checkpoint, send_sigterm, wait, write_bytes, write_bytes_until }
+import ./director { Director }
+import ./rehearsal
 import ./reply
 
 fn with_server(scenario: fn()) {
@@ -262,6 +265,51 @@ test "directors who revise at once each get their own key and pins" with scenari
     expect replies[0].ends_with("women: E4 F4 G4\n  men: G3 D3 Eb3\nOK finished\n")
     expect replies[1].ends_with("women: F#4 G4 A4\n  men: D3 E3 F3\nOK finished\n")
     expect replies[2].ends_with("women: E4 F4 G4\n  men: C3 D3 Eb3\nOK finished\n")
+  })
+}
+
+fn rehearse(connection: Str, seed: u64) {
+  var rng = random.new(seed), leader = Director {}
+  connect(connection)
+  for _ in 0..30 {
+    order = rehearsal.next_order(edit rng, leader)
+    leader.hear(order, send(connection, "{order.line()}\n"))
+  }
+
+  leader.hear(:finish, send(connection, "FINISH\n"))
+}
+
+test "directors who use the same names at once are each answered as if alone" (seed: u64)
+    with scenarios {
+  set_time_limit(120s)
+  with_server(() => { _ = tasks.map_index(3, i => rehearse("{i}", seed +% u64(i))) })
+}
+
+test "a director who hangs up leaves nothing for the next" with scenarios {
+  with_server(() => {
+    connect("a")
+    fresh = send("a", duet + "ARRANGE\n")
+    _ = send("a", "FORBID thirds\nPIN men 1 G3\nKEY 2\nAGREE\nPIN men 2")
+    scenarios.close("a")
+    connect("a")
+    expect send("a", duet + "ARRANGE\n") == fresh
+  })
+}
+
+test "no part of a line that's too long is carried out" with scenarios {
+  with_server(() => {
+    connect("a")
+    _ = send("a", duet + "ARRANGE\n")
+    before = send("a", "PIN men 1 G3\n")
+    for line in [
+      "DROP men".pad_end(16_385),
+      " ".repeat(16_385) + "DROP men",
+      "DROP men".pad_start(100_000),
+    ] {
+      expect send("a", "{line}\n") == "ERR that line is too long\n"
+    }
+
+    expect send("a", "ARRANGE".pad_end(16_384) + "\n") == before
   })
 }
 

@@ -118,6 +118,26 @@ fn run_out_of_memory(edit director: listener.Connection) {
   check(edit director, "ARRANGE", "OK arranged")
 }
 
+// Adds wide voices until there are too many choices, which mustn't disturb what was arranged.
+fn run_out_while_revising(edit director: listener.Connection) {
+  for part in 0..2 { check(edit director, "VOICE v{part} C0 B8", "OK") }
+  check(edit director, "MELODY B8:G7", "OK")
+  check(edit director, "ARRANGE", "OK arranged")
+  var kept = ask(edit director, "PIN v1 1 F8")
+  for part in 2..8 {
+    reply = ask(edit director, "VOICE v{part} C0 B8")
+    if reply.status.starts_with(too_many) {
+      if ask(edit director, "ARRANGE") != kept { panic("a refused line changed the piece") }
+      return
+    }
+
+    if reply.status != "OK arranged" { panic("v{part} got: {reply.status}") }
+    kept = reply
+  }
+
+  panic("no limit was reached")
+}
+
 fn run_out_of_time(edit director: listener.Connection) {
   draft_largest(edit director, ["C4 G5", "G3 C5", "C3 G4", "F2 C4"])
   check(edit director, "ARRANGE", too_many)
@@ -130,6 +150,7 @@ fn main() {
     _ = tasks.map_index(100, index => with_director(port, director => match index {
       0 => arrange_largest(edit director)
       1 => run_out_of_memory(edit director)
+      2 => run_out_while_revising(edit director)
       else => revise_hymn(edit director)
     }))
   })
