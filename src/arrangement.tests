@@ -113,3 +113,40 @@ test "the model's cases include plenty of possible pieces, and of impossible one
     List.filled_by(1000, seed => compare_with_model(random_case(u64(seed)))).count(each => each)
   expect 250 < possible < 750
 }
+
+// The lowest cost of any arrangement of the whole piece, worked out a chord at a time.
+fn Case.lowest_cost(self, piece: Piece) -> Int? {
+  var costs = Map<Voicing, Int>()
+  costs[Voicing()] = 0
+  for at in 0..@beats.size {
+    var next = Map<Voicing, Int>()
+    for before, so_far in costs {
+      for row in @rows_after(at, before) {
+        motion = if at == 0 { 0 } else { taste.motion_cost(before, row) }
+        total = so_far + motion + taste.sound_cost(piece, at, row)
+        next[row] = min(total, next.get(row) else total)
+      }
+    }
+
+    costs = next
+  }
+
+  costs.values().min()
+}
+
+test "a piece that's too long to try every arrangement is still the cheapest" (seed: u64) {
+  set_time_limit(120s)
+  var rng = random.new(seed)
+  singers =
+    List.filled_by(4, part => Singer { low: 60 - 6 * part, high: 73 - 6 * part, max_leap: none })
+  beats = List.filled_by(13 + rng.below(20), _ => {
+    (chord_name, tones) = chords[rng.below(chords.size)]
+    Beat { tune: 65 + rng.below(8), chord_name, tones, pins: Map() }
+  })
+
+  case = Case { singers, beats, forbidden: ["fifths", "octaves"], shift: 0 }
+  piece = samples.piece(case.script())
+  rows = printed_rows(Arrangement(piece))
+  expect rows.size == beats.size
+  expect cost(piece, rows) == case.lowest_cost(piece)
+}
