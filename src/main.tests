@@ -313,6 +313,20 @@ test "no part of a line that's too long is carried out" with scenarios {
   })
 }
 
+test "a line that can't be read changes nothing, at any stage" with scenarios {
+  (opening, next) =
+    each(("", "ARRANGE"), ("ARRANGE\nPIN men 1 G3\n", "FINISH"), ("ARRANGE\nKEY 2\n", "AGREE"))
+  with_server(() => {
+    for connection in ["careful", "careless"] {
+      connect(connection)
+      _ = send(connection, duet + opening)
+    }
+
+    expect send("careless", "x".repeat(20_000) + "\n\u{1b}[A\n\n").count("ERR ") == 2
+    expect send("careless", "{next}\n") == send("careful", "{next}\n")
+  })
+}
+
 test "a director may think for up to an hour" with scenarios {
   with_server(() => {
     connect("a")
