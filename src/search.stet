@@ -67,6 +67,7 @@ fn extend(piece: Piece, at: Size, paths: [Frozen<Path>]) -> List<Frozen<Path>> {
   var longer = List<Frozen<Path>>()
   voicings = rules.voicings(piece, at)
   for done, voicing in voicings {
+    // Every path that's kept is singable, and every voicing that can be reached gets one.
     invariant are_singable(piece, at + 1, longer)
     invariant every seen in voicings[..done] {
       if at == 0 or can_approach(piece, paths, seen) { reaches(longer, seen) }
