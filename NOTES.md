@@ -28,7 +28,9 @@
 - A pin that can't be sung, even one outside its chord, is kept and makes the piece impossible.
 - `VOICE` for a name that's known keeps its place and its pins, and replaces its range and leap. A
   `LEAP` on the top voice applies to the melody.
-- `DROP` removes a voice's pins. After `ARRANGE`, the voice with the melody can't be dropped.
+- Forbidden parallels stay until the next `FORBID`. `CLEAR` empties only the melody.
+- `DROP` removes that voice's pins, and no others. After `ARRANGE`, the voice with the melody can't
+  be dropped.
 - While a key is being tried, only `AGREE`, `ARRANGE`, `KEY`, `HELP` and `QUIT` are accepted. A key
   can be agreed even if the piece is impossible in it.
 - A new key is spelled to stay near the natural notes, with flats on a tie. A shift by whole octaves

@@ -101,22 +101,50 @@ A command that needs more than 64 MB, or 30 seconds of processor time, is refuse
 allows longer.
 
 ## What's proved
-These hold for the notes that are chosen. src/promises.stet states the first three.
+The notes that are chosen, in the terms of src/promises.stet:
 - The top voice has the melody, every added note belongs to its chord, and every pinned note is sung.
   Nobody goes outside their range or their leap.
 - No parts cross, and no two move in a forbidden parallel.
 - A piece is found impossible only if no arrangement keeps those rules, and the chord that's found is
   the first that none can reach. Only a whole arrangement can be finished.
-- After `ARRANGE`, the melody and its chords never change. Only `AGREE` changes the key, and only to
-  the one that was tried.
+
+What each command does once it has been read, in the terms of src/edits.stet:
+- `MELODY` adds just its phrase, `CLEAR` empties the melody, and no other command changes its notes
+  or chords. Both are refused after `ARRANGE`, and from then on the same voice has the melody.
+- Only `AGREE` changes the key, and only to the one that was tried. Nothing else about the piece
+  differs in that key.
+- A pin stays until you pin or unpin that voice at that chord, or drop that voice.
+- The forbidden parallels are those of the last `FORBID`. A voice's range and leap are those of its
+  last `VOICE`, and the voices keep their order.
+- A command that finishes its work is refused only if it isn't valid at that stage, and is always
+  refused then.
+- A line that's refused changes nothing, whether it couldn't be understood, wasn't valid or ran into
+  a limit on time or memory. A line that's too long is only tested.
+
+What's printed:
+- `FINISH` gives each section a line with all of its notes, in order.
+- The verdict under a table is `OK arranged` if the whole piece was, and otherwise `IMPOSSIBLE` with
+  the number of the first unreachable chord.
+
+The proofs start from a command that has been read, and end at a reply's text. They take as given
+which notes a chord has, which interval two notes make, and how one note is spelled. They don't show
+that a command finishes, or that it never panics. One that panics gets `ERR`.
+
+## What's checked as it runs
+- A note is only printed under a name that matches its pitch.
+- Each command's time and memory are limited.
 
 ## What's only tested
-- Which notes a chord has, and which interval two notes make. The proofs take both as given.
-- Reading commands, recording the ranges and parallels that they give, and keeping pins from one
-  revision to the next.
-- Spelling and printing the notes, and the words that name an unreachable chord and say why.
+- Which notes each chord has, the interval between every two pitches, and that a spelled note reads
+  back as its pitch.
+- Reading commands, and that a connection keeps an accepted command's result and sends its reply.
+- The table, the chords' names, and the words that say why a chord is unreachable.
 - That the arrangement is the best by the costs in src/taste.stet, which favor small steps, whole
-  chords and a firm bass. The printed parts of small pieces are compared with a model that tries
-  every arrangement.
-- That a refused line changes nothing, that directors don't affect each other's pieces, and the
-  limits on time and memory.
+  chords and a firm bass. Small pieces are compared with every arrangement, and pieces of up to 32
+  chords with a plain search.
+- That directors don't affect each other's pieces, and that the limits on time and memory work.
+
+src/director.tests is a model of the dialogue that calls none of the server's code. After each of a
+run of random commands, it reads the table and the parts back, and checks them against all that was
+asked for. Three such directors also talk to a simulated server at once. test/run.stet gives the built
+server the largest piece, and reads all of its parts.
