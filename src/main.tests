@@ -337,6 +337,15 @@ test "a director may think for up to an hour" with scenarios {
   })
 }
 
+test "a director may stop to think in the middle of a line" with scenarios {
+  with_server(() => {
+    connect("a")
+    _ = send("a", duet + "ARRANGE\nPIN men 2 ")
+    wait(2m)
+    expect send("a", "Bb3\n").ends_with("men    C4  Bb3*  Eb3\nOK arranged\n")
+  })
+}
+
 test "a shutdown doesn't wait for an idle director" with scenarios {
   with_server(() => {
     connect("a")
