@@ -346,6 +346,46 @@ test "a director may stop to think in the middle of a line" with scenarios {
   })
 }
 
+// Sends a dialogue's last lines, and returns all that the server has still to say.
+fn hear_out(connection: Str, text: Str) -> Text {
+  write_bytes_until(connection, text, 10s, got => got.is_closed()).bytes().utf8_lossy()
+}
+
+test "a pause of under an hour changes nothing, wherever in the dialogue it comes" (seed: u64)
+    with scenarios {
+  set_time_limit(120s)
+  var rng = random.new(seed)
+  dialogue = "{duet}ARRANGE\nPIN men 1 G3\n{"x".repeat(20_000)}\nKEY 2\nAGREE\nFINISH\n"
+
+  // It's cut among the first commands, in the line that's too long, or among the last commands.
+  cut = [0, 17_000, dialogue.size - 100][rng.below(3)] + rng.below(100)
+  pause = Duration.from_seconds(rng.below(59 * 60))
+  with_server(() => {
+    start = send("slow", dialogue[..cut])
+    wait(pause)
+    expect start + hear_out("slow", dialogue[cut..]) == hear_out("quick", dialogue)
+  })
+}
+
+test "a pause of under an hour in reading the replies loses none of them" with scenarios {
+  pause = each(2m, 59m)
+  requests = "{duet}ARRANGE\n{"HELP\n".repeat(200)}"  // The replies are more than a socket holds.
+  with_server(() => {
+    start = write_bytes("slow", requests, 0s).bytes().utf8_lossy()
+    wait(pause)
+    expect start + hear_out("slow", "FINISH\n") == hear_out("quick", "{requests}FINISH\n")
+  })
+}
+
+test "a director who stops for over an hour is let go, even in the middle of a line"
+    with scenarios {
+  with_server(() => {
+    _ = send("a", duet + "ARRA")
+    wait(61m)
+    expect send("a", "") == "BYE you were silent for too long\n"
+  })
+}
+
 test "a shutdown doesn't wait for an idle director" with scenarios {
   with_server(() => {
     connect("a")
