@@ -11,9 +11,13 @@ import ./session { Session }
 const max_line_size = 16 << 10
 const search_memory = 64 << 20
 
+// A director may stop at any point to try a passage with the choir, and hanging up loses the piece.
+const max_pause = 1h
+
 pub const options: listener.Options = listener.Options {
-  idle_timeout: 1h,  // A director may try a passage with the choir before the next line.
-  read_timeout: 60s,
+  idle_timeout: max_pause,
+  read_timeout: max_pause,
+  write_timeout: max_pause,
   shutdown_timeout: 4s,
   files_per_connection: 0,
   memory_per_connection: 2 << 20,  // the longest piece, in two keys, with every note pinned
