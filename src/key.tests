@@ -1,3 +1,4 @@
+import random
 import ./samples
 import ./score
 
@@ -30,4 +31,39 @@ fn first_chord_after(melody: Str, shift: Int) -> Text {
 
 test "a tune in C goes up to D flat, and not to C sharp" {
   expect first_chord_after("C4:C C4 G4 G4 A4:F A4 G4:C F4:F F4 E4:C E4 D4:G D4 C4:C", 1) == "Db"
+}
+
+const major_keys: List<Text> = [
+  "Gb", "Db", "Ab", "Eb", "Bb", "F", "C", "G", "D", "A", "E", "B", "F#",
+]
+
+// A major key's chords, each with its root as a count of fifths above the tonic.
+const diatonic_chords: List<(Int, Text)> = [
+  (0, ""),
+  (-1, ""),
+  (1, ""),
+  (1, "7"),
+  (2, "m"),
+  (3, "m"),
+  (4, "m"),
+  (5, "dim"),
+]
+
+// A tune that starts on its tonic chord, and stays in its key.
+fn major_tune(edit rng: random.Rng) -> Text {
+  tonic = rng.below(15) - 7
+  List
+    .filled_by(1 + rng.below(16), at => {
+      (root, suffix) = diatonic_chords[if at == 0 { 0 } else { rng.below(diatonic_chords.size) }]
+      "{note.name_text(tonic - 1 + rng.below(7))}4:{note.name_text(tonic + root)}{suffix}"
+    })
+    .join(" ")
+}
+
+test "no shift puts a major tune in a key with more than six sharps or flats" (seed: u64) {
+  var rng = random.new(seed)
+  tune = major_tune(edit rng)
+  for shift in -23..=23 {
+    if shift % 12 != 0 { expect major_keys.has(first_chord_after(tune, shift)) }
+  }
 }
