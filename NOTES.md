@@ -33,7 +33,7 @@
   be dropped.
 - While a key is being tried, only `AGREE`, `ARRANGE`, `KEY`, `HELP` and `QUIT` are accepted. A key
   can be agreed even if the piece is impossible in it.
-- A new key is spelled to stay near the natural notes, with flats on a tie. A shift by whole octaves
-  keeps the director's spelling.
+- A new key is spelled to give the melody and its chords' notes the fewest sharps and flats, with
+  flats on a tie. A shift by whole octaves keeps the director's spelling.
 - Commands and voices' names ignore case, but notes and chords don't. Blank lines get no reply.
 - A line that isn't a command is refused without closing the connection, so a slip doesn't lose the piece.

@@ -53,6 +53,8 @@ pub fn Chord.name(self, role: Role) -> Int? {
   }
 }
 
+pub fn Chord.names(self) -> List<Int> { Role.all.filter_map(role => @name(role)) }
+
 // Returns none if the pitch doesn't belong to the chord.
 pub fn Chord.role(self, pitch: Int) -> Role? {
   Role.all.first_where(role => {

@@ -63,7 +63,7 @@ test "a slash adds nothing else, and takes nothing away" {
 
 test "a chord's notes are spelled from its root" {
   (text, names) = each(("Db7", "Db F Ab Cb"), ("F#", "F# A# C#"), ("Bdim7", "B D F Ab"))
-  expect Role.all.filter_map(role => read(text).name(role)).map(note.name_text).join(" ") == names
+  expect read(text).names().map(note.name_text).join(" ") == names
 }
 
 test "anything else isn't a chord" {

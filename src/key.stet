@@ -7,16 +7,13 @@ pub type Shift = Int where -24 <= it <= 24
 // `fifths` is what to add to each note's name. It's all that tells F# major from Gb major.
 pub data Key { shift: Shift, fifths: Int }
 
-// The name D is in the middle of those that have no sharp or flat.
-const plainest_name = 2
-
-// Chooses the spelling that keeps these names closest to the natural notes. A piece that's only
-// moved by octaves keeps the director's spelling.
+// Chooses the spelling that gives these names the fewest sharps and flats, and prefers flats on a
+// tie. A piece that's only moved by octaves keeps the director's spelling.
 pub fn choose(shift: Shift, names: [Int]) -> Key {
   if shift % 12 == 0 { return Key { shift, fifths: 0 } }
   nearest = note.usual_name(shift)
   fifths = [nearest - 12, nearest, nearest + 12].min_by(
-    change => names.sum(name => (name + change - plainest_name).abs())
+    change => names.sum(name => note.sharps(name + change).abs())
   ) else panic("there are three to choose from")
   Key { shift, fifths }
 }

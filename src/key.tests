@@ -67,3 +67,8 @@ test "no shift puts a major tune in a key with more than six sharps or flats" (s
     if shift % 12 != 0 { expect major_keys.has(first_chord_after(tune, shift)) }
   }
 }
+
+// The melody alone has as many flats in G flat minor, but the lower parts would get B double flat.
+test "the chords' own notes count toward the spelling" {
+  expect first_chord_after("E4:Em B4", 2) == "F#m"
+}

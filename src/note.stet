@@ -19,7 +19,7 @@ pub fn pitch_class(name: Int) -> Int { (name.floor_mod(12) * 7) % 12 }
 pub fn usual_name(pitch: Int) -> Int { (pitch.floor_mod(12) * 7 + 3) % 12 - 3 }
 
 // This is negative for flats.
-fn sharps(name: Int) -> Int { (name + 1).floor_div(7) }
+pub fn sharps(name: Int) -> Int { (name + 1).floor_div(7) }
 
 // Reads a name such as "Bb" from the start of the text, and returns it with the rest.
 pub fn split_name(text: Str) -> (Name, Str)? {

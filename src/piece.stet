@@ -70,7 +70,7 @@ pub fn Piece.forbid(edit self, intervals: [Interval]) {
 }
 
 pub fn Piece.change_key(edit self, shift: Shift) {
-  names: List<Int> = @melody.flat_map(step => [Int(step.note.name), Int(step.chord.root)])
+  names = @melody.flat_map(step => step.chord.names() + [Int(step.note.name)])
   @key = key.choose(shift, names)
 }
 
