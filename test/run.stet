@@ -61,10 +61,11 @@ fn with_server<E>(search_time: Str, scenario: fn(net.Port) fails E) {
 }
 
 const phrase = " G4:G F#4:D E4:Em D4:Bm G4:Em A4:D7 B4:G C5:C B4:G A4:D7"
+const ordinary_ranges: List<Text> = ["C4 G5", "G3 C5", "C3 G4", "F2 C4"]
 const too_many = "ERR there are too many choices"
 
 // Declares the most voices and the longest melody that are allowed.
-fn draft_largest(edit director: listener.Connection, ranges: [Str]) {
+fn draft_largest(edit director: listener.Connection, ranges: [Text]) {
   for section, range in ranges {
     for half in 0..2 {
       check(edit director, "VOICE v{2 * section + half} {range}", "OK")
@@ -95,6 +96,18 @@ fn notes_in(rows: [Text], label: Str) -> List<Text> {
   rows
     .filter_map(row => row.strip_prefix("  {label} "))
     .flat_map(rest => rest.words().map(word => Text(word)))
+}
+
+fn arrange_hymn_with_leaps(edit director: listener.Connection) {
+  check(edit director, "VOICE v0 C4 G5", "OK")
+  for part in 1..8 {
+    check(edit director, "VOICE v{part} {ordinary_ranges[part / 2]} LEAP 4", "OK")
+  }
+
+  line = " D5:G D5:D7 E5:Cmaj7 E5:Am7 D5:G7 C5:Am7 B4:Em7 C5:D7 D5:Bm7 B4:G"
+  check(edit director, "FORBID fifths octaves", "OK")
+  check(edit director, "MELODY{line.repeat(6)}", "OK 60 notes")
+  check(edit director, "ARRANGE", "OK arranged")
 }
 
 fn revise_hymn(edit director: listener.Connection) {
@@ -139,7 +152,7 @@ fn run_out_while_revising(edit director: listener.Connection) {
 }
 
 fn run_out_of_time(edit director: listener.Connection) {
-  draft_largest(edit director, ["C4 G5", "G3 C5", "C3 G4", "F2 C4"])
+  draft_largest(edit director, ordinary_ranges)
   check(edit director, "ARRANGE", too_many)
   for part in [1, 3, 5, 7] { check(edit director, "DROP v{part}", "OK v0") }
   check(edit director, "ARRANGE", "OK arranged")
@@ -155,5 +168,9 @@ fn main() {
     }))
   })
 
+  with_server(
+    "20s",
+    port => with_director(port, director => arrange_hymn_with_leaps(edit director)),
+  )
   with_server("500ms", port => with_director(port, director => run_out_of_time(edit director)))
 }
