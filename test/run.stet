@@ -2,6 +2,7 @@
 // The program's path is in PROGRAM, and a free port is in PORT.
 import exec
 import net
+import random
 import settings
 import tasks
 import unix
@@ -110,6 +111,30 @@ fn arrange_hymn_with_leaps(edit director: listener.Connection) {
   check(edit director, "ARRANGE", "OK arranged")
 }
 
+// Chords in G, each with a melody note that's high enough to leave the other parts many voicings.
+const high_steps: List<Text> = [
+  "D5:G", "B4:G", "D5:G7", "C5:C", "E5:C", "E5:Cmaj7", "D5:D", "C5:D7", "D5:D7", "B4:Em7", "C5:Am7",
+]
+
+// None, a high one, the lowest, or all of the lower parts.
+const uncertain_parts: List<List<Int>> = [[], [2], [7], [1, 2, 3, 4, 5, 6, 7]]
+const forbidden_sets: List<Text> = ["none", "fifths octaves"]
+
+// Draws a hymn for eight voices. The cases go through each mix of leaps and parallels.
+fn arrange_drawn_hymn(edit director: listener.Connection, case: Size) {
+  var rng = random.new(u64(case))
+  uncertain = uncertain_parts[case / forbidden_sets.size]
+  for part in 0..8 {
+    leap = if uncertain.has(part) { " LEAP {3 + rng.below(3)}" } else { "" }
+    check(edit director, "VOICE v{part} {ordinary_ranges[part / 2]}{leap}", "OK")
+  }
+
+  melody = List.filled_by(60, _ => copy high_steps[rng.below(high_steps.size)])
+  check(edit director, "FORBID {forbidden_sets[case % forbidden_sets.size]}", "OK")
+  check(edit director, "MELODY {melody.join(" ")}", "OK 60 notes")
+  check(edit director, "ARRANGE", "OK arranged")
+}
+
 fn revise_hymn(edit director: listener.Connection) {
   check(edit director, "VOICE soprano C4 G5", "OK")
   check(edit director, "VOICE alto G3 C5", "OK")
@@ -168,9 +193,14 @@ fn main() {
     }))
   })
 
-  with_server(
-    "20s",
-    port => with_director(port, director => arrange_hymn_with_leaps(edit director)),
-  )
+  with_server("20s", port => {
+    cases = uncertain_parts.size * forbidden_sets.size
+    _ = tasks.map_index(
+      cases,
+      case => with_director(port, director => arrange_drawn_hymn(edit director, case)),
+    )
+    with_director(port, director => arrange_hymn_with_leaps(edit director))
+  })
+
   with_server("500ms", port => with_director(port, director => run_out_of_time(edit director)))
 }
