@@ -150,3 +150,35 @@ test "a piece that's too long to try every arrangement is still the cheapest" (s
   expect rows.size == beats.size
   expect cost(piece, rows) == case.lowest_cost(piece)
 }
+
+// Eight voices that overlap, of which some can't leap far.
+fn divided_case(seed: u64) -> Case {
+  var rng = random.new(seed)
+  singers = List.filled_by(8, part => {
+    max_leap: Int? = if part > 0 and rng.below(3) == 0 { 2 + rng.below(4) } else { none }
+    Singer { low: 65 - 3 * part, high: 72 - 3 * part, max_leap }
+  })
+
+  beats = List.filled_by(4, _ => {
+    (chord_name, tones) = chords[rng.below(chords.size)]
+    Beat { tune: 67 + rng.below(6), chord_name, tones, pins: Map() }
+  })
+
+  forbidden = List.filled_by(rng.below(3), _ => copy interval_names[rng.below(12)])
+  Case { singers, beats, forbidden, shift: 0 }
+}
+
+test "a divided choir's parts are the cheapest too, and reach as far" (seed: u64) {
+  set_time_limit(120s)
+  case = divided_case(seed)
+  piece = samples.piece(case.script())
+  rows = printed_rows(Arrangement(piece))
+  expect rows.size == case.reach()
+  if rows.size == case.beats.size { expect cost(piece, rows) == case.lowest_cost(piece) }
+}
+
+test "those divided choirs can usually sing their pieces" {
+  set_time_limit(120s)
+  cases = List.filled_by(20, seed => divided_case(u64(seed)))
+  expect cases.count(case => case.reach() == case.beats.size) >= 10
+}
