@@ -96,9 +96,10 @@ Notes are written like `F#3` or `Bb2`, and middle C is `C4`. A chord is a root, 
 `m dim aug sus2 sus4 6 m6 7 maj7 m7 m7b5 dim7 7sus4 add9`, and perhaps a bass, as in `G7/B`.
 
 A piece can have 8 voices and 1,000 notes, and move two octaves either way. A line can have 16 KB.
-A four-part hymn takes milliseconds, and the largest piece, in ordinary ranges, about 15 seconds.
-A command that needs more than 64 MB, or 30 seconds of processor time, is refused. `--search-time 2m`
-allows longer.
+Four parts take milliseconds. Eight, in ordinary ranges, take 1 to 6 seconds for a hymn of 60 notes,
+and longest with a high melody, seventh chords and forbidden parallels. A command that needs more
+than 64 MB, or 30 seconds of processor time, is refused, as a few hundred such notes would be.
+`--search-time 2m` allows longer.
 
 ## What's proved
 The notes that are chosen, in the terms of src/promises.stet:

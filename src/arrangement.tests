@@ -72,11 +72,15 @@ fn Case.longest_arrangements(self) -> List<List<Voicing>> {
   found
 }
 
+fn motion_cost(before: Voicing, after: Voicing) -> Int {
+  List.filled_by(after.size, part => taste.step_cost(part, before[part], after[part])).sum()
+}
+
 fn cost(piece: Piece, rows: [Voicing]) -> Int {
   var total = 0
   for at, row in rows {
     total += taste.sound_cost(piece, at, row)
-    if at > 0 { total += taste.motion_cost(rows[at - 1], row) }
+    if at > 0 { total += motion_cost(rows[at - 1], row) }
   }
 
   total
@@ -122,7 +126,7 @@ fn Case.lowest_cost(self, piece: Piece) -> Int? {
     var next = Map<Voicing, Int>()
     for before, so_far in costs {
       for row in @rows_after(at, before) {
-        motion = if at == 0 { 0 } else { taste.motion_cost(before, row) }
+        motion = if at == 0 { 0 } else { motion_cost(before, row) }
         total = so_far + motion + taste.sound_cost(piece, at, row)
         next[row] = min(total, next.get(row) else total)
       }

@@ -2,9 +2,7 @@
 import ./interval
 import ./note { Pitch }
 import ./piece { Piece }
-import ./promises {
-  avoids_parallels, is_fit_move, is_fit_note, is_fit_top, is_fit_voicing, is_forbidden, keeps_leaps,
-}
+import ./promises { is_fit_note, is_fit_top, is_fit_voicing, is_forbidden }
 
 // The notes that are sung together at one step, with one for each part, from the top.
 pub type Voicing = List<Pitch>
@@ -82,41 +80,41 @@ fn add_part_below(uppers: [Voicing], pitches: [Pitch]) -> List<Voicing> {
   found
 }
 
-// Whether the choir may go from one voicing straight to another.
-pub fn may_follow(piece: Piece, before: [Pitch], after: [Pitch]) -> Bool {
-  proved require before.size == piece.voices.size and after.size == before.size
-  claim result == is_fit_move(piece, before, after)
-
-  not has_wide_leap(piece, before, after) and not has_parallel(piece, before, after)
-}
-
-fn has_wide_leap(piece: Piece, before: [Pitch], after: [Pitch]) -> Bool {
-  proved require before.size == piece.voices.size and after.size == before.size
-  claim result == not keeps_leaps(piece, before, after)
-
-  for part, voice in piece.voices {
-    if voice.max_leap is some(limit) and (after[part] - before[part]).abs() > limit { return true }
-  }
-
-  false
-}
-
-// Two parts are parallel if they move in the same direction, and keep the same interval.
-fn has_parallel(piece: Piece, before: [Pitch], after: [Pitch]) -> Bool {
-  proved require before.size == after.size
-  claim result == not avoids_parallels(piece, before, after)
-
-  for lower in 0..after.size {
-    direction = (after[lower] - before[lower]).sign()
-    if direction == 0 { continue }
-    for upper in 0..lower {
-      if (after[upper] - before[upper]).sign() != direction { continue }
-      kept = interval.between(before[upper], before[lower])
-      if kept == interval.between(after[upper], after[lower]) and piece.forbidden.has(kept) {
-        return true
+// Whether these parts could go from one voicing to the other, if nobody else were singing.
+pub spec fn is_fit_move_for(piece: Piece, before: [Pitch], after: [Pitch], parts: [Size]) -> Bool {
+  before.size == piece.voices.size
+    and after.size == before.size
+    and (every part in parts { part < after.size })
+    and (every part in parts {
+      if piece.voices[part].max_leap is some(limit) {
+        -limit <= after[part] - before[part] <= limit
       }
+    })
+    and every a in parts {
+      every b in parts {
+        a == b or not is_forbidden(piece, before[a], after[a], before[b], after[b])
+      }
+    }
+}
+
+// Whether one more part may go from one voicing to the other, along with others that already do.
+pub fn may_join(piece: Piece, before: [Pitch], after: [Pitch], others: [Size], part: Size) -> Bool {
+  proved require is_fit_move_for(piece, before, after, others)
+  proved require part < after.size and not others.has(part)
+  claim result == is_fit_move_for(piece, before, after, others + [part])
+
+  move = after[part] - before[part]
+  if piece.voices[part].max_leap is some(limit) and move.abs() > limit { return false }
+  if move == 0 or piece.forbidden.is_empty() { return true }
+
+  // Two parts are parallel if they move in the same direction, and keep the same interval.
+  for other in others {
+    if (after[other] - before[other]).sign() != move.sign() { continue }
+    kept = interval.between(before[other], before[part])
+    if kept == interval.between(after[other], after[part]) and piece.forbidden.has(kept) {
+      return false
     }
   }
 
-  false
+  true
 }

@@ -1,12 +1,13 @@
 // Finds the best arrangement, by keeping the cheapest way to reach each voicing of each step.
+import ./approach { Starts }
 import ./piece { Piece }
 import ./promises { is_fit_move, is_fit_voicing, is_longest, is_singable }
 import ./rules { Voicing }
 import ./taste
 
 // A way to sing the first few steps. Paths share their beginnings, and those that lead nowhere
-// are freed, so a long melody takes little more memory than a short one.
-type Path { last: Voicing, earlier: Frozen<Path>?, cost: Int }
+// are freed, so a long melody usually takes little more memory than a short one.
+pub type Path { pub readonly last: Voicing, earlier: Frozen<Path>?, pub readonly cost: Int }
 
 spec fn Path.sung(self) -> [Voicing] {
   claim result.size >= 1 and result[result.size - 1] == @last
@@ -65,6 +66,7 @@ fn extend(piece: Piece, at: Size, paths: [Frozen<Path>]) -> List<Frozen<Path>> {
   claim miss_nothing(piece, at + 1, result)
 
   var longer = List<Frozen<Path>>()
+  starts = Starts(piece, paths)
   voicings = rules.voicings(piece, at)
   for done, voicing in voicings {
     // Every path that's kept is singable, and every voicing that can be reached gets one.
@@ -76,34 +78,17 @@ fn extend(piece: Piece, at: Size, paths: [Frozen<Path>]) -> List<Frozen<Path>> {
     sound = taste.sound_cost(piece, at, voicing)
     if at == 0 {
       longer.push(Frozen.of(Path { last: voicing, earlier: none, cost: sound }))
-    } else if best_approach(piece, paths, voicing) is some((index, cost)) {
-      longer.push(Frozen.of(Path { last: voicing, earlier: paths[index], cost: cost + sound }))
+    } else if starts.best_approach(piece, voicing) is some(best) {
+      longer.push(Frozen.of(Path {
+        last: voicing,
+        earlier: paths[best.index],
+        cost: best.cost + sound,
+      }))
     }
   }
 
   longer.sort_by_int(path => path.cost)
   longer
-}
-
-// Returns the index of the best path from which to move to this voicing, and the cost of getting
-// there. The paths have to be in order of cost.
-fn best_approach(piece: Piece, paths: [Frozen<Path>], voicing: Voicing) -> (Size, Int)? {
-  proved require voicing.size == piece.voices.size
-  proved require every path in paths { path.last.size == voicing.size }
-  claim (result is not none) == can_approach(piece, paths, voicing)
-  claim if result is some((index, _)) {
-    index < paths.size and is_fit_move(piece, paths[index].last, voicing)
-  }
-
-  var best: (Size, Int)? = none
-  for index, path in paths {
-    if best is some((_, lowest)) and path.cost >= lowest { break }
-    cost = path.cost + taste.motion_cost(path.last, voicing)
-    if best is some((_, lowest)) and cost >= lowest { continue }
-    if rules.may_follow(piece, path.last, voicing) { best = (index, cost) }
-  }
-
-  best
 }
 
 fn Path.voicings(self) -> List<Voicing> {

@@ -33,17 +33,13 @@ table inversion_cost(role: Role?) -> Int {
 const wrong_bass_cost = 40
 const unison_cost = 5
 
-// The cost of the lower parts' moves from one step to the next.
-pub fn motion_cost(before: [Pitch], after: [Pitch]) -> Int {
-  var total = 0
-  for part in 1..after.size {
-    distance = (after[part] - before[part]).abs()
+// The cost of one part's move, which is never negative. The melody's isn't ours to choose.
+pub fn step_cost(part: Size, before: Pitch, after: Pitch) -> Int {
+  if part == 0 { return 0 }
+  distance = (after - before).abs()
 
-    // Each semitone beyond a step costs more, and more again beyond a fifth.
-    total += distance + max(distance - 2, 0) + 2 * max(distance - 7, 0)
-  }
-
-  total
+  // Each semitone beyond a step costs more, and more again beyond a fifth.
+  distance + max(distance - 2, 0) + 2 * max(distance - 7, 0)
 }
 
 // The cost of how one step sounds by itself.

@@ -4,9 +4,7 @@ test "in every lower part, up or down, a smaller step costs less" {
   before: Voicing = [84, 72, 60, 48]
   (part, direction) = (each(1..4), each(-1, 1))
   costs = List.filled_by(25, distance => {
-    var after = copy before
-    after[part] = Pitch(before[part] + direction * distance)
-    motion_cost(before, after)
+    step_cost(part, before[part], Pitch(before[part] + direction * distance))
   })
 
   expect costs[0] == 0
