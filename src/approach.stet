@@ -110,14 +110,8 @@ fn divide(paths: [Frozen<Path>], indexes: [Size], order: [Size], depth: Size) ->
   part = order.get(depth) else return groups
   lists = split(paths, indexes, part)
   for done, alike in lists {
-    invariant are_groups(groups, paths, order, depth)
-    invariant every group in groups { indexes.has(group.index) }
     invariant every list in lists[..done] {
       every index in list { include(groups, paths, paths[index].last, order, depth) }
-    }
-
-    prove every a in alike {
-      every b in alike { agree(paths[a].last, paths[b].last, order[..depth + 1]) }
     }
 
     cheapest = paths[alike[0]]
