@@ -7,6 +7,8 @@
 - **Must the melody fit the top voice's range?** The spec only says so of added notes. Here it must,
   since every part has to be singable. A chord whose melody note doesn't fit is unreachable.
 - **Is a unison a crossing?** Here it isn't. Nor is moving past the note that a neighbor has just left.
+- **Where does a late voice go?** Here it goes below the others, so a tenor who's added after the bass
+  sings under it. REVIEWS.md has this and five more questions for the owner.
 
 ## Rules that must always hold
 1. The melody is the one I submitted, moved only by the shift of key that I agreed to.
