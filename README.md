@@ -117,35 +117,37 @@ What each command does once it has been read, in the terms of src/edits.stet:
 - A pin stays until you pin or unpin that voice at that chord, or drop that voice.
 - The forbidden parallels are those of the last `FORBID`. A voice's range and leap are those of its
   last `VOICE`, and the voices keep their order.
-- A command that finishes its work is refused only if it isn't valid at that stage, and is always
-  refused then.
+- A command that isn't valid at that stage is refused. A valid one is accepted, unless it runs out of
+  time or memory, or the server is busy or has a bug.
 - A line that's refused changes nothing, whether it couldn't be understood, wasn't valid or ran into
   a limit on time or memory. A line that's too long is only tested.
 
 What's printed:
 - `FINISH` gives each section a line with all of its notes, in order.
-- The verdict under a table is `OK arranged` if the whole piece was, and otherwise `IMPOSSIBLE` with
-  the number of the first unreachable chord.
+- An arrangement's verdict is `OK arranged` if it's whole, and otherwise `IMPOSSIBLE` with the number
+  of the first unreachable chord. That each table is followed by its own verdict is only tested.
 
-The proofs start from a command that has been read, and end at a reply's text. They take as given
-which notes a chord has, which interval two notes make, and how one note is spelled. They don't show
-that a command finishes, or that it never panics. One that panics gets `ERR`.
+The proofs start from a command that has been read, and stop before its reply is sent. They take as
+given which notes a chord has, which interval two notes make, and that each note is printed under the
+right name. They don't show that a command finishes, or that it never panics. One that panics gets `ERR`.
 
 ## What's checked as it runs
-- A note is only printed under a name that matches its pitch.
+- The name that's chosen for a note matches its pitch. The octave that's printed is only tested.
 - Each command's time and memory are limited.
 
 ## What's only tested
 - Which notes each chord has, the interval between every two pitches, and that a spelled note reads
   back as its pitch.
 - Reading commands, and that a connection keeps an accepted command's result and sends its reply.
-- The table, the chords' names, and the words that say why a chord is unreachable.
+- The table, the chords' names, a new key's sharps or flats, and the words that say why a chord is
+  unreachable.
 - That the arrangement is the best by the costs in src/taste.stet, which favor small steps, whole
   chords and a firm bass. Small pieces are compared with every arrangement, and pieces of up to 32
   chords with a plain search.
-- That directors don't affect each other's pieces, and that the limits on time and memory work.
+- That directors don't affect each other's pieces, that a pause of under an hour loses nothing, and
+  that the limits on time and memory work.
 
 src/director.tests is a model of the dialogue that calls none of the server's code. After each of a
 run of random commands, it reads the table and the parts back, and checks them against all that was
 asked for. Three such directors also talk to a simulated server at once. test/run.stet gives the built
-server the largest piece, and reads all of its parts.
+server the largest piece, and reads all of its parts. It also times hymns for eight voices.
