@@ -1,14 +1,7 @@
 # Notes
 
 ## Open questions
-- **What is an "agreed" shift of key?** Here the director proposes one, sees what it would give, and
-  then agrees to it. The server never changes the key by itself.
-- **Do pins move with the key?** Here they do, so that a pinned third stays a third. Ranges don't.
-- **Must the melody fit the top voice's range?** The spec only says so of added notes. Here it must,
-  since every part has to be singable. A chord whose melody note doesn't fit is unreachable.
-- **Is a unison a crossing?** Here it isn't. Nor is moving past the note that a neighbor has just left.
-- **Where does a late voice go?** Here it goes below the others, so a tenor who's added after the bass
-  sings under it. REVIEWS.md has this and five more questions for the owner.
+None.
 
 ## Rules that must always hold
 1. The melody is the one I submitted, moved only by the shift of key that I agreed to.
@@ -20,6 +13,11 @@
 7. A line that's refused changes nothing, and no other director can change my piece.
 
 ## Other rules
+- The director tries a key, sees what it would give, and then agrees to it. The server never changes
+  the key by itself. Pins move with the key, so that a pinned third stays a third. Ranges don't.
+- The melody has to fit the top voice's range. A chord whose melody note doesn't fit is unreachable.
+- A unison isn't a crossing. Nor is moving past the note that a neighbor has just left.
+- A piece never settles for less than the best parts. If they take too long to find, it's refused.
 - Two parts are parallel if both move the same way and keep the same kind of interval, whether or not
   they're neighbors. Extra octaves are ignored, so unisons count as octaves. Major and minor count as
   one kind. Intervals go by sound, and not by spelling. Held notes and contrary motion aren't parallel.

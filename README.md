@@ -7,8 +7,8 @@ prefer, or try another key, and it prints a line for each section.
     stet build
     tmp/main --listen 127.0.0.1:7440
 
-Connect with `nc 127.0.0.1 7440`. There's no sign-in and nothing is saved: a piece lasts as long as
-its connection.
+Connect with `nc 127.0.0.1 7440`. The server is for a trusted network, and has no sign-in. Nothing is
+saved: a piece lasts as long as its connection.
 
 ## A Sunday with no tenors, and one uncertain bass
 What the director types is marked with `>`.

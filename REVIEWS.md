@@ -23,8 +23,9 @@ All three are fixed, except that a very long piece for eight voices can still be
    F4 E4:C E4 D4:G D4 C4:C` for four voices, and send `KEY +1`. NOTES.md says that a new key stays near
    the natural notes, so that's D flat, with five flats. The parts had seven sharps, with `E#` and `B#`.
 
-### For the owner to decide
-Each of these is as the documents say, or they're silent, so I haven't counted it as a bug.
+### Put to the owner
+Each of these was as the documents said, or they were silent, so I didn't count it as a bug. The
+owner has since answered them all: yes to the first, third and fourth, and no to the rest.
 - **Should a new voice go where its range fits?** A tenor who turns up after `ARRANGE` is put below the
   bass, and the reply is `OK arranged`. To mend that, you drop the bass and lose its pins.
 - **Should a wrong melody note be mendable after `ARRANGE`?** That's the first time that the melody is
