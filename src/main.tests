@@ -196,6 +196,69 @@ test "only a lower part's note can be pinned, and a dropped voice takes its pins
   })
 }
 
+const soprano_and_alto = "VOICE soprano C4 G5\nVOICE alto G3 C5\n"
+const tune = "MELODY G4:G G4 F#4:D E4:Em D4:Bm G4:Em A4:D B4:G\n"
+
+// The voices that a table has rows for, from the top.
+fn row_names(answer: Str) -> List<Text> {
+  lines = answer.lines()
+  lines[2..lines.size - 1].map(line => Text(line.words().list()[0]))
+}
+
+test "a tenor who turns up late sings above the bass, which keeps its pin" with scenarios {
+  with_server(() => {
+    _ = send("a", soprano_and_alto + "VOICE bass F2 C4\nFORBID fifths octaves\n{tune}")
+    _ = send("a", "ARRANGE\nPIN bass 1 G2\n")
+    answer = send("a", "VOICE tenor C3 G4\n")
+    expect row_names(answer) == ["soprano", "alto", "tenor", "bass"]
+    expect answer.contains("\n  bass     G2* ") and answer.ends_with("\nOK arranged\n")
+    expect send("a", "FINISH\n") == """
+        soprano: G4 G4 F#4 E4 D4 G4 A4 B4
+        alto: D4 D4 D4 B3 B3 B3 D4 D4
+        tenor: B3 B3 A3 G3 F#3 G3 F#3 G3
+        bass: G2 G2 D3 E3 B2 E3 D3 G2
+      OK finished
+
+      """
+  })
+}
+
+test "a choir that's listed from the bass up gives the soprano the melody" with scenarios {
+  with_server(() => {
+    _ = send("a", "VOICE bass F2 C4\nVOICE tenor C3 G4\nVOICE alto G3 C5\n")
+    expect send("a", "VOICE soprano C4 G5\n")
+      == "OK soprano C4-G5, alto G3-C5, tenor C3-G4, bass F2-C4\n"
+    expect send("a", tune + "ARRANGE\n").ends_with("\nOK arranged\n")
+    expect send("a", "FINISH\n").starts_with("  soprano: G4 G4 F#4 E4 D4 G4 A4 B4\n")
+  })
+}
+
+test "a new voice goes below one with the same middle, and a known one keeps its place"
+    with scenarios {
+  with_server(() => {
+    _ = send("a", soprano_and_alto)
+    expect send("a", "VOICE second A3 Bb4\n") == "OK soprano C4-G5, alto G3-C5, second A3-Bb4\n"
+    expect send("a", "VOICE mezzo G3 C#5\n")
+      == "OK soprano C4-G5, mezzo G3-C#5, alto G3-C5, second A3-Bb4\n"
+    expect send("a", "VOICE second C4 A5\n")
+      == "OK soprano C4-G5, mezzo G3-C#5, alto G3-C5, second C4-A5\n"
+
+    // The choir is now out of order, and it's the first lower voice that counts.
+    expect send("a", "VOICE third A3 E5\n")
+      == "OK soprano C4-G5, third A3-E5, mezzo G3-C#5, alto G3-C5, second C4-A5\n"
+  })
+}
+
+test "a higher voice that joins after ARRANGE doesn't take the melody" with scenarios {
+  with_server(() => {
+    _ = send("a", soprano_and_alto + tune + "ARRANGE\n")
+    answer = send("a", "VOICE treble D4 A5\n")
+    expect row_names(answer) == ["soprano", "treble", "alto"]
+    expect answer.ends_with("\nOK arranged\n")
+    expect send("a", "FINISH\n").starts_with("  soprano: G4 G4 F#4 E4 D4 G4 A4 B4\n")
+  })
+}
+
 test "a new key is only tried until it's agreed, and the chords and pins move with it"
     with scenarios {
   with_server(() => {
