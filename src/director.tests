@@ -97,9 +97,28 @@ fn Director.may_give(self, order: Order) -> Bool {
   }
 }
 
+fn middle(singer: Singer) -> F64 { F64(singer.low + singer.high) / 2.0 }
+
+// A new voice goes just above the first whose middle is lower, but never above a settled melody.
+fn Director.welcome(edit self, name: Text, singer: Singer) {
+  var choir = Map<Text, Singer>()
+  for other_name, other in @choir {
+    keeps_melody = choir.is_empty() and @stage is not :drafting
+    if not keeps_melody and middle(other) < middle(singer) { choir[name] = singer }
+    choir[other_name] = other
+  }
+
+  choir[name] = singer  // A Map keeps a key where it was first put.
+  @choir = choir
+}
+
 fn Director.remember(edit self, order: Order) {
   match order {
-    :voice(name, singer) => @choir[name] = singer
+    :voice(name, singer) => if @choir.has(name) {
+      @choir[name] = singer
+    } else {
+      @welcome(name, singer)
+    }
     :drop(name) => {
       @choir.retain((each, _) => each != name)
       @pins.retain((place, _) => place.name != name)

@@ -5,7 +5,7 @@ import ./chord { Chord }
 import ./command { Change, Command }
 import ./interval { Interval }
 import ./note { Note }
-import ./piece { Piece, Step }
+import ./piece { Piece, Step, Voice }
 
 // Whether the melody has grown by just this phrase. A note with no chord keeps the one before.
 pub spec fn is_continued(before: [Step], phrase: [(Note, Chord?)], now: [Step]) -> Bool {
@@ -58,16 +58,38 @@ pub spec fn keeps_forbidden(before: Piece, command: Command, now: Piece) -> Bool
   every interval: Interval { now.forbidden.has(interval) == intervals.has(interval) }
 }
 
-// A voice keeps its place, its range and its leap until a command names it.
-pub spec fn keeps_voices(before: Piece, command: Command, now: Piece) -> Bool {
+// Whether the middle of one voice's range is lower than the middle of the other's.
+spec fn is_lower(a: Voice, b: Voice) -> Bool {
+  a.high.pitch - b.high.pitch < b.low.pitch - a.low.pitch
+}
+
+// Whether the voice has joined just above the first lower one, or last if there's none, and the
+// others are as they were. The search for a lower one starts at part `first`.
+spec fn joins_where_it_fits(before: [Voice], voice: Voice, first: Int, now: [Voice]) -> Bool {
+  part = now.find_where(each => each.name == voice.name) else return false
+  0 <= first <= part <= before.size
+    and now == before[..part] + [voice] + before[part..]
+    and (every above in first..part { not is_lower(before[above], voice) })
+    and (part == before.size or is_lower(before[part], voice))
+}
+
+// A voice keeps its place among the others, its range and its leap until a command names it.
+pub spec fn keeps_voices(before: Piece, command: Command, now: Piece, is_draft: Bool) -> Bool {
   match command {
     :change(:voice(voice)) => match before.voices.find_where(each => each.name == voice.name) {
       some(part) => now.voices == before.voices.with_item_at(part, voice)
-      none => now.voices == before.voices + [voice]
+      none => joins_where_it_fits(before.voices, voice, if is_draft { 0 } else { 1 }, now.voices)
     }
     :change(:drop(name)) => before.voices.find_where(each => each.name == name) is some(part)
       and now.voices == before.voices.without(part)
     else => now.voices == before.voices
+  }
+}
+
+// Whether no voice has to sing under a lower one.
+pub spec fn is_in_order(voices: [Voice]) -> Bool {
+  every under in 0..voices.size {
+    every over in 0..under { not is_lower(voices[over], voices[under]) }
   }
 }
 

@@ -83,7 +83,7 @@ pub fn Session.after(self, command: Command) -> Session {
   claim if succeeds and @in_force() is some(before) and result.in_force() is some(now) {
     edits.keeps_melody(before, command, now)
       and edits.keeps_key(before, command, now)
-      and edits.keeps_voices(before, command, now)
+      and edits.keeps_voices(before, command, now, self is :drafting(_))
       and edits.keeps_forbidden(before, command, now)
       and edits.keeps_pins(before, command, now)
   }
@@ -114,6 +114,14 @@ pub fn Session.after(self, command: Command) -> Session {
   // Nor does it hand the melody to another section.
   claim if succeeds and self is :revising(before) and result.in_force() is some(now) {
     now.voices.first()?.name == before.piece.voices[0].name
+  }
+
+  // However late a voice turns up, it doesn't put a choir out of order, unless it's too high to
+  // go under a melody that's settled.
+  claim if succeeds and @in_force() is some(before) and result.in_force() is some(now) {
+    if now.voices.size > before.voices.size and edits.is_in_order(before.voices) {
+      edits.is_in_order(if self is :drafting(_) { now.voices[..] } else { now.voices[1..] })
+    }
   }
 
   // Nobody is handed a part that stops before the end.

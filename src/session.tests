@@ -83,6 +83,28 @@ test "each revision leaves the earlier pins and parallels in force" {
   expect leader.stage == :finished
 }
 
+// The ranges are close, so that their middles often tie, or are half a semitone apart.
+test "voices that come and go in any order are placed as the model says" (seed: u64) {
+  var rng = random.new(seed), current = new(), leader = Director {}
+  give(edit current, edit leader, :melody([(64, 0), (62, 2)]))
+  for _ in 0..20 {
+    name = pick(edit rng, ["a", "b", "c", "d", "e"])
+    singer = Singer { low: 57 + rng.below(4), high: 64 + rng.below(4), max_leap: none }
+    order: Order = match rng.below(10) {
+      0 => :arrange
+      1 | 2 => :drop(name)
+      3 => :pin(Place { name, at: 0 }, 60)
+      else => :voice(name, singer)
+    }
+
+    give(edit current, edit leader, order)
+
+    // A draft's order is seen by arranging a copy.
+    var shown = copy current, reader = copy leader
+    give(edit shown, edit reader, :arrange)
+  }
+}
+
 // Gives random orders, and after each one tries FINISH on a copy. Returns the director as it was
 // after each order.
 fn rehearse(seed: u64) -> List<Director> {
