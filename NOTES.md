@@ -11,6 +11,8 @@ None.
 5. A note that I pinned is the note that's sung.
 6. I'm told "impossible" only if it is, and the chord that's named is the first that can't be reached.
 7. A line that's refused changes nothing, and no other director can change my piece.
+8. A voice that joins never reorders the others or moves a pin, and after `ARRANGE` it never takes
+   the melody.
 
 ## Other rules
 - The director tries a key, sees what it would give, and then agrees to it. The server never changes

@@ -79,7 +79,7 @@ you can go on revising. The server says `BYE` if it's full or stopping, or you'r
 
 | Command | What it does |
 |-|-|
-| `VOICE name low high [LEAP semitones]` | Adds a voice below the others, or changes one. The first voice sings the melody. `LEAP` is the furthest that it can move at once. |
+| `VOICE name low high [LEAP semitones]` | Adds a voice where its range fits, or changes one. The top voice sings the melody. `LEAP` is the furthest that it can move at once. |
 | `DROP name` | Does without a voice. |
 | `FORBID interval ...` | Sets the forbidden parallels: any of `seconds thirds fourths tritones fifths sixths sevenths octaves`, or `none`, which is how you start. |
 | `MELODY note:chord ...` | Adds to the melody. A note with no chord keeps the one before. |
@@ -91,6 +91,13 @@ you can go on revising. The server says `BYE` if it's full or stopping, or you'r
 | `AGREE` | Adopts the key that was tried. |
 | `FINISH` | Prints a line for each section, and closes the connection. |
 | `HELP`, `QUIT` | Lists the commands, or leaves without the parts. |
+
+A range's middle is exactly halfway between its lowest and highest notes. A voice with a new name goes
+just above the first voice, counting from the top, whose middle is lower than its own, or last if
+there's none. Before `ARRANGE` that may be the top, and it then has the melody. After `ARRANGE` the
+count starts at the second voice, so the melody stays where it is. The other voices keep their order
+and their pins. `VOICE` for a known name keeps its place, so to get any other order, declare a voice
+and then change its range.
 
 Notes are written like `F#3` or `Bb2`, and middle C is `C4`. A chord is a root, then nothing or one of
 `m dim aug sus2 sus4 6 m6 7 maj7 m7 m7b5 dim7 7sus4 add9`, and perhaps a bass, as in `G7/B`.
@@ -116,7 +123,8 @@ What each command does once it has been read, in the terms of src/edits.stet:
   differs in that key.
 - A pin stays until you pin or unpin that voice at that chord, or drop that voice.
 - The forbidden parallels are those of the last `FORBID`. A voice's range and leap are those of its
-  last `VOICE`, and the voices keep their order.
+  last `VOICE`.
+- A new voice goes where its range fits, by the rule above. The others keep their order.
 - A command that isn't valid at that stage is refused. A valid one is accepted, unless it runs out of
   time or memory, or the server is busy or has a bug.
 - A line that's refused changes nothing, whether it couldn't be understood, wasn't valid or ran into

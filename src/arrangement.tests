@@ -42,6 +42,9 @@ fn random_case(seed: u64) -> Case {
 
 fn Case.script(self) -> Text {
   var text = "FORBID {if @forbidden.is_empty() { "none" } else { @forbidden.join(" ") }}\n"
+
+  // The drawn ranges needn't be in order, so each voice takes its place before it gets its range.
+  for part in 0..@singers.size { text.add("VOICE v{part} C4 C4\n") }
   for part, singer in @singers { text.add("VOICE v{part} {singer.words()}\n") }
 
   for beat in @beats {

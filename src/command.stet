@@ -23,7 +23,7 @@ pub type Command =
 pub type Change = voice(Voice) | drop(name: Text) | forbid(List<Interval>)
 
 pub table Verb | form: Str                              | purpose: Str {
-  voice        | "VOICE name low high [LEAP semitones]" | "add a voice below the others, or change one"
+  voice        | "VOICE name low high [LEAP semitones]" | "add a voice where its range fits, or change one"
   drop         | "DROP name"                            | "do without a voice"
   forbid       | "FORBID interval ..."                  | "set the forbidden parallels: fifths octaves, say, or none"
   melody       | "MELODY note:chord ..."                | "add to the melody, as in MELODY E4:C D4:G7 F4 E4:C"

@@ -12,6 +12,9 @@ const max_steps = 1000
 // One section of the choir. `max_leap` is the most semitones that it can move at once.
 pub data Voice { name: Text, low: Note, high: Note, max_leap: Size? }
 
+// Twice the middle of the range, since the middle itself may fall between two semitones.
+fn Voice.height(self) -> Int { @low.pitch + @high.pitch }
+
 // A note of the melody, and the chord under it. The lower parts get one note for each step.
 pub data Step { note: Note, chord: Chord }
 
@@ -34,14 +37,16 @@ pub fn Piece.new() -> Piece { Piece {} }
 
 fn Piece.find_part(self, name: Str) -> Size? { @voices.find_where(voice => voice.name == name) }
 
-// Adds a voice below the others, or replaces the one that has its name.
-pub fn Piece.declare(edit self, voice: Voice) {
+// Adds a voice where its range fits, or replaces the one that has its name.
+pub fn Piece.declare(edit self, voice: Voice, is_melody_settled: Bool) {
   if voice.low.pitch > voice.high.pitch { fail Refusal.upside_down_range }
   if @find_part(voice.name) is some(part) {
     @voices[part] = voice
   } else {
     if @voices.size >= max_voices { fail Refusal.too_many_voices(max_voices) }
-    @voices.push(voice)
+    var part = if is_melody_settled { 1 } else { 0 }
+    while part < @voices.size and @voices[part].height() >= voice.height() { part += 1 }
+    @voices.insert(part, voice)
   }
 }
 

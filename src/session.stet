@@ -140,7 +140,7 @@ pub fn Session.after(self, command: Command) -> Session {
 fn draft(piece: Piece, command: Command) -> Session {
   var next = copy piece
   match command {
-    :change(change) => apply(edit next, change)
+    :change(change) => apply(edit next, change, is_melody_settled: false)
     :melody(phrase) => next.add_phrase(phrase)
     :clear => next.clear_melody()
     :arrange => return :revising(Arrangement(next))
@@ -156,7 +156,7 @@ fn revise(current: Arrangement, command: Command) -> Session {
   var next = copy current.piece
   match command {
     :change(:drop(name)) if name == next.voices[0].name => fail Refusal.has_the_melody(name)
-    :change(change) => apply(edit next, change)
+    :change(change) => apply(edit next, change, is_melody_settled: true)
     :pin(name, at, pitch) => next.pin(name, at, pitch)
     :unpin(name, at) => next.unpin(name, at)
     :key(shift) => {
@@ -187,9 +187,9 @@ fn decide(proposal: Proposal, command: Command) -> Session {
   }
 }
 
-fn apply(edit piece: Piece, change: Change) {
+fn apply(edit piece: Piece, change: Change, is_melody_settled: Bool) {
   match change {
-    :voice(voice) => piece.declare(voice)
+    :voice(voice) => piece.declare(voice, is_melody_settled)
     :drop(name) => piece.drop(name)
     :forbid(intervals) => piece.forbid(intervals)
   }
