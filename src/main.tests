@@ -259,6 +259,32 @@ test "a higher voice that joins after ARRANGE doesn't take the melody" with scen
   })
 }
 
+test "a director is told when VOICE takes a LEAP off, and only then" with scenarios {
+  with_server(() => {
+    _ = send("a", soprano_and_alto + "VOICE bass A2 A3 LEAP 5\n{tune}ARRANGE\n")
+    wider = send("a", "VOICE bass G2 A3 LEAP 7\n")
+    expect row_names(wider) == ["soprano", "alto", "bass"] and wider.ends_with("\nOK arranged\n")
+
+    lifted = send("a", "VOICE bass G2 A3\n")
+    again = send("a", "VOICE bass G2 A3\n")
+    expect row_names(again) == ["soprano", "alto", "bass"]
+    expect lifted
+      == again.trim_suffix("OK arranged\n") + "  Now allowed: any leap in bass\nOK arranged\n"
+  })
+}
+
+test "a director is told which parallels FORBID has allowed again" with scenarios {
+  with_server(() => {
+    connect("a")
+    expect send("a", "FORBID octaves thirds fifths\n")
+      == "OK no parallel thirds or fifths or octaves\n"
+    expect send("a", "FORBID octaves sixths\n")
+      == "  Now allowed: parallel thirds or fifths\nOK no parallel sixths or octaves\n"
+    expect send("a", "FORBID none\n")
+      == "  Now allowed: parallel sixths or octaves\nOK any parallels\n"
+  })
+}
+
 test "a new key is only tried until it's agreed, and the chords and pins move with it"
     with scenarios {
   with_server(() => {
