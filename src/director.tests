@@ -143,15 +143,40 @@ fn Director.remember(edit self, order: Order) {
   }
 }
 
+const listed_intervals: List<Text> = [
+  "seconds", "thirds", "fourths", "tritones", "fifths", "sixths", "sevenths", "octaves",
+]
+
+// The line that has to come just before the status, if this order lifts a rule.
+fn Director.notice(self, order: Order) -> Text? {
+  match order {
+    :voice(name, singer) if singer.max_leap is none and @choir.get(name)?.max_leap is not none =>
+      "  Now allowed: any leap in {name}"
+    :forbid(names) => {
+      lifted = listed_intervals.filter(name => @forbidden.has(name) and not names.has(name))
+      if lifted.is_empty() { return none }
+      "  Now allowed: parallel {lifted.join(" or ")}"
+    }
+    else => none
+  }
+}
+
 // Checks the server's reply to an order.
 pub fn Director.hear(edit self, order: Order, reply: Str) {
   lines = reply.lines()
-  (rows, status) = (lines[..lines.size - 1], lines[lines.size - 1])
+  status = lines[lines.size - 1]
+  var rows = lines[..lines.size - 1]
   if not @may_give(order) {
     expect rows.is_empty() and status.starts_with("ERR ")
     return
   }
 
+  if @notice(order) is some(notice) {
+    expect rows.last() is some(last) and last == notice
+    rows = rows[..rows.size - 1]
+  }
+
+  expect not rows.any(row => row.contains("Now allowed"))
   @remember(order)
   if order is :help or @stage is :drafting {
     expect status.starts_with("OK")

@@ -93,6 +93,19 @@ pub spec fn is_in_order(voices: [Voice]) -> Bool {
   }
 }
 
+// Whether a parallel that was forbidden is now allowed.
+pub spec fn lifts_a_parallel(before: Piece, now: Piece) -> Bool {
+  any interval in before.forbidden { not now.forbidden.has(interval) }
+}
+
+// Whether a voice that's still singing has lost its limit on leaps.
+pub spec fn lifts_a_leap(before: Piece, now: Piece) -> Bool {
+  any voice in now.voices {
+    voice.max_leap is none
+      and any was in before.voices { was.name == voice.name and was.max_leap is not none }
+  }
+}
+
 pub spec fn differs_only_in_key(a: Piece, b: Piece) -> Bool {
   a.voices == b.voices
     and a.melody == b.melody

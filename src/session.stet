@@ -30,7 +30,7 @@ pub fn new() -> Session {
 }
 
 // The piece that the director has agreed to.
-spec fn Session.in_force(self) -> Piece? {
+pub spec fn Session.in_force(self) -> Piece? {
   match self {
     :drafting(piece) => piece
     :revising(arrangement) | :finished(arrangement) => arrangement.piece

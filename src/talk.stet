@@ -4,6 +4,7 @@ import net
 import tasks
 import server/listener
 import ./command { Command }
+import ./edits
 import ./refusal { Refusal }
 import ./reply
 import ./session { Session }
@@ -70,6 +71,12 @@ fn respond(edit current: Session, line: [u8], search_time: Duration) -> Text {
 }
 
 fn carry_out(current: Session, request: Command) -> (Session, Text) {
+  // No command lifts a rule without saying so.
+  claim if succeeds and current.in_force() is some(before) and result.0.in_force() is some(now) {
+    (if edits.lifts_a_parallel(before, now) { result.1.contains("  Now allowed: parallel ") })
+      and (if edits.lifts_a_leap(before, now) { result.1.contains("  Now allowed: any leap in ") })
+  }
+
   next = current.after(request)
   answer = reply.accepted(request, next)
   (next, answer)
