@@ -13,6 +13,8 @@ None.
 7. A line that's refused changes nothing, and no other director can change my piece.
 8. A voice that joins never reorders the others or moves a pin, and after `ARRANGE` it never takes
    the melody.
+9. I'm told whenever a command allows a parallel that I forbade, or takes a `LEAP` off a voice that's
+   still singing.
 
 ## Other rules
 - The director tries a key, sees what it would give, and then agrees to it. The server never changes
@@ -30,6 +32,8 @@ None.
 - A pin that can't be sung, even one outside its chord, is kept and makes the piece impossible.
 - `VOICE` for a name that's known keeps its place and its pins, and replaces its range and leap. A
   `LEAP` on the top voice applies to the melody.
+- `Now allowed` names intervals from seconds up to octaves. A wider `LEAP` gets no such line, and nor
+  does a voice that's dropped, or comes back after that.
 - Forbidden parallels stay until the next `FORBID`. `CLEAR` empties only the melody.
 - `DROP` removes that voice's pins, and no others. After `ARRANGE`, the voice with the melody can't
   be dropped.

@@ -99,6 +99,9 @@ count starts at the second voice, so the melody stays where it is. The other voi
 and their pins. `VOICE` for a known name keeps its place, so to get any other order, declare a voice
 and then change its range.
 
+`VOICE` and `FORBID` replace what you said before. If that lifts a rule, the reply says so just before
+its last line, with `Now allowed: any leap in bass` or `Now allowed: parallel thirds or fifths`.
+
 Notes are written like `F#3` or `Bb2`, and middle C is `C4`. A chord is a root, then nothing or one of
 `m dim aug sus2 sus4 6 m6 7 maj7 m7 m7b5 dim7 7sus4 add9`, and perhaps a bass, as in `G7/B`.
 
@@ -134,6 +137,9 @@ What's printed:
 - `FINISH` gives each section a line with all of its notes, in order.
 - An arrangement's verdict is `OK arranged` if it's whole, and otherwise `IMPOSSIBLE` with the number
   of the first unreachable chord. That each table is followed by its own verdict is only tested.
+- A command that allows a forbidden parallel, or takes the `LEAP` off a voice that's still singing,
+  gets a `Now allowed` line for it. Which voice or intervals it names, where it stands, and that no
+  other reply has one are only tested.
 
 The proofs start from a command that has been read, and stop before its reply is sent. They take as
 given which notes a chord has, which interval two notes make, and that each note is printed under the

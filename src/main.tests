@@ -143,7 +143,8 @@ test "forbidden parallels and leaps are set while drafting, and changed while re
     expect send("a", "VOICE men A2 C4 leap -1\n").starts_with("ERR write VOICE")
     _ = send("a", "VOICE men C3 Eb3\n")
     expect send("a", "ARRANGE\n").contains("IMPOSSIBLE at chord 2 (Bb)")
-    expect send("a", "FORBID none\n").ends_with("men    C3  D3  Eb3\nOK arranged\n")
+    expect send("a", "FORBID none\n")
+      .ends_with("men    C3  D3  Eb3\n  Now allowed: parallel thirds or octaves\nOK arranged\n")
   })
 }
 

@@ -1,6 +1,8 @@
 // What the server says. A reply is any number of indented lines, and then one that isn't indented.
 import ./arrangement { Arrangement }
 import ./command { Command, Verb }
+import ./edits
+import ./interval { Interval }
 import ./obstacle
 import ./piece { Piece, Voice }
 import ./refusal { Refusal }
@@ -11,8 +13,8 @@ pub const greeting = "OK Harmony for Sunday's Singers. Who is singing? HELP list
 
 pub fn refused(refusal: Refusal) -> Text { "ERR {refusal.message()}\n" }
 
-// The reply to a command that has been carried out, and has left the session as it's given.
-pub fn accepted(command: Command, session: Session) -> Text {
+// The reply to a command that has been carried out, and has turned `before` into `session`.
+pub fn accepted(command: Command, before: Session, session: Session) -> Text {
   // The parts go out whole.
   claim if command is :finish and session is :finished(final) {
     result.starts_with(score.parts(final))
@@ -20,12 +22,41 @@ pub fn accepted(command: Command, session: Session) -> Text {
 
   if command is :help { return help() }
   match session {
-    :drafting(piece) => "OK {summary(command, piece)}\n"
-    :revising(current) => score.overview(current) + verdict(current)
+    :drafting(piece) => now_allowed(before, piece) + "OK {summary(command, piece)}\n"
+    :revising(current) =>
+      score.overview(current) + now_allowed(before, current.piece) + verdict(current)
     :proposing(proposal) => preview(proposal.tried)
     :finished(final) => score.parts(final) + "OK finished\n"
     :abandoned => "OK goodbye\n"
   }
+}
+
+// Warns of a rule that has been lifted. VOICE and FORBID replace what was said before, so it's easy
+// to lift one by leaving it out.
+fn now_allowed(before: Session, now: Piece) -> Text {
+  match before {
+    :drafting(piece) => lifted_leap(piece, now) + lifted_parallels(piece, now)
+    :revising(current) => lifted_leap(current.piece, now) + lifted_parallels(current.piece, now)
+    :proposing(_) | :finished(_) | :abandoned => ""
+  }
+}
+
+fn lifted_leap(before: Piece, now: Piece) -> Text {
+  claim if edits.lifts_a_leap(before, now) { result.starts_with("  Now allowed: any leap in ") }
+
+  freed = now.voices.first_where(voice => {
+    voice.max_leap is none
+      and before.voices.any(was => was.name == voice.name and was.max_leap is not none)
+  })
+
+  if freed is some(voice) { "  Now allowed: any leap in {voice.name}\n" } else { "" }
+}
+
+fn lifted_parallels(before: Piece, now: Piece) -> Text {
+  claim if edits.lifts_a_parallel(before, now) { result.starts_with("  Now allowed: parallel ") }
+
+  lifted = before.forbidden.filter(interval => not now.forbidden.has(interval))
+  if lifted.is_empty() { "" } else { "  Now allowed: {parallels_text(lifted)}\n" }
 }
 
 fn preview(tried: Arrangement) -> Text {
@@ -70,7 +101,11 @@ fn voice_summary(voice: Voice) -> Text {
 
 fn parallels_summary(piece: Piece) -> Text {
   if piece.forbidden.is_empty() { return "any parallels" }
-  "no parallel {piece.forbidden.map(each => each.name).join(" or ")}"
+  "no {parallels_text(piece.forbidden)}"
+}
+
+fn parallels_text(intervals: [Interval]) -> Text {
+  "parallel {intervals.map(each => each.name).join(" or ")}"
 }
 
 fn melody_summary(piece: Piece) -> Text {

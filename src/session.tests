@@ -32,8 +32,8 @@ fn random_line(edit rng: random.Rng) -> Text {
 
 fn answer(edit current: Session, line: Str) -> Text {
   request = command.parse(line)
-  current = current.after(request)
-  reply.accepted(request, current)
+  before = replace(edit current, current.after(request))
+  reply.accepted(request, before, current)
 }
 
 test "every line gets a reply that ends with its only status line" (seed: u64) {

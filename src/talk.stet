@@ -78,7 +78,7 @@ fn carry_out(current: Session, request: Command) -> (Session, Text) {
   }
 
   next = current.after(request)
-  answer = reply.accepted(request, next)
+  answer = reply.accepted(request, current, next)
   (next, answer)
 }
 
