@@ -1,6 +1,7 @@
 // These tests run the real main on a simulated network and clock.
 import random
 import tasks
+import server/fakes
 import server/scenarios { checkpoint, send_sigterm, wait, write_bytes, write_bytes_until }
 import ./director { Director }
 import ./rehearsal
@@ -473,6 +474,18 @@ test "a director who stops for over an hour is let go, even in the middle of a l
     _ = send("a", duet + "ARRA")
     wait(61m)
     expect send("a", "") == "BYE you were silent for too long\n"
+  })
+}
+
+// Sends text on a new connection, closes the sending side, and returns all that comes back.
+fn send_file(text: Str) -> Text {
+  fakes.send_request(scenarios.port, text, half_close: true, read_delay_ms: 0).0
+}
+
+test "a file that ends in FINISH with no newline gets its parts" with scenarios {
+  with_server(() => {
+    expect send_file("VOICE s C4 G5\nVOICE a G3 C5\nMELODY E4:C D4:G\nARRANGE\nFINISH")
+      .ends_with("\n  s: E4 D4\n  a: C4 G3\nOK finished\n")
   })
 }
 
