@@ -489,6 +489,49 @@ test "a file that ends in FINISH with no newline gets its parts" with scenarios 
   })
 }
 
+fn check_last_line(file: Str) { expect send_file(file) == send_file(file + "\n") }
+
+test "wherever a file is cut, it's answered as if it ended in a newline" (seed: u64)
+    with scenarios {
+  set_time_limit(120s)
+  var rng = random.new(seed), file = "{duet}ARRANGE\n"
+  for _ in 0..3 {
+    file.add(rehearsal.next_order(edit rng, Director { stage: :revising }).line())
+    file.add(["\n", "\r\n", " \n\n"][rng.below(3)])
+  }
+
+  with_server(() => check_last_line(file[..rng.below(file.size + 1)]))
+}
+
+test "that holds for a last line that's blank, isn't text, or is around the longest allowed"
+    with scenarios {
+  set_time_limit(120s)
+  lines = ["", " ", "\u{1b}[A", "CLEAR\r"]
+    + [5, 16_383, 16_384, 16_385, 100_000].map(size => "CLEAR".pad_end(size))
+  with_server(() => {
+    for line in lines {
+      check_last_line("VOICE s C4 G5\n{line}")
+      check_last_line("VOICE s C4 G5\n{line}\r")
+    }
+  })
+}
+
+// The listener reports this as it does a close, though there's more than a last line left to read.
+test "nothing in a web browser's request is answered" with scenarios {
+  path = "a".repeat(each(0, 20_000))
+  with_server(() => {
+    expect send_file("POST /{path} HTTP/1.1\r\nHost: x\r\n\r\nHELP") == reply.greeting
+  })
+}
+
+test "a shutdown doesn't end a line" with scenarios {
+  with_server(() => {
+    _ = send("a", "CLEAR")
+    send_sigterm()
+    expect not send("a", "").contains("OK")
+  })
+}
+
 test "a shutdown doesn't wait for an idle director" with scenarios {
   with_server(() => {
     connect("a")
