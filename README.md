@@ -76,6 +76,7 @@ What the director types is marked with `>`.
 Send one on each line. A reply is any number of indented lines, and then one that begins with `OK`,
 `IMPOSSIBLE` or `ERR`. After `ERR`, nothing has changed. After `IMPOSSIBLE`, your change stands, and
 you can go on revising. The server says `BYE` if it's full or stopping, or you're silent for an hour.
+If you close your sending side, whatever follows the last newline is answered as a line.
 
 | Command | What it does |
 |-|-|
@@ -152,7 +153,8 @@ right name. They don't show that a command finishes, or that it never panics. On
 ## What's only tested
 - Which notes each chord has, the interval between every two pitches, and that a spelled note reads
   back as its pitch.
-- Reading commands, and that a connection keeps an accepted command's result and sends its reply.
+- Reading commands, including a last one with no newline, and that a connection keeps an accepted
+  command's result and sends its reply.
 - The table, the chords' names, a new key's sharps or flats, and the words that say why a chord is
   unreachable.
 - That the arrangement is the best by the costs in src/taste.stet, which favor small steps, whole

@@ -30,8 +30,7 @@ pub fn handle_connection(edit connection: listener.Connection, search_time: Dura
   var current = session.new()
   while not current.is_over() {
     connection.mark_idle()
-    line = connection.read_line(max_line_size) catch :too_long {
-      connection.skip_line()
+    line = next_line(edit connection) else {
       connection.send(reply.refused(:line_too_long))
       continue
     }
@@ -47,6 +46,38 @@ pub fn handle_connection(edit connection: listener.Connection, search_time: Dura
     }
 
     connection.send(answer)
+  }
+}
+
+// A line ends at a newline, or where the director closes their sending side. One that's too long is
+// skipped, and gives none.
+fn next_line(edit connection: listener.Connection) -> List<u8>? {
+  connection.read_line(max_line_size) catch reason {
+    match reason {
+      :closed => last_line(edit connection)
+      :too_long => {
+        skip_line(edit connection)
+        none
+      }
+      else => fail reason
+    }
+  }
+}
+
+// Fails with :closed if nothing follows the last newline, or if the listener has shut out a
+// browser.
+fn last_line(edit connection: listener.Connection) -> List<u8>? {
+  rest = connection.read_some(max_line_size + "\r\n".size)
+  line = rest.strip_suffix("\r") else rest
+  if line.size > max_line_size { none } else { line }
+}
+
+// The listener's own skip_line resets the connection if it meets a close, which loses the replies.
+fn skip_line(edit connection: listener.Connection) {
+  loop {
+    if connection.buffered().find('\n') is some(end) { return connection.skip(end + 1) }
+    connection.skip(connection.buffered_size())
+    connection.fill_buffer() catch :closed { return }
   }
 }
 
