@@ -162,6 +162,8 @@ right name. They don't show that a command finishes, or that it never panics. On
   chords with a plain search.
 - That directors don't affect each other's pieces, that a pause of under an hour loses nothing, and
   that the limits on time and memory work.
+- That a director is told when the server is full, or is too short of memory for their search. The
+  second is tested from the runtime's report of the stop, and not by using the memory up.
 
 src/director.tests is a model of the dialogue that calls none of the server's code. After each of a
 run of random commands, it reads the table and the parts back, and checks them against all that was

@@ -36,19 +36,27 @@ fn check(edit director: listener.Connection, line: Str, start: Str) {
   _ = rows_for(edit director, line, start)
 }
 
+fn read_greeting(edit director: listener.Connection) {
+  if not read_reply(edit director).status.starts_with("OK") { panic("there was no greeting") }
+}
+
 fn with_director(port: net.Port, talk: fn(edit listener.Connection) fails listener.EndReason) {
   socket = net.connect("127.0.0.1", port)
   var director = listener.wrap_outgoing(socket.id(), 120s)
-  if not read_reply(edit director).status.starts_with("OK") { panic("there was no greeting") }
+  read_greeting(edit director)
   talk(edit director)
 }
 
-fn with_server<E>(search_time: Str, scenario: fn(net.Port) fails E) {
+fn with_server<E>(
+  search_time: Str,
+  limits: [exec.ResourceLimit] = [],
+  scenario: fn(net.Port) fails E,
+) {
   program = Env.get("PROGRAM") else panic("PROGRAM isn't set")
   port = settings.port("PORT") else panic("PORT isn't set")
   command =
     exec.any_program(program, ["--listen", "127.0.0.1:{port}", "--search-time", search_time])
-  :started(server) = exec.start(command, exec.Start { output: :pipe, error: :inherit })
+  :started(server) = exec.start(command, exec.Start { output: :pipe, error: :inherit, limits })
     else panic("the server didn't start")
   if Exec.stream(server, :output)?.next() is none { panic("the server didn't start") }
 
@@ -183,6 +191,29 @@ fn run_out_of_time(edit director: listener.Connection) {
   check(edit director, "ARRANGE", "OK arranged")
 }
 
+const few_files = exec.ResourceLimit { resource: :files, soft: 128, hard: 128 }
+const room_with_few_files = 80
+
+// Fills the server, and checks that one more director is told so, and that the rest can go on.
+fn overfill(port: net.Port) {
+  sockets = List.filled_by(room_with_few_files, _ => net.connect("127.0.0.1", port))
+  var directors = sockets.map(socket => listener.wrap_outgoing(socket.id(), 120s))
+  for edit director in directors {
+    read_greeting(edit director)
+    check(edit director, "VOICE s C4 G5", "OK s C4-G5")
+  }
+
+  socket = net.connect("127.0.0.1", port)
+  var late = listener.wrap_outgoing(socket.id(), 120s), heard = List<u8>()
+  loop {
+    heard.extend(late.read_some(1024) catch :closed { break })
+  }
+
+  if heard != "BYE the server is full\n".bytes { panic("a full server said: {heard.utf8_lossy()}") }
+
+  check(edit directors[0], "VOICE a G3 C5", "OK s C4-G5, a G3-C5")
+}
+
 fn main() {
   with_server("100s", port => {
     _ = tasks.map_index(100, index => with_director(port, director => match index {
@@ -203,4 +234,5 @@ fn main() {
   })
 
   with_server("500ms", port => with_director(port, director => run_out_of_time(edit director)))
+  with_server("20s", limits: [few_files], overfill)
 }
