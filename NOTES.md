@@ -15,6 +15,12 @@ None.
    the melody.
 9. I'm told whenever a command allows a parallel that I forbade, or takes a `LEAP` off a voice that's
    still singing.
+10. The melody has the rhythm that I submitted. Every section's line is just as long, with its rests
+    and bar lines at the same moments.
+11. No lower part moves at a held chord. A held note keeps every rule at each chord that it lasts through.
+12. Lengths, rests and bars never change which notes are chosen.
+13. A dialogue with no lengths, rests, `METER`, `HOLD`, `UNHOLD` or `PARTS` sees nothing of them in any
+    reply but `HELP`'s, not even in a refusal.
 
 ## Other rules
 - The director tries a key, sees what it would give, and then agrees to it. The server never changes
@@ -26,7 +32,14 @@ None.
   they're neighbors. Extra octaves are ignored, so unisons count as octaves. Major and minor count as
   one kind. Intervals go by sound, and not by spelling. Held notes and contrary motion aren't parallel.
 - Every melody note is a numbered chord, even if it only keeps the chord before it. It needn't belong
-  to that chord. There's no rhythm.
+  to that chord.
+- `HOLD passing` compares chords' names as they're written, so `G` isn't `G/B`, and `F#` isn't `Gb`.
+  Whether the melody's note is in the chord goes by sound.
+- `UNHOLD` takes only numbers. They're judged by the holds before the line, so `UNHOLD 3 3` frees chord 3.
+- A hold is accepted when there's no lower part yet.
+- The table spells a held note as each chord does, so `G#3` may be followed by `~Ab3`.
+- A length that's printed needn't be one that can be typed. A hold or a bar line can give `=20` or `=5/24`.
+- Rests at the start count toward the pickup, or the first bar.
 - The note after a slash belongs to the chord. The lowest part is steered to it, but it takes a pin
   to insist.
 - A pin that can't be sung, even one outside its chord, is kept and makes the piece impossible.
@@ -34,12 +47,12 @@ None.
   `LEAP` on the top voice applies to the melody.
 - `Now allowed` names intervals from seconds up to octaves. A wider `LEAP` gets no such line, and nor
   does a voice that's dropped, or comes back after that.
-- Forbidden parallels stay until the next `FORBID`. `CLEAR` empties only the melody.
+- Forbidden parallels stay until the next `FORBID`. `CLEAR` empties only the melody and its rhythm.
 - `DROP` removes that voice's pins, and no others. After `ARRANGE`, the voice with the melody can't
   be dropped.
 - While a key is being tried, only `AGREE`, `ARRANGE`, `KEY`, `HELP` and `QUIT` are accepted. A key
   can be agreed even if the piece is impossible in it.
 - A new key is spelled to give the melody and its chords' notes the fewest sharps and flats, with
   flats on a tie. A shift by whole octaves keeps the director's spelling.
-- Commands and voices' names ignore case, but notes and chords don't. Blank lines get no reply.
+- Commands and voices' names ignore case, but notes, chords and `R` don't. Blank lines get no reply.
 - A line that isn't a command is refused without closing the connection, so a slip doesn't lose the piece.
