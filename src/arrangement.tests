@@ -89,14 +89,26 @@ fn cost(piece: Piece, rows: [Voicing]) -> Int {
   total
 }
 
-// Reads the printed parts back, as a row for each chord.
+// Reads the printed parts back, as a row for each chord. An impossible piece has no parts, so its
+// table is read instead, as far as it reaches.
 fn printed_rows(arrangement: Arrangement) -> List<Voicing> {
+  if arrangement.first_unreachable() is some(reach) { return table_rows(arrangement, reach) }
   var rows = List.filled(arrangement.voicings.size, Voicing())
   for line in score.parts(arrangement).lines() {
     for at, word in line.words().list()[1..] { rows[at].push(note.Pitch(pitch_of(word))) }
   }
 
   rows
+}
+
+// The piece has to fit in one table.
+fn table_rows(arrangement: Arrangement, reach: Size) -> List<Voicing> {
+  table = score.overview(arrangement)
+  voices = table.lines()[2..].map(line => line.words().list())
+  List.filled_by(
+    reach,
+    at => voices.map(words => note.Pitch(pitch_of(words[1 + at].trim_suffix("*")))),
+  )
 }
 
 // Returns whether the whole piece could be arranged.

@@ -2,13 +2,14 @@
 import ./chord { Chord }
 import ./interval { Interval }
 import ./key { Shift }
+import ./length { Length, ticks_per_beat }
 import ./note { Note, Pitch }
-import ./piece { Voice }
+import ./piece { Entry, Voice }
 import ./refusal { Refusal }
 
 pub type Command =
   | change(Change)
-  | melody(List<(Note, Chord?)>)
+  | melody(List<Entry>)
   | clear
   | arrange
   | pin(name: Text, at: Size, pitch: Pitch)
@@ -57,7 +58,7 @@ pub fn parse(line: [u8]) -> Command {
     (:drop, [name]) => :change(:drop(parse_name(name)))
     (:forbid, [word]) if word.equals_no_case_ascii("none") => :change(:forbid([]))
     (:forbid, [_, ..]) => :change(:forbid(words[1..].map(parse_interval)))
-    (:melody, [_, ..]) => :melody(words[1..].map(parse_step))
+    (:melody, [_, ..]) => :melody(words[1..].map(parse_entry))
     (:clear, []) => :clear
     (:arrange, []) => :arrange
     (:pin, [name, number, sung]) =>
@@ -84,8 +85,21 @@ fn parse_name(word: Str) -> Text {
 
 fn parse_note(word: Str) -> Note { note.parse(word) else fail Refusal.bad_note(word) }
 
-fn parse_step(word: Str) -> (Note, Chord?) {
-  (note_text, after_colon) = word.cut(':')
+fn parse_entry(word: Str) -> Entry { Entry { sung: parse_sung(word), length: parse_length(word) } }
+
+fn parse_length(word: Str) -> Length {
+  text = word.cut('=').1 else return ticks_per_beat
+  length.parse(text) else fail Refusal.bad_length(word)
+}
+
+// Returns none for a rest.
+fn parse_sung(word: Str) -> (Note, Chord?)? {
+  (note_text, after_colon) = word.cut('=').0.cut(':')
+  if note_text == "R" {
+    if after_colon is not none { fail Refusal.rest_with_chord }
+    return none
+  }
+
   sung = note.parse(note_text) else fail Refusal.bad_note(word)
   chord_text = after_colon else return (sung, none)
   (sung, chord.parse(chord_text) else fail Refusal.bad_chord(word))

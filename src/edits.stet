@@ -5,7 +5,10 @@ import ./chord { Chord }
 import ./command { Change, Command }
 import ./interval { Interval }
 import ./note { Note }
-import ./piece { Piece, Step, Voice }
+import ./piece { Entry, Piece, Step, Voice }
+import ./rhythm { Slot }
+
+pub spec fn notes_in(phrase: [Entry]) -> [(Note, Chord?)] { phrase.filter_map(entry => entry.sung) }
 
 // Whether the melody has grown by just this phrase. A note with no chord keeps the one before.
 pub spec fn is_continued(before: [Step], phrase: [(Note, Chord?)], now: [Step]) -> Bool {
@@ -21,9 +24,19 @@ pub spec fn is_continued(before: [Step], phrase: [(Note, Chord?)], now: [Step]) 
 
 pub spec fn keeps_melody(before: Piece, command: Command, now: Piece) -> Bool {
   match command {
-    :melody(phrase) => is_continued(before.melody, phrase, now.melody)
+    :melody(phrase) => is_continued(before.melody, notes_in(phrase), now.melody)
     :clear => now.melody.is_empty()
     else => now.melody == before.melody
+  }
+}
+
+pub spec fn keeps_rhythm(before: Piece, command: Command, now: Piece) -> Bool {
+  match command {
+    :melody(phrase) => now.rhythm
+      == before.rhythm
+        + phrase.map(entry => Slot { length: entry.length, is_rest: entry.sung is none })
+    :clear => now.rhythm.is_empty()
+    else => now.rhythm == before.rhythm
   }
 }
 
@@ -109,6 +122,7 @@ pub spec fn lifts_a_leap(before: Piece, now: Piece) -> Bool {
 pub spec fn differs_only_in_key(a: Piece, b: Piece) -> Bool {
   a.voices == b.voices
     and a.melody == b.melody
+    and a.rhythm == b.rhythm
     and a.forbidden == b.forbidden
     and identical(a.pins, b.pins)
 }
@@ -132,8 +146,10 @@ spec fn is_valid_change(piece: Piece, change: Change) -> Bool {
 pub spec fn is_valid_in_draft(piece: Piece, command: Command) -> Bool {
   match command {
     :change(change) => is_valid_change(piece, change)
-    :melody(phrase) => piece.melody.size + phrase.size <= 1000
-      and not (piece.melody.is_empty() and phrase.first() is some((_, none)))
+    :melody(phrase) => piece.melody.size + notes_in(phrase).size <= 1000
+      and piece.rhythm.count(slot => slot.is_rest) + phrase.count(entry => entry.sung is none)
+        <= 1000
+      and not (piece.melody.is_empty() and notes_in(phrase).first() is some((_, none)))
     :arrange => not piece.voices.is_empty() and not piece.melody.is_empty()
     :clear | :help | :quit => true
     :pin(_, _, _) | :unpin(_, _) | :key(_) | :agree | :finish => false

@@ -3,11 +3,14 @@ import ./chord { Chord, Role }
 import ./edits
 import ./interval { Interval }
 import ./key { Key, Shift }
+import ./length { Length }
 import ./note { Note, Pitch }
 import ./refusal { Refusal }
+import ./rhythm { Slot }
 
 const max_voices = 8
 const max_steps = 1000
+const max_rests = 1000
 
 // One section of the choir. `max_leap` is the most semitones that it can move at once.
 pub data Voice { name: Text, low: Note, high: Note, max_leap: Size? }
@@ -18,11 +21,15 @@ fn Voice.height(self) -> Int { @low.pitch + @high.pitch }
 // A note of the melody, and the chord under it. The lower parts get one note for each step.
 pub data Step { note: Note, chord: Chord }
 
+// One word of a phrase. `sung` is none for a rest.
+pub data Entry { sung: (Note, Chord?)?, length: Length }
+
 pub type Piece {
   // These are in order from the top. The first sings the melody, and a voice's index is its "part".
   pub readonly voices: List<Voice> = [],
   // The melody and the pins stay in the submitted key, and `key` is applied as they're read.
   pub readonly melody: List<Step> = [],
+  pub readonly rhythm: List<Slot> = [],
   pub readonly key: Key = Key { shift: 0, fifths: 0 },
   pub readonly forbidden: List<Interval> = [],
   // The pinned pitches, by the voice's name and the step.
@@ -32,6 +39,9 @@ pub type Piece {
   claim every lower in 0..@voices.size {
     every upper in 0..lower { @voices[upper].name != @voices[lower].name }
   }
+
+  // Every note has a length, and every length that isn't a rest's has a note.
+  claim @rhythm.count(slot => not slot.is_rest) == @melody.size
 
 pub fn Piece.new() -> Piece { Piece {} }
 
@@ -57,17 +67,27 @@ pub fn Piece.drop(edit self, name: Str) {
 }
 
 // Adds a phrase to the melody. A note that has no chord keeps the one before it.
-pub fn Piece.add_phrase(edit self, phrase: [(Note, Chord?)]) {
-  claim if succeeds { edits.is_continued(old @melody, phrase, @melody) }
+pub fn Piece.add_phrase(edit self, phrase: [Entry]) {
+  claim if succeeds {
+    edits.is_continued(old @melody, edits.notes_in(phrase), @melody)
+  }
 
-  if phrase.size > max_steps - @melody.size { fail Refusal.melody_too_long(max_steps) }
-  for (note, named) in phrase {
+  notes = phrase.filter_map(entry => entry.sung)
+  rests = @rhythm.size - @melody.size + phrase.size - notes.size
+  if notes.size > max_steps - @melody.size { fail Refusal.melody_too_long(max_steps) }
+  if rests > max_rests { fail Refusal.too_many_rests(max_rests) }
+  for (note, named) in notes {
     chord = named else @melody.last()?.chord else fail Refusal.no_first_chord
     @melody.push(Step { note, chord })
   }
+
+  @rhythm += phrase.map(entry => Slot { length: entry.length, is_rest: entry.sung is none })
 }
 
-pub fn Piece.clear_melody(edit self) { @melody.clear() }
+pub fn Piece.clear_melody(edit self) {
+  @melody.clear()
+  @rhythm.clear()
+}
 
 // Replaces the list of forbidden parallels.
 pub fn Piece.forbid(edit self, intervals: [Interval]) {

@@ -9,6 +9,8 @@ pub type Refusal =
   | usage(Text)
   | bad_note(Text)
   | bad_chord(Text)
+  | bad_length(Text)
+  | rest_with_chord
   | bad_interval(Text)
   | bad_shift
   | bad_voice_name
@@ -16,6 +18,7 @@ pub type Refusal =
   | too_many_voices(limit: Int)
   | unknown_voice(Text)
   | melody_too_long(limit: Int)
+  | too_many_rests(limit: Int)
   | no_first_chord
   | no_voices
   | no_melody
@@ -39,6 +42,9 @@ pub fn Refusal.message(self) -> Text {
     :usage(form) => "write {form}"
     :bad_note(word) => "{word} isn't a note like C4, F#3 or Bb2"
     :bad_chord(word) => "{word} has no chord like C, F#m, Bb7 or G/B after its colon"
+    :bad_length(word) =>
+      "{word} needs a length like 2 or 3/2: above 0, at most 16, and whole or over 2, 3, 4, 6 or 8"
+    :rest_with_chord => "a rest has no chord"
     :bad_interval(word) => "{word} isn't one of {Interval.all.map(each => each.name).join(", ")}"
     :bad_shift => "a shift is a number of semitones, from -24 to +24"
     :bad_voice_name => "a voice's name is up to 24 letters from a to z, digits and hyphens"
@@ -46,6 +52,7 @@ pub fn Refusal.message(self) -> Text {
     :too_many_voices(limit) => "a choir can have at most {limit} voices"
     :unknown_voice(name) => "there's no voice called {name}"
     :melody_too_long(limit) => "a melody can have at most {limit.with_commas()} notes"
+    :too_many_rests(limit) => "a melody can have at most {limit.with_commas()} rests"
     :no_first_chord => "the first note needs a chord, as in E4:C"
     :no_voices => "declare a VOICE first"
     :no_melody => "submit a MELODY first"

@@ -1,7 +1,8 @@
 // Pieces for the tests, which are written as a director would send them.
 import ./command
 import ./piece { Piece }
-import ./session
+import ./reply
+import ./session { Session }
 
 pub const full_choir = """
   VOICE soprano C4 G5
@@ -10,6 +11,8 @@ pub const full_choir = """
   VOICE bass F2 C4
 
   """
+
+pub const two_voices = "VOICE s C4 G5\nVOICE a G3 C5\n"
 
 // The first two lines of the Old Hundredth.
 pub const hymn = """
@@ -29,4 +32,37 @@ pub fn piece(script: Str) -> Piece {
     :revising(arrangement) => arrangement.piece
     else => panic("the dialogue is over")
   }
+}
+
+// One director's dialogue, without the network.
+pub type Dialogue { current: Session }
+
+// Every line of the opening has to be accepted.
+pub fn Dialogue.new(opening: Str) -> Dialogue {
+  var dialogue = Dialogue { current: session.new() }
+  expect not dialogue.ask(opening).starts_with("ERR")
+  dialogue
+}
+
+// Returns the reply to the last line. Those before it have to be accepted.
+pub fn Dialogue.ask(edit self, script: Str) -> Text {
+  var last = ""
+  for line in script.lines() {
+    expect not last.starts_with("ERR")
+    last = @answer(line) catch refusal { reply.refused(refusal) }
+  }
+
+  last
+}
+
+// The same, in a dialogue of its own.
+pub fn reply_to(script: Str) -> Text {
+  var dialogue = Dialogue("")
+  dialogue.ask(script)
+}
+
+fn Dialogue.answer(edit self, line: Str) -> Text {
+  request = command.parse(line)
+  before = replace(edit @current, @current.after(request))
+  reply.accepted(request, before, @current)
 }

@@ -1,19 +1,30 @@
 // Writes an arrangement out for people to read. Every line is indented, as a reply's lines are.
 import ./arrangement { Arrangement }
+import ./length
 import ./note
 import ./piece { Piece }
+import ./rhythm { Span }
 
 const steps_per_system = 12
 
-// A section's name, and then its note at every step that has been arranged.
+// A rest, or the note that this section was given, and then its length.
+spec fn written_span(arrangement: Arrangement, part: Int, span: Span) -> [u8] {
+  name = match span.step {
+    some(at) => note_text(arrangement.piece, at, part, arrangement.voicings[at][part]).bytes
+    none => "R".bytes
+  }
+
+  " ".bytes + name + length.suffix(span.end - span.start).bytes
+}
+
+// A section's name, and then all of its notes and rests.
 spec fn part_line(arrangement: Arrangement, part: Int) -> [u8] {
   piece = arrangement.piece
-  notes = range_list(0, arrangement.voicings.size)
-    .flat_map(at => " {note_text(piece, at, part, arrangement.voicings[at][part])}".bytes)
+  notes = rhythm.spans(piece.rhythm).flat_map(span => written_span(arrangement, part, span))
   "  {piece.voices[part].name}:".bytes + notes + "\n".bytes
 }
 
-// A line for each section, to hand out to its singers.
+// A line for each section, to hand out to its singers. The whole piece has to have been arranged.
 pub fn parts(arrangement: Arrangement) -> Text {
   claim result.bytes
     == range_list(0, arrangement.piece.voices.size).flat_map(part => part_line(arrangement, part))
@@ -21,15 +32,20 @@ pub fn parts(arrangement: Arrangement) -> Text {
   piece = arrangement.piece
   var text = ""
   for part, voice in piece.voices {
-    text.add("  {voice.name}:")
-    for at, voicing in arrangement.voicings {
-      text.add(" {note_text(piece, at, part, voicing[part])}")
-    }
-
-    text.add("\n")
+    text.add(line_text(piece, part, voice.name, at => arrangement.voicings[at][part]))
   }
 
   text
+}
+
+fn line_text(piece: Piece, part: Size, label: Str, pitch_at: fn(Size) -> Int) -> Text {
+  var text = "  {label}:"
+  for span in rhythm.spans(piece.rhythm) {
+    name = if span.step is some(at) { note_text(piece, at, part, pitch_at(at)) } else { "R" }
+    text.add(" {name}{length.suffix(span.end - span.start)}")
+  }
+
+  text + "\n"
 }
 
 // A table to revise from, with a numbered column for each chord, cut into lengths that fit a

@@ -22,6 +22,7 @@ pub fn new() -> Session {
   claim result is :drafting(piece)
     and piece.voices.is_empty()
     and piece.melody.is_empty()
+    and piece.rhythm.is_empty()
     and piece.key.shift == 0
     and piece.forbidden.is_empty()
     and piece.pins.is_empty()
@@ -82,6 +83,7 @@ pub fn Session.after(self, command: Command) -> Session {
   // The piece changes only as the command says.
   claim if succeeds and @in_force() is some(before) and result.in_force() is some(now) {
     edits.keeps_melody(before, command, now)
+      and edits.keeps_rhythm(before, command, now)
       and edits.keeps_key(before, command, now)
       and edits.keeps_voices(before, command, now, self is :drafting(_))
       and edits.keeps_forbidden(before, command, now)
@@ -90,7 +92,10 @@ pub fn Session.after(self, command: Command) -> Session {
 
   // Once it's settled, the melody stays settled and never changes.
   claim if succeeds and self is not :drafting(_) and result.in_force() is some(now) {
-    result is not :drafting(_) and @in_force() is some(before) and now.melody == before.melody
+    result is not :drafting(_)
+      and @in_force() is some(before)
+      and now.melody == before.melody
+      and now.rhythm == before.rhythm
   }
 
   // The key that's tried is the one that was asked for, and the one that's adopted was tried.
