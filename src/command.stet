@@ -16,6 +16,7 @@ pub type Command =
   | unpin(name: Text, at: Size)
   | key(Shift)
   | agree
+  | parts
   | finish
   | help
   | quit
@@ -34,6 +35,7 @@ pub table Verb | form: Str                              | purpose: Str {
   unpin        | "UNPIN name chord-number"              | "let it be chosen again"
   key          | "KEY semitones"                        | "try a shift from the submitted key, from -24 to +24"
   agree        | "AGREE"                                | "adopt the key that was just tried"
+  parts        | "PARTS"                                | "print a line for each section, or before ARRANGE the melody's"
   finish       | "FINISH"                               | "print a line for each section, and leave"
   help         | "HELP"                                 | "list the commands"
   quit         | "QUIT"                                 | "leave without the parts"
@@ -66,6 +68,7 @@ pub fn parse(line: [u8]) -> Command {
     (:unpin, [name, number]) => :unpin(parse_name(name), parse_index(number, verb))
     (:key, [shift]) => :key(parse_shift(shift))
     (:agree, []) => :agree
+    (:parts, []) => :parts
     (:finish, []) => :finish
     (:help, []) => :help
     (:quit, []) => :quit

@@ -151,6 +151,7 @@ pub spec fn is_valid_in_draft(piece: Piece, command: Command) -> Bool {
         <= 1000
       and not (piece.melody.is_empty() and notes_in(phrase).first() is some((_, none)))
     :arrange => not piece.voices.is_empty() and not piece.melody.is_empty()
+    :parts => not piece.melody.is_empty()
     :clear | :help | :quit => true
     :pin(_, _, _) | :unpin(_, _) | :key(_) | :agree | :finish => false
   }
@@ -164,7 +165,7 @@ pub spec fn is_valid_in_revision(piece: Piece, reached: Int, command: Command) -
     :pin(name, at, _) => is_lower_voice(piece, name) and at < piece.melody.size
     :unpin(name, at) =>
       is_lower_voice(piece, name) and at < piece.melody.size and piece.pins.has((name, at))
-    :finish => reached == piece.melody.size
+    :parts | :finish => reached == piece.melody.size
     :key(_) | :arrange | :help | :quit => true
     :melody(_) | :clear | :agree => false
   }

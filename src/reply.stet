@@ -20,9 +20,15 @@ pub fn accepted(command: Command, before: Session, session: Session) -> Text {
     result.starts_with(score.parts(final))
   }
 
+  claim if command is :parts and session is :revising(current) {
+    result.starts_with(score.parts(current))
+  }
+
   if command is :help { return help() }
   match session {
+    :drafting(piece) if command is :parts => score.melody(piece) + "OK parts\n"
     :drafting(piece) => now_allowed(before, piece) + "OK {summary(command, piece)}\n"
+    :revising(current) if command is :parts => score.parts(current) + "OK parts\n"
     :revising(current) =>
       score.overview(current) + now_allowed(before, current.piece) + verdict(current)
     :proposing(proposal) => preview(proposal.tried)

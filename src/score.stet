@@ -38,6 +38,9 @@ pub fn parts(arrangement: Arrangement) -> Text {
   text
 }
 
+// The melody's line, for a director to check before there's an arrangement.
+pub fn melody(piece: Piece) -> Text { line_text(piece, 0, "melody", at => piece.tune(at)) }
+
 fn line_text(piece: Piece, part: Size, label: Str, pitch_at: fn(Size) -> Int) -> Text {
   var text = "  {label}:"
   for span in rhythm.spans(piece.rhythm) {

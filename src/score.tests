@@ -49,3 +49,32 @@ test "a refusal only speaks of lengths and rests to a director who used them" {
   expect director.ask("MELODY R:C") == "ERR a rest has no chord\n"
   expect director.ask("MELODY E4:C=1/5").starts_with("ERR E4:C=1/5 needs a length like 2 or 3/2: ")
 }
+
+test "PARTS prints or refuses as FINISH would, and the dialogue goes on" {
+  var director = Dialogue("{two_voices}MELODY G4:C=2 R A4:F\nARRANGE")
+  lines = "  s: G4=2 R A4\n  a: C4=2 R F4\n"
+  expect director.ask("PARTS") == "{lines}OK parts\n"
+  expect director.ask("KEY 2\nPARTS") == "ERR AGREE to the new key, or go back with ARRANGE\n"
+  expect director.ask("ARRANGE\nPIN a 2 B3\nPARTS")
+    == "ERR there are no parts to print while chord 2 can't be reached\n"
+  expect director.ask("UNPIN a 2\nFINISH") == "{lines}OK finished\n"
+}
+
+test "before ARRANGE, PARTS prints the melody alone, with or without voices" {
+  var director = Dialogue(each("", two_voices))
+  expect director.ask("MELODY R=1/2\nPARTS") == "ERR submit a MELODY first\n"
+  expect director.ask("MELODY Cb4:G=3 B##8\nPARTS") == "  melody: R=1/2 Cb4=3 B##8\nOK parts\n"
+}
+
+test "a phrase with a bad length or rest adds nothing" {
+  var director = Dialogue("MELODY C4:C=32/2")
+  for phrase in [
+    "D4 E4=0", "E4=17", "E4=33/2", "E4=1/5", "E4=1.5", "E4=", "E4=2:C", "R:C", "R R=0",
+  ] {
+    expect director.ask("MELODY {phrase}").starts_with("ERR ")
+  }
+
+  expect director.ask("MELODY{" R".repeat(1001)}").starts_with("ERR ")
+  expect director.ask("PARTS") == "  melody: C4=16\nOK parts\n"
+  expect director.ask("MELODY{" R D4".repeat(999)} R") == "OK 1,000 notes, ending on D4:C\n"
+}

@@ -65,7 +65,7 @@ spec fn Session.leads_to(self, command: Command, next: Session) -> Bool {
     :finish => next is :finished(_)
     :key(_) => next is :proposing(_)
     :arrange | :agree => next is :revising(_)
-    :help => identical(next, self)
+    :help | :parts => identical(next, self)
     else => if self is :drafting(_) { next is :drafting(_) } else { next is :revising(_) }
   }
 }
@@ -134,6 +134,10 @@ pub fn Session.after(self, command: Command) -> Session {
     final.voicings.size == final.piece.melody.size
   }
 
+  claim if succeeds and command is :parts and result is :revising(shown) {
+    shown.voicings.size == shown.piece.melody.size
+  }
+
   match self {
     :drafting(piece) => draft(piece, command)
     :revising(current) => revise(current, command)
@@ -150,6 +154,7 @@ fn draft(piece: Piece, command: Command) -> Session {
     :clear => next.clear_melody()
     :arrange => return :revising(Arrangement(next))
     :pin(_, _, _) | :unpin(_, _) | :key(_) | :agree | :finish => fail Refusal.not_arranged
+    :parts => if piece.melody.is_empty() { fail Refusal.no_melody }
     :help => {}
     :quit => return :abandoned
   }
@@ -171,9 +176,9 @@ fn revise(current: Arrangement, command: Command) -> Session {
     :agree => fail Refusal.no_proposal
     :melody(_) | :clear => fail Refusal.melody_is_settled
     :arrange | :help => return :revising(copy current)
-    :finish => {
+    :parts | :finish => {
       if current.first_unreachable() is some(at) { fail Refusal.unfinished(at + 1) }
-      return :finished(copy current)
+      return if command is :finish { :finished(copy current) } else { :revising(copy current) }
     }
     :quit => return :abandoned
   }
@@ -187,7 +192,7 @@ fn decide(proposal: Proposal, command: Command) -> Session {
     :agree => :revising(copy proposal.tried)
     :help => :proposing(copy proposal)
     :arrange | :key(_) | :quit => revise(proposal.current, command)
-    :change(_) | :melody(_) | :clear | :pin(_, _, _) | :unpin(_, _) | :finish =>
+    :change(_) | :melody(_) | :clear | :pin(_, _, _) | :unpin(_, _) | :parts | :finish =>
       fail Refusal.key_undecided
   }
 }
