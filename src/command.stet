@@ -3,6 +3,7 @@ import ./chord { Chord }
 import ./interval { Interval }
 import ./key { Shift }
 import ./length { Length, ticks_per_beat }
+import ./meter { Beats, Meter }
 import ./note { Note, Pitch }
 import ./piece { Entry, Voice }
 import ./refusal { Refusal }
@@ -21,13 +22,15 @@ pub type Command =
   | help
   | quit
 
-// A change to how the melody is arranged, which can be made both before and during revision.
-pub type Change = voice(Voice) | drop(name: Text) | forbid(List<Interval>)
+// A change to how the melody is arranged or barred, which can be made both before and during
+// revision.
+pub type Change = voice(Voice) | drop(name: Text) | forbid(List<Interval>) | meter(Meter?)
 
 pub table Verb | form: Str                              | purpose: Str {
   voice        | "VOICE name low high [LEAP semitones]" | "add a voice where its range fits, or change one"
   drop         | "DROP name"                            | "do without a voice"
   forbid       | "FORBID interval ..."                  | "set the forbidden parallels: fifths octaves, say, or none"
+  meter        | "METER beats [PICKUP length]"          | "set 2 to 12 beats to a bar, or none"
   melody       | "MELODY note:chord ..."                | "add to the melody, as in MELODY E4:C D4:G7 F4 E4:C"
   clear        | "CLEAR"                                | "start the melody again"
   arrange      | "ARRANGE"                              | "settle the melody and start revising, or show the arrangement again"
@@ -60,6 +63,10 @@ pub fn parse(line: [u8]) -> Command {
     (:drop, [name]) => :change(:drop(parse_name(name)))
     (:forbid, [word]) if word.equals_no_case_ascii("none") => :change(:forbid([]))
     (:forbid, [_, ..]) => :change(:forbid(words[1..].map(parse_interval)))
+    (:meter, [word]) if word.equals_no_case_ascii("none") => :change(:meter(none))
+    (:meter, [beats]) => :change(:meter(parse_meter(beats, none)))
+    (:meter, [beats, word, pickup]) if word.equals_no_case_ascii("pickup") =>
+      :change(:meter(parse_meter(beats, pickup)))
     (:melody, [_, ..]) => :melody(words[1..].map(parse_entry))
     (:clear, []) => :clear
     (:arrange, []) => :arrange
@@ -106,6 +113,15 @@ fn parse_sung(word: Str) -> (Note, Chord?)? {
   sung = note.parse(note_text) else fail Refusal.bad_note(word)
   chord_text = after_colon else return (sung, none)
   (sung, chord.parse(chord_text) else fail Refusal.bad_chord(word))
+}
+
+fn parse_meter(beats_word: Str, pickup_word: Str?) -> Meter {
+  number = beats_word.parse_digits(10) else fail Refusal.bad_meter
+  beats = Beats.of(number) else fail Refusal.bad_meter
+  word = pickup_word else return Meter { beats, pickup: 0 }
+  pickup = length.parse(word) else fail Refusal.bad_length("the pickup")
+  if pickup >= beats * ticks_per_beat { fail Refusal.pickup_too_long }
+  Meter { beats, pickup }
 }
 
 fn parse_interval(word: Str) -> Interval {

@@ -40,6 +40,10 @@ pub spec fn keeps_rhythm(before: Piece, command: Command, now: Piece) -> Bool {
   }
 }
 
+pub spec fn keeps_meter(before: Piece, command: Command, now: Piece) -> Bool {
+  now.meter == if command is :change(:meter(meter)) { meter } else { before.meter }
+}
+
 pub spec fn keeps_key(before: Piece, command: Command, now: Piece) -> Bool {
   command is :agree or now.key == before.key
 }
@@ -123,6 +127,7 @@ pub spec fn differs_only_in_key(a: Piece, b: Piece) -> Bool {
   a.voices == b.voices
     and a.melody == b.melody
     and a.rhythm == b.rhythm
+    and a.meter == b.meter
     and a.forbidden == b.forbidden
     and identical(a.pins, b.pins)
 }
@@ -139,7 +144,7 @@ spec fn is_valid_change(piece: Piece, change: Change) -> Bool {
     :voice(voice) => voice.low.pitch <= voice.high.pitch
       and (has_voice(piece, voice.name) or piece.voices.size < 8)
     :drop(name) => has_voice(piece, name)
-    :forbid(_) => true
+    :forbid(_) | :meter(_) => true
   }
 }
 

@@ -4,6 +4,7 @@ import ./edits
 import ./interval { Interval }
 import ./key { Key, Shift }
 import ./length { Length }
+import ./meter { Meter }
 import ./note { Note, Pitch }
 import ./refusal { Refusal }
 import ./rhythm { Slot }
@@ -30,6 +31,7 @@ pub type Piece {
   // The melody and the pins stay in the submitted key, and `key` is applied as they're read.
   pub readonly melody: List<Step> = [],
   pub readonly rhythm: List<Slot> = [],
+  pub readonly meter: Meter? = none,
   pub readonly key: Key = Key { shift: 0, fifths: 0 },
   pub readonly forbidden: List<Interval> = [],
   // The pinned pitches, by the voice's name and the step.
@@ -88,6 +90,8 @@ pub fn Piece.clear_melody(edit self) {
   @melody.clear()
   @rhythm.clear()
 }
+
+pub fn Piece.set_meter(edit self, meter: Meter?) { @meter = meter }
 
 // Replaces the list of forbidden parallels.
 pub fn Piece.forbid(edit self, intervals: [Interval]) {

@@ -11,6 +11,8 @@ pub type Refusal =
   | bad_chord(Text)
   | bad_length(Text)
   | rest_with_chord
+  | bad_meter
+  | pickup_too_long
   | bad_interval(Text)
   | bad_shift
   | bad_voice_name
@@ -42,9 +44,11 @@ pub fn Refusal.message(self) -> Text {
     :usage(form) => "write {form}"
     :bad_note(word) => "{word} isn't a note like C4, F#3 or Bb2"
     :bad_chord(word) => "{word} has no chord like C, F#m, Bb7 or G/B after its colon"
-    :bad_length(word) =>
-      "{word} needs a length like 2 or 3/2: above 0, at most 16, and whole or over 2, 3, 4, 6 or 8"
+    :bad_length(what) =>
+      "{what} needs a length like 2 or 3/2: above 0, at most 16, and whole or over 2, 3, 4, 6 or 8"
     :rest_with_chord => "a rest has no chord"
+    :bad_meter => "a meter is a whole number of beats from 2 to 12, or none"
+    :pickup_too_long => "a pickup has to be shorter than a bar"
     :bad_interval(word) => "{word} isn't one of {Interval.all.map(each => each.name).join(", ")}"
     :bad_shift => "a shift is a number of semitones, from -24 to +24"
     :bad_voice_name => "a voice's name is up to 24 letters from a to z, digits and hyphens"

@@ -92,6 +92,7 @@ fn summary(command: Command, piece: Piece) -> Text {
   match command {
     :melody(_) | :clear => melody_summary(piece)
     :change(:forbid(_)) => parallels_summary(piece)
+    :change(:meter(_)) => "meter {piece.meter?.text() else "none"}"
     else => choir_summary(piece)
   }
 }

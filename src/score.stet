@@ -6,6 +6,7 @@ import ./piece { Piece }
 import ./rhythm { Span }
 
 const steps_per_system = 12
+const bar_row = 2  // under the chords' numbers and names
 
 // A rest, or the note that this section was given, and then its length.
 spec fn written_span(arrangement: Arrangement, part: Int, span: Span) -> [u8] {
@@ -55,8 +56,15 @@ fn line_text(piece: Piece, part: Size, label: Str, pitch_at: fn(Size) -> Int) ->
 // screen.
 pub fn overview(arrangement: Arrangement) -> Text {
   piece = arrangement.piece
-  labels: List<Text> = ["", ""] + piece.voices.map(voice => copy voice.name)
-  columns = List.filled_by(piece.melody.size, at => column(arrangement, at))
+  var labels: List<Text> = ["", ""] + piece.voices.map(voice => copy voice.name)
+  var columns = List.filled_by(piece.melody.size, at => column(arrangement, at))
+  if piece.meter is some(meter) {
+    labels.insert(bar_row, "(bar)")
+    for span in rhythm.spans(piece.rhythm) {
+      if span.step is some(at) { columns[at].insert(bar_row, "{meter.bar_at(span.start)}") }
+    }
+  }
+
   columns.chunks(steps_per_system).map(system => lay_out([copy labels] + system)).join("  \n")
 }
 

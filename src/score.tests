@@ -78,3 +78,36 @@ test "a phrase with a bad length or rest adds nothing" {
   expect director.ask("PARTS") == "  melody: C4=16\nOK parts\n"
   expect director.ask("MELODY{" R D4".repeat(999)} R") == "OK 1,000 notes, ending on D4:C\n"
 }
+
+test "METER is answered as FORBID is, at each stage" {
+  var director = Dialogue(two_voices)
+  expect director.ask("METER 3 PICKUP 1") == "OK meter 3 pickup 1\n"
+  expect director.ask("meter 12 Pickup 95/8") == "OK meter 12 pickup 95/8\n"
+  expect director.ask("METER None") == "OK meter none\n"
+  unbarred = director.ask("MELODY G4:C=1/2 G4=1/2 G4=5 R G4\nARRANGE")
+  expect director.ask("METER 2 PICKUP 1") == """
+             1   2   3   4
+             C   C   C   C
+      (bar)  0   0   1   4
+      s      G4  G4  G4  G4
+      a      C4  C4  C4  C4
+    OK arranged
+
+    """
+  expect director.ask("KEY 2").contains("\n  (bar)  0   0   1   4\n")
+  expect director.ask("METER 3") == "ERR AGREE to the new key, or go back with ARRANGE\n"
+  expect director.ask("ARRANGE\nMETER none") == unbarred
+}
+
+test "a bar has 2 to 12 whole beats, and a pickup is shorter" {
+  var director = Dialogue("MELODY C4:C=32/2")
+  for words in ["1", "13", "3/4", "", "3 UP 1", "none PICKUP 1"] {
+    expect director.ask("METER {words}").starts_with("ERR ")
+  }
+
+  for pickup in ["3", "0", "1/5", ""] {
+    expect director.ask("METER 3 PICKUP {pickup}").starts_with("ERR ")
+  }
+
+  expect director.ask("PARTS") == "  melody: C4=16\nOK parts\n"
+}

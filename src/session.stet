@@ -23,6 +23,7 @@ pub fn new() -> Session {
     and piece.voices.is_empty()
     and piece.melody.is_empty()
     and piece.rhythm.is_empty()
+    and piece.meter is none
     and piece.key.shift == 0
     and piece.forbidden.is_empty()
     and piece.pins.is_empty()
@@ -84,6 +85,7 @@ pub fn Session.after(self, command: Command) -> Session {
   claim if succeeds and @in_force() is some(before) and result.in_force() is some(now) {
     edits.keeps_melody(before, command, now)
       and edits.keeps_rhythm(before, command, now)
+      and edits.keeps_meter(before, command, now)
       and edits.keeps_key(before, command, now)
       and edits.keeps_voices(before, command, now, self is :drafting(_))
       and edits.keeps_forbidden(before, command, now)
@@ -202,5 +204,6 @@ fn apply(edit piece: Piece, change: Change, is_melody_settled: Bool) {
     :voice(voice) => piece.declare(voice, is_melody_settled)
     :drop(name) => piece.drop(name)
     :forbid(intervals) => piece.forbid(intervals)
+    :meter(meter) => piece.set_meter(meter)
   }
 }
