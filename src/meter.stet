@@ -11,6 +11,14 @@ pub fn Meter.bar_at(self, time: Int) -> Int {
   (time - @pickup).floor_div(@beats * ticks_per_beat) + 1
 }
 
+// Whether a bar line stands at this time, if the piece lasts longer. None stands at its start.
+pub fn Meter.is_bar_line(self, time: Int) -> Bool { time > 0 and @next_bar_line(time - 1) == time }
+
+// The first bar line that's later than this time.
+pub fn Meter.next_bar_line(self, time: Int) -> Int {
+  @pickup + @bar_at(time) * @beats * ticks_per_beat
+}
+
 pub fn Meter.text(self) -> Text {
   if @pickup == 0 { "{@beats}" } else { "{@beats} pickup {length.text(@pickup)}" }
 }

@@ -7,7 +7,7 @@ import ./length { Length }
 import ./meter { Meter }
 import ./note { Note, Pitch }
 import ./refusal { Refusal }
-import ./rhythm { Slot }
+import ./rhythm { Mark, Slot }
 
 const max_voices = 8
 const max_steps = 1000
@@ -105,6 +105,11 @@ pub fn Piece.change_key(edit self, shift: Shift) {
 
 // The melody's pitch at this step, in the present key.
 pub fn Piece.tune(self, at: Size) -> Int { @melody[at].note.pitch + @key.shift }
+
+// The notes and rests that a section reads, in order.
+pub fn Piece.marks(self) -> List<Mark> {
+  rhythm.spans(@rhythm).flat_map(span => span.marks(@meter))
+}
 
 // What a pitch in the present key is to the chord at this step, if it belongs to it.
 pub fn Piece.role(self, at: Size, pitch: Int) -> Role? {

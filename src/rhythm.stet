@@ -1,5 +1,6 @@
 // When each note and rest begins and ends. The search never looks at any of this.
 import ./length { Length }
+import ./meter { Meter }
 
 // A note or a rest, as it was submitted. The melody's notes fill the slots that aren't rests.
 pub data Slot { length: Length, is_rest: Bool }
@@ -7,6 +8,9 @@ pub data Slot { length: Length, is_rest: Bool }
 // A stretch of one section's line, in ticks from the start of the piece. `step` says whose note is
 // sung, and is none for a rest.
 pub data Span { step: Size?, start: Int, end: Int }
+
+// As much of a span as lies in one bar. It's tied if it's a note that goes on in the next.
+pub data Mark { span: Span, follows_bar_line: Bool, is_tied: Bool }
 
 // A span for each slot.
 pub fn spans(slots: [Slot]) -> List<Span> {
@@ -20,4 +24,22 @@ pub fn spans(slots: [Slot]) -> List<Span> {
   }
 
   line
+}
+
+// Splits a note or a rest at each bar line that it crosses.
+pub fn Span.marks(self, meter: Meter?) -> List<Mark> {
+  bars = meter else return [Mark { span: self, follows_bar_line: false, is_tied: false }]
+  var marks = List<Mark>(), start = @start
+  while start < @end {
+    end = min(bars.next_bar_line(start), @end)
+    marks.push(Mark {
+      span: Span { step: @step, start, end },
+      follows_bar_line: bars.is_bar_line(start),
+      is_tied: @step is not none and end < @end,
+    })
+
+    start = end
+  }
+
+  marks
 }

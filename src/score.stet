@@ -3,25 +3,28 @@ import ./arrangement { Arrangement }
 import ./length
 import ./note
 import ./piece { Piece }
-import ./rhythm { Span }
+import ./rhythm { Mark }
 
 const steps_per_system = 12
 const bar_row = 2  // under the chords' numbers and names
 
-// A rest, or the note that this section was given, and then its length.
-spec fn written_span(arrangement: Arrangement, part: Int, span: Span) -> [u8] {
-  name = match span.step {
+// Any bar line, a rest or the note that this section was given, its length, and any tie.
+spec fn written_mark(arrangement: Arrangement, part: Int, mark: Mark) -> [u8] {
+  name = match mark.span.step {
     some(at) => note_text(arrangement.piece, at, part, arrangement.voicings[at][part]).bytes
     none => "R".bytes
   }
 
-  " ".bytes + name + length.suffix(span.end - span.start).bytes
+  (if mark.follows_bar_line { " | " } else { " " }).bytes
+    + name
+    + length.suffix(mark.span.end - mark.span.start).bytes
+    + (if mark.is_tied { "~" } else { "" }).bytes
 }
 
 // A section's name, and then all of its notes and rests.
 spec fn part_line(arrangement: Arrangement, part: Int) -> [u8] {
   piece = arrangement.piece
-  notes = rhythm.spans(piece.rhythm).flat_map(span => written_span(arrangement, part, span))
+  notes = piece.marks().flat_map(mark => written_mark(arrangement, part, mark))
   "  {piece.voices[part].name}:".bytes + notes + "\n".bytes
 }
 
@@ -44,9 +47,11 @@ pub fn melody(piece: Piece) -> Text { line_text(piece, 0, "melody", at => piece.
 
 fn line_text(piece: Piece, part: Size, label: Str, pitch_at: fn(Size) -> Int) -> Text {
   var text = "  {label}:"
-  for span in rhythm.spans(piece.rhythm) {
+  for Mark { span, follows_bar_line, is_tied } in piece.marks() {
     name = if span.step is some(at) { note_text(piece, at, part, pitch_at(at)) } else { "R" }
+    if follows_bar_line { text.add(" |") }
     text.add(" {name}{length.suffix(span.end - span.start)}")
+    if is_tied { text.add("~") }
   }
 
   text + "\n"

@@ -111,3 +111,21 @@ test "a bar has 2 to 12 whole beats, and a pickup is shorter" {
 
   expect director.ask("PARTS") == "  melody: C4=16\nOK parts\n"
 }
+
+test "notes and rests are split at bar lines, and the meter outlasts CLEAR" {
+  var director = Dialogue("")
+  expect director.ask("METER 2 PICKUP 2/4") == "OK meter 2 pickup 1/2\n"
+  expect director.ask("MELODY R=1/2") == "OK no melody\n"
+  expect director.ask("PARTS") == "ERR submit a MELODY first\n"
+  expect director.ask("MELODY E4:C=5 R=2 R D4=1/3 E4=2/6 F4=1/3 G4:G/B=4/4\nPARTS")
+    == "  melody: R=1/2 | E4=2~ | E4=2~ | E4 R | R R | D4=1/3 E4=1/3 F4=1/3 G4\nOK parts\n"
+  expect director.ask("METER none") == "OK meter none\n"
+  expect director.ask("PARTS") == "  melody: R=1/2 E4=5 R=2 R D4=1/3 E4=1/3 F4=1/3 G4\nOK parts\n"
+  expect director.ask("METER 2") == "OK meter 2\n"
+  expect director.ask("CLEAR\nMELODY C4:C=3\nPARTS") == "  melody: C4=2~ | C4\nOK parts\n"
+}
+
+test "a bar line can leave a length that couldn't be typed" {
+  expect reply_to("METER 2 PICKUP 1/8\nMELODY C4:C=1/3\nPARTS")
+    == "  melody: C4=1/8~ | C4=5/24\nOK parts\n"
+}
