@@ -146,22 +146,30 @@ fn split(paths: [Frozen<Path>], indexes: [Size], part: Size) -> List<List<Size>>
 }
 
 // Whether any approach that has been found keeps the rules.
-spec fn Starts.is_fit(self, piece: Piece, found: Approach?, voicing: Voicing) -> Bool {
+spec fn Starts.is_fit(
+  self,
+  piece: Piece,
+  is_held: Bool,
+  found: Approach?,
+  voicing: Voicing,
+) -> Bool {
   if found is some(approach) {
-    approach.index < @paths.size and is_fit_move(piece, @paths[approach.index].last, voicing)
+    approach.index < @paths.size
+      and is_fit_move(piece, is_held, @paths[approach.index].last, voicing)
   }
 }
 
 // The cheapest way to move to this voicing, or none if every way breaks a rule.
-pub fn Starts.best_approach(self, piece: Piece, voicing: Voicing) -> Approach? {
+pub fn Starts.best_approach(self, piece: Piece, is_held: Bool, voicing: Voicing) -> Approach? {
   proved require voicing.size == piece.voices.size and voicing.size == @order.size
   claim match result {
-    some(best) => best.index < @paths.size and is_fit_move(piece, @paths[best.index].last, voicing)
-    none => every path in @paths { not is_fit_move(piece, path.last, voicing) }
+    some(best) =>
+      best.index < @paths.size and is_fit_move(piece, is_held, @paths[best.index].last, voicing)
+    none => every path in @paths { not is_fit_move(piece, is_held, path.last, voicing) }
   }
 
   var best: Approach? = none
-  @improve(edit best, piece, voicing, @groups, 0, 0)
+  @improve(edit best, piece, is_held, voicing, @groups, 0, 0)
   best
 }
 
@@ -171,6 +179,7 @@ fn Starts.improve(
   self,
   edit best: Approach?,
   piece: Piece,
+  is_held: Bool,
   voicing: Voicing,
   groups: [Group],
   depth: Size,
@@ -179,24 +188,26 @@ fn Starts.improve(
   proved require voicing.size == piece.voices.size and voicing.size == @order.size
   proved require depth < @order.size and are_groups(groups, @paths, @order, depth)
   proved require every group in groups {
-    is_fit_move_for(piece, @paths[group.index].last, voicing, @order[..depth])
+    is_fit_move_for(piece, is_held, @paths[group.index].last, voicing, @order[..depth])
   }
 
-  proved require @is_fit(piece, best, voicing)
-  claim @is_fit(piece, best, voicing)
+  proved require @is_fit(piece, is_held, best, voicing)
+  claim @is_fit(piece, is_held, best, voicing)
   claim if best is none {
     old best is none and every last: Voicing {
-      if include(groups, @paths, last, @order, depth) { not is_fit_move(piece, last, voicing) }
+      if include(groups, @paths, last, @order, depth) {
+        not is_fit_move(piece, is_held, last, voicing)
+      }
     }
   }
 
   part = @order[depth]
   for done, group in groups {
-    invariant @is_fit(piece, best, voicing)
+    invariant @is_fit(piece, is_held, best, voicing)
     invariant if best is none {
       old best is none and every last: Voicing {
         if include(groups[..done], @paths, last, @order, depth) {
-          not is_fit_move(piece, last, voicing)
+          not is_fit_move(piece, is_held, last, voicing)
         }
       }
     }
@@ -204,14 +215,21 @@ fn Starts.improve(
     if not beats(group.index, group.cost + motion, best) { break }
     moved = motion + taste.step_cost(part, group.pitch, voicing[part])
     if not beats(group.index, group.cost + moved, best) { continue }
-    if not rules.may_join(piece, @paths[group.index].last, voicing, @order[..depth], part) {
+    if not rules.may_join(
+      piece,
+      is_held,
+      @paths[group.index].last,
+      voicing,
+      @order[..depth],
+      part,
+    ) {
       continue
     }
 
     if depth + 1 == @order.size {
       best = Approach { index: group.index, cost: group.cost + moved }
     } else {
-      @improve(edit best, piece, voicing, group.subgroups, depth + 1, moved)
+      @improve(edit best, piece, is_held, voicing, group.subgroups, depth + 1, moved)
     }
   }
 }

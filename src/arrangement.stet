@@ -1,6 +1,6 @@
 // A piece together with its notes, so that the notes can't be those of an earlier version.
 import ./piece { Piece }
-import ./promises { is_longest, is_singable }
+import ./promises { is_fit_note, is_longest, is_singable }
 import ./refusal { Refusal }
 import ./rules { Voicing }
 import ./search
@@ -39,4 +39,18 @@ pub proof fn nobody_is_let_down(arrangement: Arrangement, at: Size, upper: Size,
   claim arrangement.voicings[at][lower] <= arrangement.voicings[at][upper]
 
   if upper < lower { nobody_is_let_down(arrangement, at, upper, lower - 1) }
+}
+
+// However long a hold lasts, the note that a section started on is in every chord along the way,
+// isn't above the section over it, and is any note that's pinned there.
+pub proof fn a_held_note_stays_fit(arrangement: Arrangement, first: Size, at: Size, part: Size) {
+  require first <= at < arrangement.voicings.size, 0 < part < arrangement.piece.voices.size
+  require every later in first + 1..=at { arrangement.piece.holds.has(later) }
+
+  claim part < arrangement.voicings[first].size and part < arrangement.voicings[at].size
+  claim arrangement.voicings[at][part] == arrangement.voicings[first][part]
+  claim is_fit_note(arrangement.piece, at, part, arrangement.voicings[first][part])
+  claim arrangement.voicings[first][part] <= arrangement.voicings[at][part - 1]
+
+  if first < at { a_held_note_stays_fit(arrangement, first, at - 1, part) }
 }

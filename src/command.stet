@@ -15,6 +15,8 @@ pub type Command =
   | arrange
   | pin(name: Text, at: Size, pitch: Pitch)
   | unpin(name: Text, at: Size)
+  | hold(steps: List<Size>)
+  | unhold(steps: List<Size>)
   | key(Shift)
   | agree
   | parts
@@ -36,6 +38,8 @@ pub table Verb | form: Str                              | purpose: Str {
   arrange      | "ARRANGE"                              | "settle the melody and start revising, or show the arrangement again"
   pin          | "PIN name chord-number note"           | "insist on a note, as in PIN alto 3 E4"
   unpin        | "UNPIN name chord-number"              | "let it be chosen again"
+  hold         | "HOLD chord-number ..."                | "make the lower parts keep their notes from the chord before"
+  unhold       | "UNHOLD chord-number ..."              | "let them move again"
   key          | "KEY semitones"                        | "try a shift from the submitted key, from -24 to +24"
   agree        | "AGREE"                                | "adopt the key that was just tried"
   parts        | "PARTS"                                | "print a line for each section, or before ARRANGE the melody's"
@@ -73,6 +77,8 @@ pub fn parse(line: [u8]) -> Command {
     (:pin, [name, number, sung]) =>
       :pin(parse_name(name), parse_index(number, verb), parse_note(sung).pitch)
     (:unpin, [name, number]) => :unpin(parse_name(name), parse_index(number, verb))
+    (:hold, [_, ..]) => :hold(words[1..].map(number => parse_index(number, verb)))
+    (:unhold, [_, ..]) => :unhold(words[1..].map(number => parse_index(number, verb)))
     (:key, [shift]) => :key(parse_shift(shift))
     (:agree, []) => :agree
     (:parts, []) => :parts

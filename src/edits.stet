@@ -70,6 +70,24 @@ pub spec fn keeps_pins(before: Piece, command: Command, now: Piece) -> Bool {
   }
 }
 
+// Whether this step is in the piece, and isn't the first or just after a rest.
+pub spec fn can_be_held(slots: [Slot], at: Int) -> Bool {
+  0 < at < slots.count(slot => not slot.is_rest) and every index in 0..slots.size {
+    if slots[index].is_rest { slots[..index].count(slot => not slot.is_rest) != at }
+  }
+}
+
+pub spec fn keeps_holds(before: Piece, command: Command, now: Piece) -> Bool {
+  every at: Size {
+    now.holds.has(at) == match command {
+      :hold(steps) => before.holds.has(at) or steps.has(at)
+      :unhold(steps) => before.holds.has(at) and not steps.has(at)
+      :clear => false
+      else => before.holds.has(at)
+    }
+  }
+}
+
 pub spec fn keeps_forbidden(before: Piece, command: Command, now: Piece) -> Bool {
   :change(:forbid(intervals)) = command else return now.forbidden == before.forbidden
   every interval: Interval { now.forbidden.has(interval) == intervals.has(interval) }
@@ -130,6 +148,7 @@ pub spec fn differs_only_in_key(a: Piece, b: Piece) -> Bool {
     and a.meter == b.meter
     and a.forbidden == b.forbidden
     and identical(a.pins, b.pins)
+    and identical(a.holds, b.holds)
 }
 
 spec fn has_voice(piece: Piece, name: Text) -> Bool { piece.voices.any(each => each.name == name) }
@@ -158,7 +177,7 @@ pub spec fn is_valid_in_draft(piece: Piece, command: Command) -> Bool {
     :arrange => not piece.voices.is_empty() and not piece.melody.is_empty()
     :parts => not piece.melody.is_empty()
     :clear | :help | :quit => true
-    :pin(_, _, _) | :unpin(_, _) | :key(_) | :agree | :finish => false
+    :pin(_, _, _) | :unpin(_, _) | :hold(_) | :unhold(_) | :key(_) | :agree | :finish => false
   }
 }
 
@@ -170,6 +189,8 @@ pub spec fn is_valid_in_revision(piece: Piece, reached: Int, command: Command) -
     :pin(name, at, _) => is_lower_voice(piece, name) and at < piece.melody.size
     :unpin(name, at) =>
       is_lower_voice(piece, name) and at < piece.melody.size and piece.pins.has((name, at))
+    :hold(steps) => every at in steps { can_be_held(piece.rhythm, at) }
+    :unhold(steps) => every at in steps { piece.holds.has(at) }
     :parts | :finish => reached == piece.melody.size
     :key(_) | :arrange | :help | :quit => true
     :melody(_) | :clear | :agree => false

@@ -15,6 +15,7 @@ pub fn explain(piece: Piece, at: Size) -> Text {
   var causes = List<Text>()
   if not piece.forbidden.is_empty() { causes.push("a forbidden parallel") }
   if piece.voices.any(voice => voice.max_leap is not none) { causes.push("too wide a leap") }
+  if piece.holds.has(at) { causes.push("a move during a hold") }
   "every way from chord {at} has {causes.join(" or ")}"
 }
 

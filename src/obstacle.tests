@@ -22,3 +22,9 @@ expect obstacle("VOICE c C3 E4 LEAP 0") == "every way from chord 1 has too wide 
 
 expect obstacle("VOICE c C3 D3 LEAP 2\nFORBID fifths")
   == "every way from chord 1 has a forbidden parallel or too wide a leap"
+
+expect obstacle("HOLD 2") == "every way from chord 1 has a move during a hold"
+expect obstacle("HOLD 2\nPIN b 2 F#4") == "the pin F#4 in b isn't in the chord"
+
+expect obstacle("VOICE c C3 D3 LEAP 2\nFORBID fifths\nHOLD 2")
+  == "every way from chord 1 has a forbidden parallel or too wide a leap or a move during a hold"

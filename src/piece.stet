@@ -36,6 +36,8 @@ pub type Piece {
   pub readonly forbidden: List<Interval> = [],
   // The pinned pitches, by the voice's name and the step.
   pub readonly pins: Map<(Text, Size), Int> = Map(),
+  // The steps at which every lower part keeps its note from the step before.
+  pub readonly holds: Set<Size> = Set(),
 }
   // A name means one voice, so a command can't change one and leave its twin as it was.
   claim every lower in 0..@voices.size {
@@ -44,6 +46,9 @@ pub type Piece {
 
   // Every note has a length, and every length that isn't a rest's has a note.
   claim @rhythm.count(slot => not slot.is_rest) == @melody.size
+
+  // A hold always has a note to keep.
+  claim every at in @holds { edits.can_be_held(@rhythm, at) }
 
 pub fn Piece.new() -> Piece { Piece {} }
 
@@ -89,6 +94,7 @@ pub fn Piece.add_phrase(edit self, phrase: [Entry]) {
 pub fn Piece.clear_melody(edit self) {
   @melody.clear()
   @rhythm.clear()
+  @holds.clear()
 }
 
 pub fn Piece.set_meter(edit self, meter: Meter?) { @meter = meter }
@@ -138,3 +144,26 @@ fn Piece.check_place(self, name: Str, at: Size) {
   if part == 0 { fail Refusal.has_the_melody(name) }
   if at >= @melody.size { fail Refusal.unknown_chord(last: @melody.size) }
 }
+
+// Whether this part has to keep its note from the step before.
+pub fn Piece.is_held(self, at: Size, part: Size) -> Bool { part > 0 and @holds.has(at) }
+
+// As with a pin, a hold that can't be sung is kept, and the search stops at that chord.
+pub fn Piece.hold(edit self, steps: [Size]) {
+  for at in steps {
+    if at >= @melody.size { fail Refusal.unknown_chord(last: @melody.size) }
+    if not @follows_note(at) { fail Refusal.nothing_to_hold(at + 1) }
+  }
+
+  @holds.extend(steps)
+}
+
+pub fn Piece.unhold(edit self, steps: [Size]) {
+  for at in steps {
+    if not @holds.has(at) { fail Refusal.not_held(at + 1) }
+  }
+
+  @holds.retain(at => not steps.has(at))
+}
+
+fn Piece.follows_note(self, at: Size) -> Bool { at > 0 and not rhythm.follows_rest(@rhythm, at) }

@@ -50,15 +50,24 @@ pub spec fn avoids_parallels(piece: Piece, before: [Pitch], after: [Pitch]) -> B
   }
 }
 
-pub spec fn is_fit_move(piece: Piece, before: [Pitch], after: [Pitch]) -> Bool {
-  keeps_leaps(piece, before, after) and avoids_parallels(piece, before, after)
+spec fn moves_only_the_melody(before: [Pitch], after: [Pitch]) -> Bool {
+  before.size == after.size and every part in 1..after.size { after[part] == before[part] }
+}
+
+// `is_held` says whether the move is to a held chord.
+pub spec fn is_fit_move(piece: Piece, is_held: Bool, before: [Pitch], after: [Pitch]) -> Bool {
+  keeps_leaps(piece, before, after)
+    and avoids_parallels(piece, before, after)
+    and (if is_held { moves_only_the_melody(before, after) })
 }
 
 // Whether these are voicings for the piece's first few steps, or all of them, that keep every rule.
 pub spec fn is_singable(piece: Piece, voicings: [List<Pitch>]) -> Bool {
   voicings.size <= piece.melody.size
     and (every at in 0..voicings.size { is_fit_voicing(piece, at, voicings[at]) })
-    and (every at in 1..voicings.size { is_fit_move(piece, voicings[at - 1], voicings[at]) })
+    and (every at in 1..voicings.size {
+      is_fit_move(piece, piece.holds.has(at), voicings[at - 1], voicings[at])
+    })
 }
 
 // Whether no arrangement that keeps every rule gets further into the piece than this many steps.

@@ -29,6 +29,8 @@ pub type Refusal =
   | has_the_melody(voice: Text)
   | unknown_chord(last: Int)
   | not_pinned
+  | nothing_to_hold(chord_number: Int)
+  | not_held(chord_number: Int)
   | no_proposal
   | key_undecided
   | unfinished(chord_number: Int)
@@ -65,6 +67,8 @@ pub fn Refusal.message(self) -> Text {
     :has_the_melody(voice) => "{voice} has the melody"
     :unknown_chord(last) => "the last chord is number {last}"
     :not_pinned => "that note isn't pinned"
+    :nothing_to_hold(number) => "chord {number} has no note just before it to hold"
+    :not_held(number) => "chord {number} isn't held"
     :no_proposal => "try a KEY first"
     :key_undecided => "AGREE to the new key, or go back with ARRANGE"
     :unfinished(number) => "there are no parts to print while chord {number} can't be reached"

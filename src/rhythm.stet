@@ -12,6 +12,17 @@ pub data Span { step: Size?, start: Int, end: Int }
 // As much of a span as lies in one bar. It's tied if it's a note that goes on in the next.
 pub data Mark { span: Span, follows_bar_line: Bool, is_tied: Bool }
 
+// Whether there's a rest just before this step.
+pub fn follows_rest(slots: [Slot], at: Size) -> Bool {
+  var steps = 0
+  for slot in slots {
+    if slot.is_rest and steps == at { return true }
+    if not slot.is_rest { steps += 1 }
+  }
+
+  false
+}
+
 // A span for each slot.
 pub fn spans(slots: [Slot]) -> List<Span> {
   var line = List<Span>(), time = 0

@@ -81,10 +81,19 @@ fn add_part_below(uppers: [Voicing], pitches: [Pitch]) -> List<Voicing> {
 }
 
 // Whether these parts could go from one voicing to the other, if nobody else were singing.
-pub spec fn is_fit_move_for(piece: Piece, before: [Pitch], after: [Pitch], parts: [Size]) -> Bool {
+pub spec fn is_fit_move_for(
+  piece: Piece,
+  is_held: Bool,
+  before: [Pitch],
+  after: [Pitch],
+  parts: [Size],
+) -> Bool {
   before.size == piece.voices.size
     and after.size == before.size
     and (every part in parts { part < after.size })
+    and (every part in parts {
+      if is_held and part > 0 { after[part] == before[part] }
+    })
     and (every part in parts {
       if piece.voices[part].max_leap is some(limit) {
         -limit <= after[part] - before[part] <= limit
@@ -98,12 +107,20 @@ pub spec fn is_fit_move_for(piece: Piece, before: [Pitch], after: [Pitch], parts
 }
 
 // Whether one more part may go from one voicing to the other, along with others that already do.
-pub fn may_join(piece: Piece, before: [Pitch], after: [Pitch], others: [Size], part: Size) -> Bool {
-  proved require is_fit_move_for(piece, before, after, others)
+pub fn may_join(
+  piece: Piece,
+  is_held: Bool,
+  before: [Pitch],
+  after: [Pitch],
+  others: [Size],
+  part: Size,
+) -> Bool {
+  proved require is_fit_move_for(piece, is_held, before, after, others)
   proved require part < after.size and not others.has(part)
-  claim result == is_fit_move_for(piece, before, after, others + [part])
+  claim result == is_fit_move_for(piece, is_held, before, after, others + [part])
 
   move = after[part] - before[part]
+  if is_held and part > 0 and move != 0 { return false }
   if piece.voices[part].max_leap is some(limit) and move.abs() > limit { return false }
   if move == 0 or piece.forbidden.is_empty() { return true }
 

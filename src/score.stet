@@ -75,8 +75,9 @@ pub fn overview(arrangement: Arrangement) -> Text {
 
 fn column(arrangement: Arrangement, at: Size) -> List<Text> {
   piece = arrangement.piece
-  ["{at + 1}", chord_text(piece, at)]
-    + List.filled_by(piece.voices.size, part => cell(arrangement, at, part))
+  ["{at + 1}", chord_text(piece, at)] + List.filled_by(piece.voices.size, part => {
+    "{if piece.is_held(at, part) { "~" } else { "" }}{cell(arrangement, at, part)}"
+  })
 }
 
 // A pin is marked with a star. From the first unreachable chord on, only what the director gave is

@@ -34,8 +34,8 @@ spec fn miss_nothing(piece: Piece, steps: Int, paths: [Frozen<Path>]) -> Bool {
   }
 }
 
-spec fn can_approach(piece: Piece, paths: [Frozen<Path>], voicing: Voicing) -> Bool {
-  any path in paths { is_fit_move(piece, path.last, voicing) }
+spec fn can_approach(piece: Piece, is_held: Bool, paths: [Frozen<Path>], voicing: Voicing) -> Bool {
+  any path in paths { is_fit_move(piece, is_held, path.last, voicing) }
 }
 
 // Returns a voicing for each step. If the piece is impossible, the list stops just before the first
@@ -66,19 +66,20 @@ fn extend(piece: Piece, at: Size, paths: [Frozen<Path>]) -> List<Frozen<Path>> {
   claim miss_nothing(piece, at + 1, result)
 
   var longer = List<Frozen<Path>>()
+  is_held = piece.holds.has(at)
   starts = Starts(piece, paths)
   voicings = rules.voicings(piece, at)
   for done, voicing in voicings {
     // Every path that's kept is singable, and every voicing that can be reached gets one.
     invariant are_singable(piece, at + 1, longer)
     invariant every seen in voicings[..done] {
-      if at == 0 or can_approach(piece, paths, seen) { reaches(longer, seen) }
+      if at == 0 or can_approach(piece, is_held, paths, seen) { reaches(longer, seen) }
     }
 
     sound = taste.sound_cost(piece, at, voicing)
     if at == 0 {
       longer.push(Frozen.of(Path { last: voicing, earlier: none, cost: sound }))
-    } else if starts.best_approach(piece, voicing) is some(best) {
+    } else if starts.best_approach(piece, is_held, voicing) is some(best) {
       longer.push(Frozen.of(Path {
         last: voicing,
         earlier: paths[best.index],

@@ -27,6 +27,7 @@ pub fn new() -> Session {
     and piece.key.shift == 0
     and piece.forbidden.is_empty()
     and piece.pins.is_empty()
+    and piece.holds.is_empty()
 
   :drafting(Piece())
 }
@@ -90,6 +91,7 @@ pub fn Session.after(self, command: Command) -> Session {
       and edits.keeps_voices(before, command, now, self is :drafting(_))
       and edits.keeps_forbidden(before, command, now)
       and edits.keeps_pins(before, command, now)
+      and edits.keeps_holds(before, command, now)
   }
 
   // Once it's settled, the melody stays settled and never changes.
@@ -155,7 +157,8 @@ fn draft(piece: Piece, command: Command) -> Session {
     :melody(phrase) => next.add_phrase(phrase)
     :clear => next.clear_melody()
     :arrange => return :revising(Arrangement(next))
-    :pin(_, _, _) | :unpin(_, _) | :key(_) | :agree | :finish => fail Refusal.not_arranged
+    :pin(_, _, _) | :unpin(_, _) | :hold(_) | :unhold(_) | :key(_) | :agree | :finish =>
+      fail Refusal.not_arranged
     :parts => if piece.melody.is_empty() { fail Refusal.no_melody }
     :help => {}
     :quit => return :abandoned
@@ -171,6 +174,8 @@ fn revise(current: Arrangement, command: Command) -> Session {
     :change(change) => apply(edit next, change, is_melody_settled: true)
     :pin(name, at, pitch) => next.pin(name, at, pitch)
     :unpin(name, at) => next.unpin(name, at)
+    :hold(steps) => next.hold(steps)
+    :unhold(steps) => next.unhold(steps)
     :key(shift) => {
       next.change_key(shift)
       return :proposing(Proposal { current: copy current, tried: Arrangement(next) })
@@ -194,8 +199,15 @@ fn decide(proposal: Proposal, command: Command) -> Session {
     :agree => :revising(copy proposal.tried)
     :help => :proposing(copy proposal)
     :arrange | :key(_) | :quit => revise(proposal.current, command)
-    :change(_) | :melody(_) | :clear | :pin(_, _, _) | :unpin(_, _) | :parts | :finish =>
-      fail Refusal.key_undecided
+    :change(_)
+      | :melody(_)
+      | :clear
+      | :pin(_, _, _)
+      | :unpin(_, _)
+      | :hold(_)
+      | :unhold(_)
+      | :parts
+      | :finish => fail Refusal.key_undecided
   }
 }
 
