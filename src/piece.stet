@@ -113,8 +113,10 @@ pub fn Piece.change_key(edit self, shift: Shift) {
 pub fn Piece.tune(self, at: Size) -> Int { @melody[at].note.pitch + @key.shift }
 
 // The notes and rests that a section reads, in order.
-pub fn Piece.marks(self) -> List<Mark> {
-  rhythm.spans(@rhythm).flat_map(span => span.marks(@meter))
+pub fn Piece.marks(self, part: Size) -> List<Mark> {
+  tune = rhythm.spans(@rhythm)
+  line = if part == 0 { tune } else { rhythm.join(tune, @holds) }
+  line.flat_map(span => span.marks(@meter))
 }
 
 // What a pitch in the present key is to the chord at this step, if it belongs to it.

@@ -1,5 +1,5 @@
 // Dialogues about holds.
-import ./samples { Dialogue, two_voices }
+import ./samples { Dialogue, reply_to, two_voices }
 
 const three_chords = "{two_voices}METER 2\nMELODY G4:C=3/2 A4:Am B4:G=3/2\nARRANGE\n"
 
@@ -37,4 +37,34 @@ test "a line with one bad hold holds nothing" {
 
   expect director.ask("ARRANGE") == before
   expect director.ask("PARTS") == "  s: G4 R=4 G4 A4\n  a: E4 R=4 E4 F4\nOK parts\n"
+}
+
+test "a held note is printed once, and split only by a bar line" {
+  expect reply_to("{three_chords}HOLD 2\nPARTS") == """
+      s: G4=3/2 A4=1/2~ | A4=1/2 B4=3/2
+      a: C4=2~ | C4=1/2 G3=3/2
+    OK parts
+
+    """
+}
+
+test "a held note is spelled as at its start, and may outlast any that can be typed" {
+  var director = Dialogue("VOICE s C4 G5\nVOICE a G#3 A3\nMELODY B4:E=16 C5:Fm=4 C5\nARRANGE")
+  expect director.ask("HOLD 2").contains("\n  a  G#3  ~Ab3  Ab3\n")
+  expect director.ask("PARTS") == "  s: B4=16 C5=4 C5\n  a: G#3=20 Ab3\nOK parts\n"
+}
+
+test "a hold binds a voice that joins later, and survives a change of key" {
+  var director = Dialogue("{three_chords}HOLD 2\nVOICE b F2 C4\nKEY +2")
+  for line in ["HOLD 2", "UNHOLD 2", "METER 3", "PARTS"] {
+    expect director.ask(line) == "ERR AGREE to the new key, or go back with ARRANGE\n"
+  }
+
+  expect director.ask("AGREE\nFINISH") == """
+      s: A4=3/2 B4=1/2~ | B4=1/2 C#5=3/2
+      a: F#4=2~ | F#4=1/2 E4=3/2
+      b: D3=2~ | D3=1/2 A2=3/2
+    OK finished
+
+    """
 }

@@ -5,8 +5,8 @@ import ./meter { Meter }
 // A note or a rest, as it was submitted. The melody's notes fill the slots that aren't rests.
 pub data Slot { length: Length, is_rest: Bool }
 
-// A stretch of one section's line, in ticks from the start of the piece. `step` says whose note is
-// sung, and is none for a rest.
+// A stretch of one section's line, in ticks from the start of the piece. `step` is where its note
+// was begun, and is none for a rest.
 pub data Span { step: Size?, start: Int, end: Int }
 
 // As much of a span as lies in one bar. It's tied if it's a note that goes on in the next.
@@ -35,6 +35,20 @@ pub fn spans(slots: [Slot]) -> List<Span> {
   }
 
   line
+}
+
+// Makes each held note a part of the one before it.
+pub fn join(line: [Span], holds: Set<Size>) -> List<Span> {
+  var joined = List<Span>()
+  for span in line {
+    if span.step is some(at) and holds.has(at) {
+      joined[joined.size - 1].end = span.end
+    } else {
+      joined.push(span)
+    }
+  }
+
+  joined
 }
 
 // Splits a note or a rest at each bar line that it crosses.

@@ -24,7 +24,7 @@ spec fn written_mark(arrangement: Arrangement, part: Int, mark: Mark) -> [u8] {
 // A section's name, and then all of its notes and rests.
 spec fn part_line(arrangement: Arrangement, part: Int) -> [u8] {
   piece = arrangement.piece
-  notes = piece.marks().flat_map(mark => written_mark(arrangement, part, mark))
+  notes = piece.marks(part).flat_map(mark => written_mark(arrangement, part, mark))
   "  {piece.voices[part].name}:".bytes + notes + "\n".bytes
 }
 
@@ -47,7 +47,7 @@ pub fn melody(piece: Piece) -> Text { line_text(piece, 0, "melody", at => piece.
 
 fn line_text(piece: Piece, part: Size, label: Str, pitch_at: fn(Size) -> Int) -> Text {
   var text = "  {label}:"
-  for Mark { span, follows_bar_line, is_tied } in piece.marks() {
+  for Mark { span, follows_bar_line, is_tied } in piece.marks(part) {
     name = if span.step is some(at) { note_text(piece, at, part, pitch_at(at)) } else { "R" }
     if follows_bar_line { text.add(" |") }
     text.add(" {name}{length.suffix(span.end - span.start)}")
