@@ -16,6 +16,7 @@ pub type Command =
   | pin(name: Text, at: Size, pitch: Pitch)
   | unpin(name: Text, at: Size)
   | hold(steps: List<Size>)
+  | hold_passing
   | unhold(steps: List<Size>)
   | key(Shift)
   | agree
@@ -77,6 +78,7 @@ pub fn parse(line: [u8]) -> Command {
     (:pin, [name, number, sung]) =>
       :pin(parse_name(name), parse_index(number, verb), parse_note(sung).pitch)
     (:unpin, [name, number]) => :unpin(parse_name(name), parse_index(number, verb))
+    (:hold, [word]) if word.equals_no_case_ascii("passing") => :hold_passing
     (:hold, [_, ..]) => :hold(words[1..].map(number => parse_index(number, verb)))
     (:unhold, [_, ..]) => :unhold(words[1..].map(number => parse_index(number, verb)))
     (:key, [shift]) => :key(parse_shift(shift))

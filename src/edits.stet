@@ -77,10 +77,18 @@ pub spec fn can_be_held(slots: [Slot], at: Int) -> Bool {
   }
 }
 
+pub spec fn is_passing(piece: Piece, at: Int) -> Bool {
+  0 < at < piece.melody.size
+    and piece.melody[at].chord.role(piece.melody[at].note.pitch) is none
+    and piece.melody[at].chord == piece.melody[at - 1].chord
+    and can_be_held(piece.rhythm, at)
+}
+
 pub spec fn keeps_holds(before: Piece, command: Command, now: Piece) -> Bool {
   every at: Size {
     now.holds.has(at) == match command {
       :hold(steps) => before.holds.has(at) or steps.has(at)
+      :hold_passing => before.holds.has(at) or is_passing(before, at)
       :unhold(steps) => before.holds.has(at) and not steps.has(at)
       :clear => false
       else => before.holds.has(at)
@@ -177,7 +185,14 @@ pub spec fn is_valid_in_draft(piece: Piece, command: Command) -> Bool {
     :arrange => not piece.voices.is_empty() and not piece.melody.is_empty()
     :parts => not piece.melody.is_empty()
     :clear | :help | :quit => true
-    :pin(_, _, _) | :unpin(_, _) | :hold(_) | :unhold(_) | :key(_) | :agree | :finish => false
+    :pin(_, _, _)
+      | :unpin(_, _)
+      | :hold(_)
+      | :hold_passing
+      | :unhold(_)
+      | :key(_)
+      | :agree
+      | :finish => false
   }
 }
 
@@ -192,7 +207,7 @@ pub spec fn is_valid_in_revision(piece: Piece, reached: Int, command: Command) -
     :hold(steps) => every at in steps { can_be_held(piece.rhythm, at) }
     :unhold(steps) => every at in steps { piece.holds.has(at) }
     :parts | :finish => reached == piece.melody.size
-    :key(_) | :arrange | :help | :quit => true
+    :hold_passing | :key(_) | :arrange | :help | :quit => true
     :melody(_) | :clear | :agree => false
   }
 }

@@ -160,6 +160,15 @@ pub fn Piece.hold(edit self, steps: [Size]) {
   @holds.extend(steps)
 }
 
+pub fn Piece.hold_passing(edit self) {
+  @hold(List.filled_by(@melody.size, at => Size(at)).filter(at => @is_passing(at)))
+}
+
+// Whether the melody steps outside a chord that's still sounding.
+fn Piece.is_passing(self, at: Size) -> Bool {
+  @follows_note(at) and @melody[at].chord == @melody[at - 1].chord and @role(at, @tune(at)) is none
+}
+
 pub fn Piece.unhold(edit self, steps: [Size]) {
   for at in steps {
     if not @holds.has(at) { fail Refusal.not_held(at + 1) }

@@ -157,8 +157,14 @@ fn draft(piece: Piece, command: Command) -> Session {
     :melody(phrase) => next.add_phrase(phrase)
     :clear => next.clear_melody()
     :arrange => return :revising(Arrangement(next))
-    :pin(_, _, _) | :unpin(_, _) | :hold(_) | :unhold(_) | :key(_) | :agree | :finish =>
-      fail Refusal.not_arranged
+    :pin(_, _, _)
+      | :unpin(_, _)
+      | :hold(_)
+      | :hold_passing
+      | :unhold(_)
+      | :key(_)
+      | :agree
+      | :finish => fail Refusal.not_arranged
     :parts => if piece.melody.is_empty() { fail Refusal.no_melody }
     :help => {}
     :quit => return :abandoned
@@ -175,6 +181,7 @@ fn revise(current: Arrangement, command: Command) -> Session {
     :pin(name, at, pitch) => next.pin(name, at, pitch)
     :unpin(name, at) => next.unpin(name, at)
     :hold(steps) => next.hold(steps)
+    :hold_passing => next.hold_passing()
     :unhold(steps) => next.unhold(steps)
     :key(shift) => {
       next.change_key(shift)
@@ -205,6 +212,7 @@ fn decide(proposal: Proposal, command: Command) -> Session {
       | :pin(_, _, _)
       | :unpin(_, _)
       | :hold(_)
+      | :hold_passing
       | :unhold(_)
       | :parts
       | :finish => fail Refusal.key_undecided
