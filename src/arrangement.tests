@@ -54,6 +54,7 @@ fn Case.script(self) -> Text {
   text.add("ARRANGE\nKEY {@shift}\nAGREE\n")
   for at, beat in @beats {
     for part, pitch in beat.pins { text.add("PIN v{part} {at + 1} {written(pitch)}\n") }
+    if beat.is_held { text.add("HOLD {at + 1}\n") }
   }
 
   text
@@ -95,7 +96,14 @@ fn printed_rows(arrangement: Arrangement) -> List<Voicing> {
   if arrangement.first_unreachable() is some(reach) { return table_rows(arrangement, reach) }
   var rows = List.filled(arrangement.voicings.size, Voicing())
   for line in score.parts(arrangement).lines() {
-    for at, word in line.words().list()[1..] { rows[at].push(note.Pitch(pitch_of(word))) }
+    // Every chord here lasts one beat.
+    sung = line.words().list()[1..].flat_map(word => {
+      (name, length) = word.cut('=')
+      beats = (length else "1").to_int() else panic("{word} doesn't last whole beats")
+      List.filled(beats, note.Pitch(pitch_of(name)))
+    })
+
+    for at, pitch in sung { rows[at].push(pitch) }
   }
 
   rows
@@ -107,7 +115,9 @@ fn table_rows(arrangement: Arrangement, reach: Size) -> List<Voicing> {
   voices = table.lines()[2..].map(line => line.words().list())
   List.filled_by(
     reach,
-    at => voices.map(words => note.Pitch(pitch_of(words[1 + at].trim_suffix("*")))),
+    at => voices.map(
+      words => note.Pitch(pitch_of(words[1 + at].trim_prefix("~").trim_suffix("*")))
+    ),
   )
 }
 
@@ -131,6 +141,40 @@ test "the model's cases include plenty of possible pieces, and of impossible one
   possible =
     List.filled_by(1000, seed => compare_with_model(random_case(u64(seed)))).count(each => each)
   expect 250 < possible < 750
+}
+
+// Holds about half of the chords. Most of those repeat the chord before, so that they can be sung.
+fn with_holds(take case: Case, seed: u64) -> Case {
+  var rng = random.new(~seed)
+  for at in 1..case.beats.size {
+    if rng.below(2) == 0 { continue }
+    source = case.beats[if rng.below(4) == 0 { at } else { at - 1 }]
+    case.beats[at] = Beat {
+      ..case.beats[at],
+      chord_name: source.chord_name,
+      tones: source.tones,
+      is_held: true,
+    }
+  }
+
+  case
+}
+
+test "the parts are the cheapest that keep every hold, and reach as far" (seed: u64) {
+  _ = compare_with_model(with_holds(random_case(seed), seed))
+}
+
+test "those holds can often be sung, and often can't" {
+  set_time_limit(120s)
+  var sung = 0, blocked = 0
+  for seed in 0..1000 {
+    free = random_case(u64(seed))
+    held = with_holds(free, u64(seed))
+    if held == free or free.singers.size == 1 or free.reach() < free.beats.size { continue }
+    if compare_with_model(held) { sung += 1 } else { blocked += 1 }
+  }
+
+  expect sung >= 20 and blocked >= 20
 }
 
 // The lowest cost of any arrangement of the whole piece, worked out a chord at a time.
@@ -189,7 +233,15 @@ fn divided_case(seed: u64) -> Case {
 
 test "a divided choir's parts are the cheapest too, and reach as far" (seed: u64) {
   set_time_limit(120s)
-  case = divided_case(seed)
+  compare_with_plain_search(divided_case(seed))
+}
+
+test "so are a divided choir's parts with holds" (seed: u64) {
+  set_time_limit(120s)
+  compare_with_plain_search(with_holds(divided_case(seed), seed))
+}
+
+fn compare_with_plain_search(case: Case) {
   piece = samples.piece(case.script())
   rows = printed_rows(Arrangement(piece))
   if rows.size == case.beats.size {

@@ -5,7 +5,14 @@ import ./note { Pitch }
 pub data Singer { low: Int, high: Int, max_leap: Int? }
 
 // These are all in the key that's sung, except for `chord_name`.
-pub data Beat { tune: Int, chord_name: Text, tones: List<Int>, pins: Map<Int, Int> }
+pub data Beat {
+  tune: Int,
+  chord_name: Text,
+  tones: List<Int>,
+  pins: Map<Int, Int>,
+  is_held: Bool = false,
+}
+
 pub data Case { singers: List<Singer>, beats: List<Beat>, forbidden: List<Text>, shift: Int }
 
 // The notes that are sung together, from the top.
@@ -64,6 +71,7 @@ pub fn Case.allows(self, at: Size, before: [Pitch], row: [Pitch]) -> Bool {
     if part > 0 and (not beat.tones.has(pitch % 12) or pitch > row[part - 1]) { return false }
     if beat.pins.get(part) is some(pinned) and pinned != pitch { return false }
     if at == 0 { continue }
+    if beat.is_held and part > 0 and pitch != before[part] { return false }
     if @singers[part].max_leap is some(limit) and (pitch - before[part]).abs() > limit {
       return false
     }
