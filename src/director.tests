@@ -1,5 +1,6 @@
 // A model of the whole dialogue, written from README.md and NOTES.md. The director remembers all
 // that the server has accepted, and checks each reply against that. Only text passes between them.
+import ./copyist { Barring, Fraction, Sound }
 import ./model { Beat, Case, Row, Singer, chords, pitch_of, split_name, written }
 import ./note { Pitch }
 
@@ -7,18 +8,26 @@ import ./note { Pitch }
 pub data Sung { pitch: Int, chord: Size }
 pub data Place { name: Text, at: Size }
 
+// One word of a phrase. A rest has no pitch.
+pub data Word { pitch: Int?, chord: Size? = none, length: Fraction? = none }
+
 pub type Order =
   | voice(name: Text, singer: Singer)
   | drop(name: Text)
   | forbid(List<Text>)
-  | melody(List<(Int, Size?)>)
+  | meter(Barring?)
+  | melody(List<Word>)
   | clear
   | arrange
   | pin(place: Place, pitch: Int)
   | unpin(Place)
+  | hold(List<Int>)
+  | hold_passing
+  | unhold(List<Int>)
   | key(Int)
   | agree
   | help
+  | parts
   | finish
   | slip(line: Text)
 
@@ -28,10 +37,15 @@ pub data Director {
   stage: Stage = :drafting,
   choir: Map<Text, Singer> = Map(),
   melody: List<Sung> = [],
+  sounds: List<Sound> = [],
+  barring: Barring? = none,
+  holds: Set<Int> = Set(),
   forbidden: List<Text> = [],
   shift: Int = 0,
   // Unlike the server's, these are in the agreed key.
   pins: Map<Place, Int> = Map(),
+  // Each part's notes, as the last table in the agreed key named them.
+  shown: List<List<Text>> = [],
 }
 
 pub fn Order.line(self) -> Text {
@@ -39,22 +53,30 @@ pub fn Order.line(self) -> Text {
     :voice(name, singer) => "VOICE {name} {singer.words()}"
     :drop(name) => "drop {name.upper_ascii()}"
     :forbid(names) => "FORBID {if names.is_empty() { "none" } else { names.join(" ") }}"
-    :melody(phrase) => "MELODY " + phrase.map(((pitch, chord)) => step_text(pitch, chord)).join(" ")
+    :meter(none) => "METER none"
+    :meter(some(barring)) => "METER {barring.beats}{if barring.pickup is some(length) { " PICKUP {length.text()}" } else { "" }}"
+    :melody(phrase) => "MELODY " + phrase.map(word => word.text()).join(" ")
     :clear => "CLEAR"
     :arrange => "ARRANGE"
     :pin(place, pitch) => "PIN {place.name} {place.at + 1} {written(pitch)}"
     :unpin(place) => "Unpin {place.name} {place.at + 1}"
+    :hold(steps) => "HOLD " + steps.map(at => "{at + 1}").join(" ")
+    :hold_passing => "HOLD passing"
+    :unhold(steps) => "UNHOLD " + steps.map(at => "{at + 1}").join(" ")
     :key(shift) => "KEY {shift}"
     :agree => "AGREE"
     :help => "HELP"
+    :parts => "PARTS"
     :finish => "FINISH"
     :slip(line) => line
   }
 }
 
-fn step_text(pitch: Int, chord: Size?) -> Text {
-  index = chord else return written(pitch)
-  "{written(pitch)}:{chords[index].0}"
+fn Word.text(self) -> Text {
+  var text: Text = if @pitch is some(pitch) { written(pitch) } else { "R" }
+  if @chord is some(index) { text.add(":{chords[index].0}") }
+  if @length is some(length) { text.add("={length.text()}") }
+  text
 }
 
 // The piece that's on show, which is in the key that's being tried if there is one.
@@ -69,7 +91,7 @@ pub fn Director.case(self) -> Case {
 
     (chord_name, classes) = chords[sung.chord]
     tones = classes.map(class => (class + shift).floor_mod(12))
-    beats.push(Beat { tune: sung.pitch + shift, chord_name, tones, pins })
+    beats.push(Beat { tune: sung.pitch + shift, chord_name, tones, pins, is_held: @holds.has(at) })
   }
 
   Case { singers: @choir.values(), beats, forbidden: @forbidden, shift }
@@ -79,6 +101,15 @@ fn Director.is_lower(self, name: Text) -> Bool {
   @choir.keys().find(name) is some(part) and part > 0
 }
 
+// Where each note is among the sounds.
+fn Director.note_places(self) -> List<Int> {
+  List.filled_by(@sounds.size, index => index).filter(index => not @sounds[index].is_rest)
+}
+
+fn Director.may_hold(self, at: Int) -> Bool {
+  0 < at < @melody.size and not @sounds[@note_places()[at] - 1].is_rest
+}
+
 fn Director.may_give(self, order: Order) -> Bool {
   if @stage is :trying(_) { return order is :agree | :arrange | :key(_) | :help }
   is_draft = @stage is :drafting
@@ -86,13 +117,21 @@ fn Director.may_give(self, order: Order) -> Bool {
     :voice(_, singer) => singer.low <= singer.high
     :drop(name) => if is_draft { @choir.has(name) } else { @is_lower(name) }
     :forbid(_) | :help => true
-    :melody(phrase) => is_draft and (phrase[0].1 is not none or not @melody.is_empty())
+    :meter(some(Barring { beats, pickup: some(length) })) => length.above < beats * length.below
+    :meter(_) => true
+    :melody(phrase) => {
+      first = phrase.first_where(word => word.pitch is not none) else return is_draft
+      is_draft and (first.chord is not none or not @melody.is_empty())
+    }
     :clear => is_draft
     :arrange => not @choir.is_empty() and not @melody.is_empty()
     :pin(place, _) => not is_draft and @is_lower(place.name) and place.at < @melody.size
     :unpin(place) => @pins.has(place)
-    :key(_) => not is_draft
-    :finish => not is_draft and @case().reach() == @melody.size
+    :hold(steps) => not is_draft and steps.all(at => @may_hold(at))
+    :unhold(steps) => steps.all(at => @holds.has(at))
+    :hold_passing | :key(_) => not is_draft
+    :parts if is_draft => not @melody.is_empty()
+    :parts | :finish => not is_draft and @case().reach() == @melody.size
     :agree | :slip(_) => false
   }
 }
@@ -124,13 +163,25 @@ fn Director.remember(edit self, order: Order) {
       @pins.retain((place, _) => place.name != name)
     }
     :forbid(names) => @forbidden = names
-    :melody(phrase) => for (pitch, chord) in phrase {
-      @melody.push(Sung { pitch, chord: chord else @melody[@melody.size - 1].chord })
+    :meter(barring) => @barring = barring
+    :melody(phrase) => for word in phrase {
+      @sounds.push(Sound { length: word.length else Fraction {}, is_rest: word.pitch is none })
+      pitch = word.pitch else continue
+      @melody.push(Sung { pitch, chord: word.chord else @melody[@melody.size - 1].chord })
     }
-    :clear => @melody = []
+    :clear => {
+      @melody = []
+      @sounds = []
+    }
     :arrange => @stage = :revising
     :pin(place, pitch) => @pins[place] = pitch
     :unpin(place) => _ = @pins.swap_remove(place)
+    :hold(steps) => @holds.extend(steps)
+    :hold_passing => for at, sung in @melody {
+      is_outside = not chords[sung.chord].1.has(sung.pitch % 12)
+      if is_outside and @may_hold(at) and sung.chord == @melody[at - 1].chord { @holds.add(at) }
+    }
+    :unhold(steps) => for at in steps { @holds.swap_remove(at) }
     :key(shift) => @stage = :trying(shift)
     :agree => {
       shift = @case().shift
@@ -139,7 +190,7 @@ fn Director.remember(edit self, order: Order) {
       @stage = :revising
     }
     :finish => @stage = :finished
-    :help | :slip(_) => {}
+    :parts | :help | :slip(_) => {}
   }
 }
 
@@ -178,7 +229,10 @@ pub fn Director.hear(edit self, order: Order, reply: Str) {
 
   expect not rows.any(row => row.contains("Now allowed"))
   @remember(order)
-  if order is :help or @stage is :drafting {
+  if order is :parts {
+    if @stage is :drafting { @check_melody(rows) } else { @check_parts(rows) }
+    expect status == "OK parts"
+  } else if order is :help or @stage is :drafting {
     expect status.starts_with("OK")
   } else if @stage is :finished {
     @check_parts(rows)
@@ -188,16 +242,29 @@ pub fn Director.hear(edit self, order: Order, reply: Str) {
     @check_tables(rows[..rows.size - 1], status)
   } else {
     @check_tables(rows, status)
+    columns = @read_columns(rows)
+    @shown = List.filled_by(@choir.size, part => columns.map(column => name_in(column.cells[part])))
   }
 }
 
+fn Director.line(self, label: Str, part: Int, names: [Text]) -> Text {
+  var sounds = copy @sounds
+  for at, index in @note_places() { sounds[index].is_held = part > 0 and @holds.has(at) }
+  "  {label}: {copyist.write_out(sounds, names, @barring).join(" ")}"
+}
+
+fn Director.check_melody(self, lines: [Str]) {
+  expect lines.size == 1
+    and lines[0] == @line("melody", 0, @melody.map(sung => written(sung.pitch)))
+}
+
+// The parts have the last table's notes, which still keep every rule.
 fn Director.check_parts(self, lines: [Str]) {
-  parts = lines.map(line => line.words().list())
-  expect parts.map(words => Text(words[0])) == @choir.keys().map(name => "{name}:")
-  expect parts.all(words => words.size == 1 + @melody.size)
+  expect lines.size == @choir.size
+  for part, name in @choir.keys() { expect lines[part] == @line(name, part, @shown[part]) }
   check_sung(
     @case(),
-    List.filled_by(@melody.size, at => parts.map(words => Pitch(pitch_of(words[1 + at])))),
+    List.filled_by(@melody.size, at => @shown.map(names => Pitch(pitch_of(names[at])))),
   )
 }
 
@@ -205,19 +272,27 @@ fn check_sung(case: Case, rows: [Row]) {
   for at, row in rows { expect case.allows(at, rows.get(at - 1) else [], row) }
 }
 
-data Column { number: Text, chord: Text, cells: List<Text> }
+data Column { number: Text, chord: Text, bar: Text?, cells: List<Text> }
+
+fn name_in(cell: Str) -> Text { cell.trim_prefix("~").trim_suffix("*") }
 
 fn Director.read_columns(self, lines: [Str]) -> List<Column> {
   var columns = List<Column>()
   for table_lines in lines.split_where(line => line.is_blank()) {
     rows = table_lines.map(line => line.words().list())
-    (numbers, names, voices) = (rows[0], rows[1], rows[2..])
+    has_bars = @barring is not none
+    (numbers, names, voices) = (rows[0], rows[1], rows[if has_bars { 3 } else { 2 }..])
+    if has_bars {
+      expect rows[2][0] == "(bar)" and rows[2].size == 1 + numbers.size
+    }
+
     expect voices.map(words => Text(words[0])) == @choir.keys()
     expect names.size == numbers.size and voices.all(words => words.size == 1 + numbers.size)
     for at, number in numbers {
       columns.push(Column {
         number,
         chord: names[at],
+        bar: if has_bars { Text(rows[2][1 + at]) } else { none },
         cells: voices.map(words => Text(words[1 + at])),
       })
     }
@@ -231,27 +306,31 @@ fn Director.check_tables(self, lines: [Str], status: Str) {
   reach = case.reach()
   columns = @read_columns(lines)
   expect columns.size == case.beats.size
+  if @barring is some(barring) {
+    expect columns.filter_map(column => copy column.bar)
+      == barring.starts(@sounds).map(bar => "{bar}")
+  }
+
   for at, column in columns {
     beat = case.beats[at]
     expect column.number == "{at + 1}"
     expect chord_shape(column.chord, 0) == chord_shape(beat.chord_name, case.shift)
     for part, cell in column.cells {
       expect cell.ends_with("*") == beat.pins.has(part)
+      expect cell.starts_with("~") == (part > 0 and beat.is_held)
       if part == 0 {
         expect pitch_of(cell) == beat.tune
       } else if beat.pins.get(part) is some(pinned) {
-        expect pitch_of(cell.trim_suffix("*")) == pinned
+        expect pitch_of(name_in(cell)) == pinned
       } else {
-        expect (cell == ".") == (at >= reach)
+        expect (name_in(cell) == ".") == (at >= reach)
       }
     }
   }
 
   check_sung(
     case,
-    columns[..reach].map(
-      column => column.cells.map(cell => Pitch(pitch_of(cell.trim_suffix("*"))))
-    ),
+    columns[..reach].map(column => column.cells.map(cell => Pitch(pitch_of(name_in(cell))))),
   )
   if columns.get(reach) is some(blocked) {
     expect status.starts_with("IMPOSSIBLE at chord {reach + 1} ({blocked.chord}): ")

@@ -3,7 +3,7 @@ import random
 import tasks
 import server/fakes
 import server/scenarios { checkpoint, send_sigterm, wait, write_bytes, write_bytes_until }
-import ./director { Director }
+import ./director { Director, Order }
 import ./rehearsal
 import ./reply
 
@@ -359,11 +359,11 @@ test "directors who revise at once each get their own key and pins" with scenari
   })
 }
 
-fn rehearse(connection: Str, seed: u64) {
+fn rehearse(connection: Str, seed: u64, next_order: fn(edit random.Rng, Director) -> Order) {
   var rng = random.new(seed), leader = Director {}
   connect(connection)
   for _ in 0..30 {
-    order = rehearsal.next_order(edit rng, leader)
+    order = next_order(edit rng, leader)
     leader.hear(order, send(connection, "{order.line()}\n"))
   }
 
@@ -373,7 +373,17 @@ fn rehearse(connection: Str, seed: u64) {
 test "directors who use the same names at once are each answered as if alone" (seed: u64)
     with scenarios {
   set_time_limit(120s)
-  with_server(() => { _ = tasks.map_index(3, i => rehearse("{i}", seed +% u64(i))) })
+  with_server(() => {
+    _ = tasks.map_index(3, i => rehearse("{i}", seed +% u64(i), rehearsal.next_order))
+  })
+}
+
+test "directors who talk at once each have their own rhythm, meter and holds" (seed: u64)
+    with scenarios {
+  set_time_limit(120s)
+  with_server(() => {
+    _ = tasks.map_index(3, i => rehearse("{i}", seed +% u64(i), rehearsal.next_order_with_rhythm))
+  })
 }
 
 test "a director who hangs up leaves nothing for the next" with scenarios {

@@ -1,7 +1,8 @@
 // Makes up a director's next order. Most are valid and leave the piece possible, so that a run gets
 // somewhere, and they often name the same voice or chord, so that one can disturb another.
 import random
-import ./director { Director, Order, Place }
+import ./copyist { Barring, Fraction }
+import ./director { Director, Order, Place, Word }
 import ./model { Singer, chords, interval_names }
 
 const names: List<Text> = ["soprano", "alto", "tenor", "bass"]
@@ -36,7 +37,7 @@ fn forbid(edit rng: random.Rng) -> Order {
 fn phrase(edit rng: random.Rng) -> Order {
   :melody(List.filled_by(1 + rng.below(12), _ => {
     chord: Size? = if rng.below(6) == 0 { none } else { Size(rng.below(chords.size)) }
-    (65 + rng.below(8), chord)
+    Word { pitch: 65 + rng.below(8), chord }
   }))
 }
 
@@ -78,7 +79,7 @@ fn any_order(edit rng: random.Rng, leader: Director) -> Order {
   }
 }
 
-// This never finishes the piece.
+// This never finishes the piece, and has no rhythm.
 pub fn next_order(edit rng: random.Rng, leader: Director) -> Order {
   match (leader.stage, rng.below(10)) {
     (:drafting, 0..=3) if not leader.choir.has("bass") => voice(edit rng, min(leader.choir.size, 3))
@@ -89,5 +90,55 @@ pub fn next_order(edit rng: random.Rng, leader: Director) -> Order {
     (:trying(_), 5) => :arrange
     (:trying(_), 6) => :key(rng.below(7) - 3)
     else => any_order(edit rng, leader)
+  }
+}
+
+fn fraction(edit rng: random.Rng) -> Fraction {
+  below = one_of(edit rng, [1, 1, 1, 2, 2, 3, 4, 6, 8])
+  Fraction { above: 1 + rng.below(if rng.below(8) == 0 { 16 * below } else { 4 }), below }
+}
+
+pub fn meter(edit rng: random.Rng) -> Order {
+  if rng.below(6) == 0 { return :meter(none) }
+  pickup: Fraction? = if rng.below(2) == 0 { fraction(edit rng) } else { none }
+  :meter(Barring { beats: one_of(edit rng, [2, 2, 3, 4, 7, 12]), pickup })
+}
+
+// Puts lengths and rests in a phrase, and leaves any other order alone.
+pub fn with_rhythm(edit rng: random.Rng, order: Order) -> Order {
+  :melody(notes) = order else return order
+  var words = copy notes
+  for _ in 0..rng.below(4) {
+    words.insert(rng.below(words.size + 1), Word { pitch: none })
+  }
+
+  for edit word in words {
+    if rng.below(2) == 0 { word.length = fraction(edit rng) }
+  }
+
+  :melody(words)
+}
+
+// Most holds are where the chord stays the same, and one that's in the way is soon freed.
+pub fn next_order_with_rhythm(edit rng: random.Rng, leader: Director) -> Order {
+  size = leader.melody.size
+  repeats = List
+    .filled_by(size, at => at)
+    .filter(at => at > 0 and leader.melody[at].chord == leader.melody[at - 1].chord)
+  match rng.below(40) {
+    0 | 1 => meter(edit rng)
+    2..=4 if not repeats.is_empty() => :hold([one_of(edit rng, repeats), one_of(edit rng, repeats)])
+    5 | 6 => :hold([rng.below(size + 1)])
+    7 | 8 => :hold_passing
+    9 if not leader.holds.is_empty() => :unhold([one_of(edit rng, leader.holds.keys())])
+    10 => :unhold(leader.holds.keys() + [rng.below(size + 1)])
+    11 | 12 => :parts
+    13 => :slip(one_of(edit rng, ["MELODY R E4:C=2 F4=1/5", "METER 4 PICKUP", "HOLD 2 x"]))
+    14..=24 if not leader.holds.is_empty() and leader.holds.has(leader.case().reach()) =>
+      :unhold([leader.case().reach()])
+    else => {
+      order = next_order(edit rng, leader)
+      with_rhythm(edit rng, order)
+    }
   }
 }

@@ -1,9 +1,10 @@
 // Random dialogues, in which commands come in any order and often make the piece impossible.
 import random
-import ./director { Director, Order, Place }
+import ./director { Director, Order, Place, Word }
 import ./model { Singer }
 import ./rehearsal
 import ./reply
+import ./rules { Voicing }
 import ./samples
 
 fn pick(edit rng: random.Rng, words: [Str]) -> Text { words[rng.below(words.size)] }
@@ -63,9 +64,9 @@ test "each revision leaves the earlier pins and parallels in force" {
     :voice("soprano", Singer { low: 60, high: 79, max_leap: none }),
     :voice("alto", alto),
     :voice("bass", bass),
-    :melody([(60, 0)]),
+    :melody([Word { pitch: 60, chord: 0 }]),
     :clear,
-    :melody([(67, 0), (69, 1)]),
+    :melody([Word { pitch: 67, chord: 0 }, Word { pitch: 69, chord: 1 }]),
     :arrange,
     :pin(Place { name: "alto", at: 0 }, 64),
     :pin(Place { name: "bass", at: 0 }, 48),
@@ -86,7 +87,10 @@ test "each revision leaves the earlier pins and parallels in force" {
 // The ranges are close, so that their middles often tie, or are half a semitone apart.
 test "voices that come and go in any order are placed as the model says" (seed: u64) {
   var rng = random.new(seed), current = new(), leader = Director {}
-  give(edit current, edit leader, :melody([(64, 0), (62, 2)]))
+  give(edit current, edit leader, :melody([
+    Word { pitch: 64, chord: 0 },
+    Word { pitch: 62, chord: 2 },
+  ]))
   for _ in 0..20 {
     name = pick(edit rng, ["a", "b", "c", "d", "e"])
     singer = Singer { low: 57 + rng.below(4), high: 64 + rng.below(4), max_leap: none }
@@ -107,10 +111,10 @@ test "voices that come and go in any order are placed as the model says" (seed: 
 
 // Gives random orders, and after each one tries FINISH on a copy. Returns the director as it was
 // after each order.
-fn rehearse(seed: u64) -> List<Director> {
+fn rehearse(seed: u64, next_order: fn(edit random.Rng, Director) -> Order) -> List<Director> {
   var rng = random.new(seed), current = new(), leader = Director {}, history = List<Director>()
   for _ in 0..50 {
-    give(edit current, edit leader, rehearsal.next_order(edit rng, leader))
+    give(edit current, edit leader, next_order(edit rng, leader))
     var last = copy current, leaving = copy leader
     give(edit last, edit leaving, :finish)
     history.push(leaving)
@@ -121,12 +125,14 @@ fn rehearse(seed: u64) -> List<Director> {
 
 test "after each of a run of orders, the table and the parts agree with the model" (seed: u64) {
   set_time_limit(120s)
-  _ = rehearse(seed)
+  _ = rehearse(seed, rehearsal.next_order)
 }
 
 test "those runs include long pieces, with pins in a new key, that can and can't be finished" {
   set_time_limit(120s)
-  seen = List.filled_by(30, seed => rehearse(u64(seed))).flat_map(history => copy history)
+  seen = List
+    .filled_by(30, seed => rehearse(u64(seed), rehearsal.next_order))
+    .flat_map(history => copy history)
   rich = seen.filter(each => {
     each.melody.size > 12
       and each.pins.size > 1
@@ -136,4 +142,43 @@ test "those runs include long pieces, with pins in a new key, that can and can't
 
   expect rich.count(each => each.stage is :finished) >= 20
   expect rich.count(each => each.stage is :revising and each.case().reach() >= 12) >= 20
+}
+
+test "the table and the parts agree with the model when there's rhythm too" (seed: u64) {
+  set_time_limit(120s)
+  _ = rehearse(seed, rehearsal.next_order_with_rhythm)
+}
+
+test "those runs finish pieces with bars, rests and holds, and are also stopped by holds" {
+  set_time_limit(120s)
+  held = List
+    .filled_by(30, seed => rehearse(u64(seed), rehearsal.next_order_with_rhythm))
+    .flat_map(history => history.filter(each => not each.holds.is_empty() and each.choir.size > 1))
+  rich = held.filter(each => each.barring is not none and each.sounds.size > each.melody.size)
+  expect rich.count(each => each.stage is :finished) >= 20
+  expect held.count(each => each.holds.has(each.case().reach())) >= 20
+}
+
+fn chosen_notes(current: Session) -> List<Voicing>? {
+  match current {
+    :revising(arrangement) => arrangement.voicings
+    :proposing(proposal) => proposal.tried.voicings
+    else => none
+  }
+}
+
+test "lengths, rests and bars never change which notes are chosen" (seed: u64) {
+  set_time_limit(120s)
+  var rng = random.new(seed), plain = new(), timed = new()
+  var plain_leader = Director {}, timed_leader = Director {}
+  for turn in 0..30 {
+    if turn % 10 == 0 {
+      give(edit timed, edit timed_leader, rehearsal.meter(edit rng))
+    }
+
+    order = rehearsal.next_order(edit rng, plain_leader)
+    give(edit plain, edit plain_leader, order)
+    give(edit timed, edit timed_leader, rehearsal.with_rhythm(edit rng, order))
+    expect chosen_notes(timed) == chosen_notes(plain)
+  }
 }
