@@ -83,13 +83,18 @@ If you close your sending side, whatever follows the last newline is answered as
 | `VOICE name low high [LEAP semitones]` | Adds a voice where its range fits, or changes one. The top voice sings the melody. `LEAP` is the furthest that it can move at once. |
 | `DROP name` | Does without a voice. |
 | `FORBID interval ...` | Sets the forbidden parallels: any of `seconds thirds fourths tritones fifths sixths sevenths octaves`, or `none`, which is how you start. |
-| `MELODY note:chord ...` | Adds to the melody. A note with no chord keeps the one before. |
+| `METER beats [PICKUP length]` | Sets 2 to 12 whole beats to a bar, or `none`, which is how you start. It outlasts `CLEAR`, and can be changed after `ARRANGE`. |
+| `MELODY note:chord=length ...` | Adds to the melody. A note with no chord keeps the one before, and one with no length lasts a beat. `R` is a rest. |
 | `CLEAR` | Starts the melody again. |
-| `ARRANGE` | Settles the melody and starts revision, where each change is arranged at once. Later, it shows the arrangement again. |
+| `ARRANGE` | Settles the melody, with its lengths and rests, and starts revision, where each change is arranged at once. Later, it shows the arrangement again. |
 | `PIN name chord-number note` | Insists on a note in a lower part. |
 | `UNPIN name chord-number` | Lets it be chosen again. |
+| `HOLD chord-number ...` | Makes every lower part keep its note from the chord before, without singing it afresh. |
+| `HOLD passing` | Holds wherever the melody's note is outside its chord, that chord has the same name as the one before, and no rest comes between. |
+| `UNHOLD chord-number ...` | Frees those holds. |
 | `KEY semitones` | Tries the piece this far from the key that you submitted. `ARRANGE` goes back. |
 | `AGREE` | Adopts the key that was tried. |
+| `PARTS` | Prints or refuses as `FINISH` would, but keeps the connection. Before `ARRANGE` it prints the melody alone, and needs no voices. |
 | `FINISH` | Prints a line for each section, and closes the connection. |
 | `HELP`, `QUIT` | Lists the commands, or leaves without the parts. |
 
@@ -106,11 +111,59 @@ its last line, with `Now allowed: any leap in bass` or `Now allowed: parallel th
 Notes are written like `F#3` or `Bb2`, and middle C is `C4`. A chord is a root, then nothing or one of
 `m dim aug sus2 sus4 6 m6 7 maj7 m7 m7b5 dim7 7sus4 add9`, and perhaps a bass, as in `G7/B`.
 
-A piece can have 8 voices and 1,000 notes, and move two octaves either way. A line can have 16 KB.
+A piece can have 8 voices, 1,000 notes and 1,000 rests, and move two octaves either way. A line can
+have 16 KB.
+
 Four parts take milliseconds. Eight, in ordinary ranges, take 1 to 6 seconds for a hymn of 60 notes,
 and longest with a high melody, seventh chords and forbidden parallels. A command that needs more
 than 64 MB, or 30 seconds of processor time, is refused, as a few hundred such notes would be.
-`--search-time 2m` allows longer.
+`--search-time 2m` allows longer. Eight voices can also run out of memory by holding one note through
+dozens of chords in a row.
+
+## Rhythm
+With the four voices `C4 G5`, `G3 C5`, `C3 G4` and `F2 C4`, and `FORBID fifths octaves`:
+
+    > METER 3 PICKUP 1
+    OK meter 3 pickup 1
+    > MELODY D4:G G4=2 B4=1/2 G4=1/2 B4:G7=2 A4 G4:C=2 E4 D4:G=2 R
+    OK 9 notes, ending on D4:G
+    > ARRANGE
+    ...
+    > HOLD 4
+    ...
+    > HOLD passing
+               1   2   3   4    5   6    7   8   9
+               G   G   G   G    G7  G7   C   C   G
+      (bar)    0   1   1   1    2   2    3   3   4
+      soprano  D4  G4  B4  G4   B4  A4   G4  E4  D4
+      alto     B3  B3  B3  ~B3  B3  ~B3  C4  C4  B3
+      tenor    D3  D3  D3  ~D3  F3  ~F3  E3  G3  G3
+      bass     G2  G2  G2  ~G2  G2  ~G2  C3  C3  G2
+    OK arranged
+    > PARTS
+      soprano: D4 | G4=2 B4=1/2 G4=1/2 | B4=2 A4 | G4=2 E4 | D4=2 R
+      alto: B3 | B3=2 B3 | B3=3 | C4=2 C4 | B3=2 R
+      tenor: D3 | D3=2 D3 | F3=3 | E3=2 G3 | G3=2 R
+      bass: G2 | G2=2 G2 | G2=3 | C3=2 C3 | G2=2 R
+    OK parts
+
+**Lengths** are in beats. A length is a whole number, alone or over 2, 3, 4, 6 or 8. It's above 0 and
+at most 16. Lengths, rests and bars never change which notes are chosen.
+
+**A rest,** such as `R` or `R=3/2`, silences everyone. It has no chord or number. The chord before it
+carries on after it, and leaps and parallels are judged across it. Rests alone aren't a melody.
+
+**Bars** count from 1, and the last may be short. A pickup is bar 0, and has to be shorter than a bar.
+The table's `(bar)` row gives the bar in which each note begins.
+
+**Holds** are given after `ARRANGE`, and are marked in the table by a `~` before the note. They add up,
+survive every other change, and bind voices that join later. You can't hold chord 1 or a chord just
+after a rest, or free one that isn't held. A hold that can't be sung is kept, and makes the piece
+impossible.
+
+**The parts** give each length in lowest terms, and leave out `=1`. A held note is printed once, with
+its whole length, and is spelled as at its start. A note or a rest is split at each bar line, `|`, and
+every piece of a note but the last ends in `~`.
 
 ## What's proved
 The notes that are chosen, in the terms of src/promises.stet:

@@ -98,6 +98,32 @@ test "finishing prints a line for each section, and ends the dialogue" with scen
   })
 }
 
+test "PARTS keeps the connection" with scenarios {
+  with_server(() => {
+    _ = send("a", duet + "METER 2\nARRANGE\n")
+    parts = write_bytes("a", "PARTS\n", 1s)
+    expect parts.bytes() == "  women: E4 F4 | G4\n  men: C3 D3 | Eb3\nOK parts\n"
+    expect not parts.is_closed()
+  })
+}
+
+test "HELP covers rhythm" with scenarios {
+  with_server(() => {
+    help = send("a", "HELP\n")
+    for topic in [
+      "METER beats [PICKUP",
+      " HOLD chord",
+      "UNHOLD",
+      "HOLD passing",
+      "PARTS",
+      "=1/2",
+      "R=",
+    ] {
+      expect help.contains(topic)
+    }
+  })
+}
+
 test "a long piece goes on in another table, and its parts are printed to the end" with scenarios {
   with_server(() => {
     connect("a")

@@ -83,8 +83,16 @@ fn verdict(arrangement: Arrangement) -> Text {
   "IMPOSSIBLE at chord {at + 1} ({score.chord_text(piece, at)}): {obstacle.explain(piece, at)}\n"
 }
 
+const rhythm_help: List<Text> = [
+  "A note in MELODY lasts one beat, unless it ends in a length, as in G4:G=2 or B4=1/2.",
+  "A length is whole or over 2, 3, 4, 6 or 8, and at most 16. R or R=3/2 is a rest for everyone.",
+  "HOLD passing holds wherever the melody is outside a chord that carries on with no rest.",
+  "In the table, ~ comes before a held note. In the parts, | is a bar line, and ~ ties across it.",
+]
+
 fn help() -> Text {
-  Verb.all.map(verb => "  {verb.form.pad_end(38)}{verb.purpose}\n").join("") + "OK\n"
+  lines = Verb.all.map(verb => "{verb.form.pad_end(38)}{verb.purpose}") + rhythm_help
+  lines.map(line => "  {line}\n").join("") + "OK\n"
 }
 
 // Describes the part of a draft that the command changed.
