@@ -100,6 +100,44 @@ fn arrange_largest(edit director: listener.Connection) {
   if notes_in(parts, "v0:") != melody { panic("the melody has changed") }
 }
 
+// The most voices, notes and rests, at the greatest length and in the shortest bars. Every other
+// note is a passing one.
+fn print_longest(edit director: listener.Connection) {
+  for part in 0..8 {
+    check(edit director, "VOICE v{part} {ordinary_ranges[part / 2]}", "OK")
+  }
+
+  for _ in 0..2 {
+    check(edit director, "MELODY{" F#4:F#=16 G#4=16 R=16 R=16".repeat(250)}", "OK")
+  }
+
+  check(edit director, "METER 2", "OK meter 2")
+  check(edit director, "ARRANGE", "OK arranged")
+  tables = rows_for(edit director, "HOLD passing", "OK arranged")
+  parts = rows_for(edit director, "PARTS", "OK parts")
+  if parts.size != 8 { panic("there are {parts.size} parts") }
+  for part, line in parts {
+    var bars = List<Text>()
+    for pair in notes_in(tables, "v{part}").chunks(2) {
+      if part > 0 and pair[1] != "~{pair[0]}" { panic("v{part} moves under a passing note") }
+      for name in if part == 0 { pair } else { pair[..1] } {
+        bars.grow_by(if part == 0 { 7 } else { 15 }, "{name}=2~")
+        bars.push("{name}=2")
+      }
+
+      bars.grow_by(16, "R=2")
+    }
+
+    if bars.size != 16_000 or line != "  v{part}: {bars.join(" | ")}" {
+      panic("v{part} isn't what the tables showed")
+    }
+  }
+
+  if rows_for(edit director, "FINISH", "OK finished") != parts {
+    panic("FINISH differs from PARTS")
+  }
+}
+
 // All that follows the label, in the rows that begin with it.
 fn notes_in(rows: [Text], label: Str) -> List<Text> {
   rows
@@ -220,6 +258,7 @@ fn main() {
       0 => arrange_largest(edit director)
       1 => run_out_of_memory(edit director)
       2 => run_out_while_revising(edit director)
+      3 => print_longest(edit director)
       else => revise_hymn(edit director)
     }))
   })
