@@ -30,11 +30,13 @@ pub spec fn keeps_melody(before: Piece, command: Command, now: Piece) -> Bool {
   }
 }
 
+pub spec fn slots_in(phrase: [Entry]) -> [Slot] {
+  phrase.map(entry => Slot { length: entry.length, is_rest: entry.sung is none })
+}
+
 pub spec fn keeps_rhythm(before: Piece, command: Command, now: Piece) -> Bool {
   match command {
-    :melody(phrase) => now.rhythm
-      == before.rhythm
-        + phrase.map(entry => Slot { length: entry.length, is_rest: entry.sung is none })
+    :melody(phrase) => now.rhythm == before.rhythm + slots_in(phrase)
     :clear => now.rhythm.is_empty()
     else => now.rhythm == before.rhythm
   }
@@ -175,13 +177,16 @@ spec fn is_valid_change(piece: Piece, change: Change) -> Bool {
   }
 }
 
+pub spec fn is_valid_phrase(piece: Piece, phrase: [Entry]) -> Bool {
+  piece.melody.size + notes_in(phrase).size <= 1000
+    and piece.rhythm.count(slot => slot.is_rest) + phrase.count(entry => entry.sung is none) <= 1000
+    and not (piece.melody.is_empty() and notes_in(phrase).first() is some((_, none)))
+}
+
 pub spec fn is_valid_in_draft(piece: Piece, command: Command) -> Bool {
   match command {
     :change(change) => is_valid_change(piece, change)
-    :melody(phrase) => piece.melody.size + notes_in(phrase).size <= 1000
-      and piece.rhythm.count(slot => slot.is_rest) + phrase.count(entry => entry.sung is none)
-        <= 1000
-      and not (piece.melody.is_empty() and notes_in(phrase).first() is some((_, none)))
+    :melody(phrase) => is_valid_phrase(piece, phrase)
     :arrange => not piece.voices.is_empty() and not piece.melody.is_empty()
     :parts => not piece.melody.is_empty()
     :clear | :help | :quit => true

@@ -1,5 +1,6 @@
 // How a piece is divided into bars. Times are in ticks from its start.
 import ./length { ticks_per_beat }
+import ./timing { has_bar_line }
 
 pub type Beats = Int where 2 <= it <= 12
 
@@ -12,10 +13,18 @@ pub fn Meter.bar_at(self, time: Int) -> Int {
 }
 
 // Whether a bar line stands at this time, if the piece lasts longer. None stands at its start.
-pub fn Meter.is_bar_line(self, time: Int) -> Bool { time > 0 and @next_bar_line(time - 1) == time }
+pub fn Meter.is_bar_line(self, time: Int) -> Bool {
+  claim result == has_bar_line(self, time)
+
+  time > 0 and @next_bar_line(time - 1) == time
+}
 
 // The first bar line that's later than this time.
 pub fn Meter.next_bar_line(self, time: Int) -> Int {
+  claim result > time
+  claim if time >= 0 { has_bar_line(self, result) }
+  claim every between in time + 1..result { not has_bar_line(self, between) }
+
   @pickup + @bar_at(time) * @beats * ticks_per_beat
 }
 

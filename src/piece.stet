@@ -7,7 +7,8 @@ import ./length { Length }
 import ./meter { Meter }
 import ./note { Note, Pitch }
 import ./refusal { Refusal }
-import ./rhythm { Mark, Slot }
+import ./rhythm { Slot, Span }
+import ./timing
 
 const max_voices = 8
 const max_steps = 1000
@@ -56,6 +57,10 @@ fn Piece.find_part(self, name: Str) -> Size? { @voices.find_where(voice => voice
 
 // Adds a voice where its range fits, or replaces the one that has its name.
 pub fn Piece.declare(edit self, voice: Voice, is_melody_settled: Bool) {
+  claim if succeeds {
+    edits.keeps_voices(old self, :change(:voice(voice)), self, not is_melody_settled)
+  }
+
   if voice.low.pitch > voice.high.pitch { fail Refusal.upside_down_range }
   if @find_part(voice.name) is some(part) {
     @voices[part] = voice
@@ -75,12 +80,15 @@ pub fn Piece.drop(edit self, name: Str) {
 
 // Adds a phrase to the melody. A note that has no chord keeps the one before it.
 pub fn Piece.add_phrase(edit self, phrase: [Entry]) {
+  claim succeeds == edits.is_valid_phrase(old self, phrase)
   claim if succeeds {
     edits.is_continued(old @melody, edits.notes_in(phrase), @melody)
   }
 
+  claim if succeeds { @rhythm == old @rhythm + edits.slots_in(phrase) }
+
   notes = phrase.filter_map(entry => entry.sung)
-  rests = @rhythm.size - @melody.size + phrase.size - notes.size
+  rests = @rhythm.count(slot => slot.is_rest) + phrase.count(entry => entry.sung is none)
   if notes.size > max_steps - @melody.size { fail Refusal.melody_too_long(max_steps) }
   if rests > max_rests { fail Refusal.too_many_rests(max_rests) }
   for (note, named) in notes {
@@ -112,11 +120,22 @@ pub fn Piece.change_key(edit self, shift: Shift) {
 // The melody's pitch at this step, in the present key.
 pub fn Piece.tune(self, at: Size) -> Int { @melody[at].note.pitch + @key.shift }
 
-// The notes and rests that a section reads, in order.
-pub fn Piece.marks(self, part: Size) -> List<Mark> {
+// The notes and rests that a section sings, in order.
+pub fn Piece.line(self, part: Size) -> List<Span> {
+  claim if part == 0 {
+    timing.is_as_submitted(result, @rhythm)
+  } else {
+    timing.is_accompaniment(result, rhythm.spans(@rhythm), @holds)
+  }
+
+  // No section ends early or late, sings through a rest, or is silent by itself.
+  claim timing.is_unbroken(result, @rhythm.sum(slot => slot.length))
+  claim every span: Span {
+    if span.step is none { result.has(span) == rhythm.spans(@rhythm).has(span) }
+  }
+
   tune = rhythm.spans(@rhythm)
-  line = if part == 0 { tune } else { rhythm.join(tune, @holds) }
-  line.flat_map(span => span.marks(@meter))
+  if part == 0 { tune } else { rhythm.join(tune, @holds) }
 }
 
 // What a pitch in the present key is to the chord at this step, if it belongs to it.

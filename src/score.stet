@@ -3,28 +3,16 @@ import ./arrangement { Arrangement }
 import ./length
 import ./note
 import ./piece { Piece }
-import ./rhythm { Mark }
+import ./rhythm { Mark, Span }
+import ./rules { Voicing }
 
 const steps_per_system = 12
 const bar_row = 2  // under the chords' numbers and names
 
-// Any bar line, a rest or the note that this section was given, its length, and any tie.
-spec fn written_mark(arrangement: Arrangement, part: Int, mark: Mark) -> [u8] {
-  name = match mark.span.step {
-    some(at) => note_text(arrangement.piece, at, part, arrangement.voicings[at][part]).bytes
-    none => "R".bytes
-  }
-
-  (if mark.follows_bar_line { " | " } else { " " }).bytes
-    + name
-    + length.suffix(mark.span.end - mark.span.start).bytes
-    + (if mark.is_tied { "~" } else { "" }).bytes
-}
-
-// A section's name, and then all of its notes and rests.
+// A section's name, and then its own line.
 spec fn part_line(arrangement: Arrangement, part: Int) -> [u8] {
   piece = arrangement.piece
-  notes = piece.marks(part).flat_map(mark => written_mark(arrangement, part, mark))
+  notes = line_text(piece, arrangement.voicings, part).bytes
   "  {piece.voices[part].name}:".bytes + notes + "\n".bytes
 }
 
@@ -36,25 +24,61 @@ pub fn parts(arrangement: Arrangement) -> Text {
   piece = arrangement.piece
   var text = ""
   for part, voice in piece.voices {
-    text.add(line_text(piece, part, voice.name, at => arrangement.voicings[at][part]))
+    text.add("  {voice.name}:{line_text(piece, arrangement.voicings, part)}\n")
   }
 
   text
 }
 
 // The melody's line, for a director to check before there's an arrangement.
-pub fn melody(piece: Piece) -> Text { line_text(piece, 0, "melody", at => piece.tune(at)) }
+pub fn melody(piece: Piece) -> Text {
+  solo: List<Voicing> = List.filled_by(piece.melody.size, at => [note.Pitch(piece.tune(at))])
+  "  melody:{line_text(piece, solo, 0)}\n"
+}
 
-fn line_text(piece: Piece, part: Size, label: Str, pitch_at: fn(Size) -> Int) -> Text {
-  var text = "  {label}:"
-  for Mark { span, follows_bar_line, is_tied } in piece.marks(part) {
-    name = if span.step is some(at) { note_text(piece, at, part, pitch_at(at)) } else { "R" }
-    if follows_bar_line { text.add(" |") }
-    text.add(" {name}{length.suffix(span.end - span.start)}")
-    if is_tied { text.add("~") }
+fn line_text(piece: Piece, voicings: [Voicing], part: Size) -> Text {
+  // It has all of the section's notes and rests, in order.
+  claim result.bytes == piece.line(part)
+    .flat_map(span => span.marks(piece.meter))
+    .flat_map(mark => written_mark(piece, voicings, part, mark))
+
+  marks = piece.line(part).flat_map(span => span.marks(piece.meter))
+  var text = ""
+  for done, mark in marks {
+    invariant text.bytes
+      == marks[..done].flat_map(each => written_mark(piece, voicings, part, each))
+
+    text.add(mark_text(piece, voicings, part, mark))
   }
 
-  text + "\n"
+  text
+}
+
+// Any bar line, a rest or the note that this section was given, its length, and any tie.
+spec fn written_mark(piece: Piece, voicings: [Voicing], part: Size, mark: Mark) -> [u8] {
+  // A note that wasn't given can't be written, and no mark's text is empty.
+  if mark.span.step is some(at) and (at >= voicings.size or part >= voicings[at].size) { return [] }
+
+  name = match mark.span.step {
+    some(at) => note_text(piece, at, part, voicings[at][part]).bytes
+    none => "R".bytes
+  }
+
+  (if mark.follows_bar_line { " | " } else { " " }).bytes
+    + name
+    + length.suffix(mark.span.end - mark.span.start).bytes
+    + (if mark.is_tied { "~" } else { "" }).bytes
+}
+
+fn mark_text(piece: Piece, voicings: [Voicing], part: Size, mark: Mark) -> Text {
+  claim result.bytes == written_mark(piece, voicings, part, mark)
+
+  Span { step, start, end } = mark.span
+  var text: Text = if mark.follows_bar_line { " | " } else { " " }
+  text.add(if step is some(at) { note_text(piece, at, part, voicings[at][part]) } else { "R" })
+  text.add(length.suffix(end - start))
+  if mark.is_tied { text.add("~") }
+  text
 }
 
 // A table to revise from, with a numbered column for each chord, cut into lengths that fit a
