@@ -170,12 +170,16 @@ The notes that are chosen, in the terms of src/promises.stet:
 - The top voice has the melody, every added note belongs to its chord, and every pinned note is sung.
   Nobody goes outside their range or their leap.
 - No parts cross, and no two move in a forbidden parallel.
+- No lower part moves at a held chord, and a held note keeps those rules at each chord that it lasts through.
 - A piece is found impossible only if no arrangement keeps those rules, and the chord that's found is
   the first that none can reach. Only a whole arrangement can be finished.
 
 What each command does once it has been read, in the terms of src/edits.stet:
-- `MELODY` adds just its phrase, `CLEAR` empties the melody, and no other command changes its notes
-  or chords. Both are refused after `ARRANGE`, and from then on the same voice has the melody.
+- `MELODY` adds just its phrase, `CLEAR` empties the melody, and no other command changes its notes,
+  chords, lengths or rests. Both are refused after `ARRANGE`, and from then on the same voice has the melody.
+- The meter is that of the last `METER`.
+- `HOLD` adds just the chords that it names, or the passing ones, and `UNHOLD` frees just those that it
+  names. No other revision changes the holds. Chord 1 is never held, and nor is one just after a rest.
 - Only `AGREE` changes the key, and only to the one that was tried. Nothing else about the piece
   differs in that key.
 - A pin stays until you pin or unpin that voice at that chord, or drop that voice.
@@ -187,8 +191,11 @@ What each command does once it has been read, in the terms of src/edits.stet:
 - A line that's refused changes nothing, whether it couldn't be understood, wasn't valid or ran into
   a limit on time or memory. A line that's too long is only tested.
 
-What's printed:
-- `FINISH` gives each section a line with all of its notes, in order.
+What's printed, partly in the terms of src/timing.stet:
+- `FINISH`, or `PARTS` after `ARRANGE`, gives each section a line with all of its notes, in order.
+- The melody's line has the rhythm that was submitted. Every other line is just as long, has the same
+  rests, and begins a note whenever the melody does, except at a held chord.
+- Every line has each of the meter's bar lines, and no others. Only a note that's split by one is tied.
 - An arrangement's verdict is `OK arranged` if it's whole, and otherwise `IMPOSSIBLE` with the number
   of the first unreachable chord. That each table is followed by its own verdict is only tested.
 - A command that allows a forbidden parallel, or takes the `LEAP` off a voice that's still singing,
@@ -196,8 +203,9 @@ What's printed:
   other reply has one are only tested.
 
 The proofs start from a command that has been read, and stop before its reply is sent. They take as
-given which notes a chord has, which interval two notes make, and that each note is printed under the
-right name. They don't show that a command finishes, or that it never panics. One that panics gets `ERR`.
+given which notes a chord has, which interval two notes make, that each note is printed under the
+right name, and that each length is printed as the right fraction. They don't show that a command
+finishes, or that it never panics. One that panics gets `ERR`.
 
 ## What's checked as it runs
 - The name that's chosen for a note matches its pitch. The octave that's printed is only tested.
@@ -208,8 +216,10 @@ right name. They don't show that a command finishes, or that it never panics. On
   back as its pitch.
 - Reading commands, including a last one with no newline, and that a connection keeps an accepted
   command's result and sends its reply.
-- The table, the chords' names, a new key's sharps or flats, and the words that say why a chord is
-  unreachable.
+- The table, with its bars' numbers and marks for holds, the chords' names, a new key's sharps or flats,
+  and the words that say why a chord is unreachable.
+- How a length is read and written, and the line that `PARTS` prints before `ARRANGE`.
+- That lengths, rests and bars never change which notes are chosen.
 - That the arrangement is the best by the costs in src/taste.stet, which favor small steps, whole
   chords and a firm bass. Small pieces are compared with every arrangement, and pieces of up to 32
   chords with a plain search.
@@ -220,5 +230,6 @@ right name. They don't show that a command finishes, or that it never panics. On
 
 src/director.tests is a model of the dialogue that calls none of the server's code. After each of a
 run of random commands, it reads the table and the parts back, and checks them against all that was
-asked for. Three such directors also talk to a simulated server at once. test/run.stet gives the built
-server the largest piece, and reads all of its parts. It also times hymns for eight voices.
+asked for. src/copyist.tests writes out the lines that it expects. Three such directors also talk to a
+simulated server at once. test/run.stet gives the built server the largest piece, with and without
+rhythm, and reads all of its parts. It also times hymns for eight voices.
