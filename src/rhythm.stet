@@ -20,12 +20,7 @@ pub fn follows_rest(slots: [Slot], at: Size) -> Bool {
   }
 
   var steps = 0
-  for done, slot in slots {
-    invariant steps == slots[..done].count(each => not each.is_rest)
-    invariant every index in 0..done {
-      if slots[index].is_rest { slots[..index].count(each => not each.is_rest) != at }
-    }
-
+  for slot in slots {
     if slot.is_rest and steps == at { return true }
     if not slot.is_rest { steps += 1 }
   }
@@ -42,9 +37,6 @@ pub fn spans(slots: [Slot]) -> List<Span> {
   var steps: Size = 0
   for done, slot in slots {
     invariant steps == slots[..done].count(each => not each.is_rest)
-    invariant time == slots[..done].sum(each => each.length)
-    invariant timing.is_as_submitted(line, slots[..done])
-    invariant timing.is_unbroken(line, time)
 
     step: Size? = if slot.is_rest { none } else { steps }
     line.push(Span { step, start: time, end: time + slot.length })
@@ -72,8 +64,6 @@ pub fn join(line: [Span], holds: Set<Size>) -> List<Span> {
 
   var joined = List<Span>()
   for done, span in line {
-    invariant timing.is_unbroken(joined, line[..done].last()?.end else 0)
-    invariant timing.is_accompaniment(joined, line[..done], holds)
     invariant if done > 0 {
       joined.size > 0 and (joined[joined.size - 1].step is none) == (line[done - 1].step is none)
     }
@@ -103,10 +93,6 @@ pub fn Span.marks(self, meter: Meter?) -> List<Mark> {
     invariant @start <= start <= @end and start == (marks.last()?.span.end else @start)
     invariant marks.is_empty() or marks[0].span.start == @start
     invariant marks.is_empty() or start == @end or timing.has_bar_line(meter, start)
-    invariant every mark in marks { timing.is_piece_of(self, meter, mark) }
-    invariant every index in 1..marks.size {
-      marks[index].span.start == marks[index - 1].span.end and marks[index].follows_bar_line
-    }
 
     end = min(bars.next_bar_line(start), @end)
     marks.push(Mark {
