@@ -1,7 +1,10 @@
 # Notes
 
 ## Open questions
-None.
+- **Do leaps and parallels count from the end of one verse into the next?** The ticket for `VERSES`
+  doesn't say. The verses are sung without a break, and rules 2 and 4 have no exception, so they do
+  count, as they do across a rest. `VERSES 2` can therefore change the notes, or make a piece
+  impossible, but only where repeating the one verse's notes would break one of those rules.
 
 ## Rules that must always hold
 1. The melody is the one I submitted, moved only by the shift of key that I agreed to.
@@ -21,6 +24,9 @@ None.
 12. Lengths, rests and bars never change which notes are chosen.
 13. A dialogue with no lengths, rests, `METER`, `HOLD`, `UNHOLD` or `PARTS` sees nothing of them in any
     reply but `HELP`'s, not even in a refusal.
+14. Every section sings the number of verses that I asked for. Its verses are all the same, and have the
+    notes that the table shows.
+15. With one verse, no reply but those to `VERSES` and `HELP` shows anything of verses.
 
 ## Other rules
 - The director tries a key, sees what it would give, and then agrees to it. The server never changes
@@ -40,6 +46,10 @@ None.
 - The table spells a held note as each chord does, so `G#3` may be followed by `~Ab3`.
 - A length that's printed needn't be one that can be typed. A hold or a bar line can give `=20` or `=5/24`.
 - Rests at the start count toward the pickup, or the first bar.
+- The move from a verse's last chord to the next one's first has to keep the rules, even for the
+  melody. Its size doesn't count toward which parts are best, so notes that can be repeated stay.
+- If a verse can be sung but none can be repeated, the chord that's named is chord 1, which the second
+  verse can't reach. The table then shows the whole first verse.
 - The note after a slash belongs to the chord. The lowest part is steered to it, but it takes a pin
   to insist.
 - A pin that can't be sung, even one outside its chord, is kept and makes the piece impossible.
