@@ -5,7 +5,7 @@ import ./key { Shift }
 import ./length { Length, ticks_per_beat }
 import ./meter { Beats, Meter }
 import ./note { Note, Pitch }
-import ./piece { Entry, Voice }
+import ./piece { Entry, Verses, Voice }
 import ./refusal { Refusal }
 
 pub type Command =
@@ -25,15 +25,21 @@ pub type Command =
   | help
   | quit
 
-// A change to how the melody is arranged or barred, which can be made both before and during
-// revision.
-pub type Change = voice(Voice) | drop(name: Text) | forbid(List<Interval>) | meter(Meter?)
+// A change to how the melody is arranged, barred or repeated, which can be made both before and
+// during revision.
+pub type Change =
+  | voice(Voice)
+  | drop(name: Text)
+  | forbid(List<Interval>)
+  | meter(Meter?)
+  | verses(Verses)
 
 pub table Verb | form: Str                              | purpose: Str {
   voice        | "VOICE name low high [LEAP semitones]" | "add a voice where its range fits, or change one"
   drop         | "DROP name"                            | "do without a voice"
   forbid       | "FORBID interval ..."                  | "set the forbidden parallels: fifths octaves, say, or none"
   meter        | "METER beats [PICKUP length]"          | "set 2 to 12 beats to a bar, or none"
+  verses       | "VERSES number"                        | "say how many times the piece is sung, from 1 to 8"
   melody       | "MELODY note:chord ..."                | "add to the melody, as in MELODY E4:C D4:G7 F4 E4:C"
   clear        | "CLEAR"                                | "start the melody again"
   arrange      | "ARRANGE"                              | "settle the melody and start revising, or show the arrangement again"
@@ -72,6 +78,7 @@ pub fn parse(line: [u8]) -> Command {
     (:meter, [beats]) => :change(:meter(parse_meter(beats, none)))
     (:meter, [beats, word, pickup]) if word.equals_no_case_ascii("pickup") =>
       :change(:meter(parse_meter(beats, pickup)))
+    (:verses, [number]) => :change(:verses(parse_verses(number)))
     (:melody, [_, ..]) => :melody(words[1..].map(parse_entry))
     (:clear, []) => :clear
     (:arrange, []) => :arrange
@@ -130,6 +137,11 @@ fn parse_meter(beats_word: Str, pickup_word: Str?) -> Meter {
   pickup = length.parse(word) else fail Refusal.bad_length("the pickup")
   if pickup >= beats * ticks_per_beat { fail Refusal.pickup_too_long }
   Meter { beats, pickup }
+}
+
+fn parse_verses(word: Str) -> Verses {
+  number = word.parse_digits(10) else fail Refusal.bad_verses
+  Verses.of(number) else fail Refusal.bad_verses
 }
 
 fn parse_interval(word: Str) -> Interval {

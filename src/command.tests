@@ -23,3 +23,11 @@ test "every shift of up to two octaves is read as it's written, and no other" {
 
   expect parse("KEY {each("25", "-25", "1.5", "D")}") fails :bad_shift
 }
+
+test "every number of verses up to 8 is read as it's written, and no other" {
+  for count in 1..=8 {
+    expect parse("VERSES {count}") is :change(:verses(verses)) and verses == count
+  }
+
+  expect parse("VERSES {each("0", "9", "+2", "2.0", "99999999999999999999")}") fails :bad_verses
+}

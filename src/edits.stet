@@ -46,6 +46,10 @@ pub spec fn keeps_meter(before: Piece, command: Command, now: Piece) -> Bool {
   now.meter == if command is :change(:meter(meter)) { meter } else { before.meter }
 }
 
+pub spec fn keeps_verses(before: Piece, command: Command, now: Piece) -> Bool {
+  now.verses == if command is :change(:verses(verses)) { verses } else { before.verses }
+}
+
 pub spec fn keeps_key(before: Piece, command: Command, now: Piece) -> Bool {
   command is :agree or now.key == before.key
 }
@@ -156,6 +160,7 @@ pub spec fn differs_only_in_key(a: Piece, b: Piece) -> Bool {
     and a.melody == b.melody
     and a.rhythm == b.rhythm
     and a.meter == b.meter
+    and a.verses == b.verses
     and a.forbidden == b.forbidden
     and identical(a.pins, b.pins)
     and identical(a.holds, b.holds)
@@ -173,7 +178,7 @@ spec fn is_valid_change(piece: Piece, change: Change) -> Bool {
     :voice(voice) => voice.low.pitch <= voice.high.pitch
       and (has_voice(piece, voice.name) or piece.voices.size < 8)
     :drop(name) => has_voice(piece, name)
-    :forbid(_) | :meter(_) => true
+    :forbid(_) | :meter(_) | :verses(_) => true
   }
 }
 

@@ -14,6 +14,9 @@ const max_voices = 8
 const max_steps = 1000
 const max_rests = 1000
 
+// How many times the piece is sung, without a break.
+pub type Verses = Int where 1 <= it <= 8
+
 // One section of the choir. `max_leap` is the most semitones that it can move at once.
 pub data Voice { name: Text, low: Note, high: Note, max_leap: Size? }
 
@@ -33,6 +36,7 @@ pub type Piece {
   pub readonly melody: List<Step> = [],
   pub readonly rhythm: List<Slot> = [],
   pub readonly meter: Meter? = none,
+  pub readonly verses: Verses = 1,
   pub readonly key: Key = Key { shift: 0, fifths: 0 },
   pub readonly forbidden: List<Interval> = [],
   // The pinned pitches, by the voice's name and the step.
@@ -106,6 +110,8 @@ pub fn Piece.clear_melody(edit self) {
 }
 
 pub fn Piece.set_meter(edit self, meter: Meter?) { @meter = meter }
+
+pub fn Piece.set_verses(edit self, verses: Verses) { @verses = verses }
 
 // Replaces the list of forbidden parallels.
 pub fn Piece.forbid(edit self, intervals: [Interval]) {

@@ -13,6 +13,7 @@ pub type Refusal =
   | rest_with_chord
   | bad_meter
   | pickup_too_long
+  | bad_verses
   | bad_interval(Text)
   | bad_shift
   | bad_voice_name
@@ -51,6 +52,7 @@ pub fn Refusal.message(self) -> Text {
     :rest_with_chord => "a rest has no chord"
     :bad_meter => "a meter is a whole number of beats from 2 to 12, or none"
     :pickup_too_long => "a pickup has to be shorter than a bar"
+    :bad_verses => "the number of verses is a whole number from 1 to 8"
     :bad_interval(word) => "{word} isn't one of {Interval.all.map(each => each.name).join(", ")}"
     :bad_shift => "a shift is a number of semitones, from -24 to +24"
     :bad_voice_name => "a voice's name is up to 24 letters from a to z, digits and hyphens"

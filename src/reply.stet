@@ -101,6 +101,7 @@ fn summary(command: Command, piece: Piece) -> Text {
     :melody(_) | :clear => melody_summary(piece)
     :change(:forbid(_)) => parallels_summary(piece)
     :change(:meter(_)) => "meter {piece.meter?.text() else "none"}"
+    :change(:verses(_)) => piece.verses.with_noun("verse", "verses")
     else => choir_summary(piece)
   }
 }

@@ -14,6 +14,8 @@ pub const full_choir = """
 
 pub const two_voices = "VOICE s C4 G5\nVOICE a G3 C5\n"
 
+pub const chant = "MELODY E4:C F4:F G4:C=2\n"
+
 // The first two lines of the Old Hundredth.
 pub const hymn = """
   MELODY G4:G G4:G F#4:D E4:Em D4:Bm G4:Em A4:D B4:G

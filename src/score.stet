@@ -9,11 +9,12 @@ import ./rules { Voicing }
 const steps_per_system = 12
 const bar_row = 2  // under the chords' numbers and names
 
-// A section's name, and then its own line.
+// A section's name, and then its own line for each verse.
 spec fn part_line(arrangement: Arrangement, part: Int) -> [u8] {
   piece = arrangement.piece
   notes = line_text(piece, arrangement.voicings, part).bytes
-  "  {piece.voices[part].name}:".bytes + notes + "\n".bytes
+  later_verses = range_list(1, piece.verses).flat_map(_ => " ||".bytes + notes)
+  "  {piece.voices[part].name}:".bytes + notes + later_verses + "\n".bytes
 }
 
 // A line for each section, to hand out to its singers. The whole piece has to have been arranged.
@@ -24,7 +25,10 @@ pub fn parts(arrangement: Arrangement) -> Text {
   piece = arrangement.piece
   var text = ""
   for part, voice in piece.voices {
-    text.add("  {voice.name}:{line_text(piece, arrangement.voicings, part)}\n")
+    verse = line_text(piece, arrangement.voicings, part)
+    text.add("  {voice.name}:{verse}")
+    for _ in 1..piece.verses { text.add(" ||{verse}") }
+    text.add("\n")
   }
 
   text

@@ -24,6 +24,7 @@ pub fn new() -> Session {
     and piece.melody.is_empty()
     and piece.rhythm.is_empty()
     and piece.meter is none
+    and piece.verses == 1
     and piece.key.shift == 0
     and piece.forbidden.is_empty()
     and piece.pins.is_empty()
@@ -87,6 +88,7 @@ pub fn Session.after(self, command: Command) -> Session {
     edits.keeps_melody(before, command, now)
       and edits.keeps_rhythm(before, command, now)
       and edits.keeps_meter(before, command, now)
+      and edits.keeps_verses(before, command, now)
       and edits.keeps_key(before, command, now)
       and edits.keeps_voices(before, command, now, self is :drafting(_))
       and edits.keeps_forbidden(before, command, now)
@@ -225,5 +227,6 @@ fn apply(edit piece: Piece, change: Change, is_melody_settled: Bool) {
     :drop(name) => piece.drop(name)
     :forbid(intervals) => piece.forbid(intervals)
     :meter(meter) => piece.set_meter(meter)
+    :verses(verses) => piece.set_verses(verses)
   }
 }
