@@ -27,10 +27,18 @@ spec fn reaches(paths: [Frozen<Path>], voicing: Voicing) -> Bool {
   any path in paths { path.last == voicing }
 }
 
-// Wherever a singable arrangement could be after this many steps, one of the paths is there too.
-spec fn miss_nothing(piece: Piece, steps: Int, paths: [Frozen<Path>]) -> Bool {
+// Wherever a singable arrangement that began with one of the openings could be after this many
+// steps, one of the paths is there too.
+spec fn miss_nothing(
+  piece: Piece,
+  openings: [Frozen<Path>],
+  steps: Int,
+  paths: [Frozen<Path>],
+) -> Bool {
   every rival: List<Voicing> {
-    if 0 < steps <= rival.size and is_singable(piece, rival) { reaches(paths, rival[steps - 1]) }
+    if 0 < steps <= rival.size and is_singable(piece, rival) and reaches(openings, rival[0]) {
+      reaches(paths, rival[steps - 1])
+    }
   }
 }
 
@@ -41,29 +49,50 @@ spec fn can_approach(piece: Piece, is_held: Bool, paths: [Frozen<Path>], voicing
 // Returns a voicing for each step. If the piece is impossible, the list stops just before the first
 // step that can't be reached.
 pub fn arrange(piece: Piece) -> List<Voicing> {
+  require not piece.melody.is_empty()
   claim is_singable(piece, result)
   claim is_longest(piece, result.size)
 
-  var paths = List<Frozen<Path>>()
-  for at in 0..piece.melody.size {
-    // This is why a dead end really is one: no way of getting this far has been thrown away.
-    invariant are_singable(piece, at, paths) and miss_nothing(piece, at, paths)
-
-    longer = extend(piece, at, paths)
-    if longer.is_empty() { break }
-    paths = longer
-  }
-
+  (_, paths) = follow(piece, openings(piece))
   cheapest = paths.first() else return []
   cheapest.voicings()
 }
 
+// A path for each way to sing the first step.
+fn openings(piece: Piece) -> List<Frozen<Path>> {
+  rules.voicings(piece, 0).map(voicing => {
+    Frozen.of(Path { last: voicing, earlier: none, cost: taste.sound_cost(piece, 0, voicing) })
+  })
+}
+
+// Carries these openings as far into the piece as any can go. Returns how many steps that is, and
+// the cheapest path to each voicing that can be reached there, cheapest first.
+fn follow(piece: Piece, take openings: List<Frozen<Path>>) -> (Size, List<Frozen<Path>>) {
+  if openings.is_empty() { return (0, []) }
+  var paths = openings
+  paths.sort_by_int(path => path.cost)
+  for at in 1..piece.melody.size {
+    // This is why a dead end really is one: no way of getting this far has been thrown away.
+    invariant are_singable(piece, at, paths) and miss_nothing(piece, old openings, at, paths)
+
+    longer = extend(piece, at, paths)
+    if longer.is_empty() { return (at, paths) }
+    paths = longer
+  }
+
+  (piece.melody.size, paths)
+}
+
 // Returns the cheapest path to each voicing that can be reached at this step, cheapest first.
 fn extend(piece: Piece, at: Size, paths: [Frozen<Path>]) -> List<Frozen<Path>> {
-  proved require at < piece.melody.size
-  proved require are_singable(piece, at, paths) and miss_nothing(piece, at, paths)
+  proved require 0 < at < piece.melody.size and are_singable(piece, at, paths)
   claim are_singable(piece, at + 1, result)
-  claim miss_nothing(piece, at + 1, result)
+  claim every voicing: Voicing {
+    if is_fit_voicing(piece, at, voicing)
+        and can_approach(piece, piece.holds.has(at), paths, voicing) {
+      reaches(result, voicing)
+    }
+  }
 
   var longer = List<Frozen<Path>>()
   is_held = piece.holds.has(at)
@@ -73,17 +102,14 @@ fn extend(piece: Piece, at: Size, paths: [Frozen<Path>]) -> List<Frozen<Path>> {
     // Every path that's kept is singable, and every voicing that can be reached gets one.
     invariant are_singable(piece, at + 1, longer)
     invariant every seen in voicings[..done] {
-      if at == 0 or can_approach(piece, is_held, paths, seen) { reaches(longer, seen) }
+      if can_approach(piece, is_held, paths, seen) { reaches(longer, seen) }
     }
 
-    sound = taste.sound_cost(piece, at, voicing)
-    if at == 0 {
-      longer.push(Frozen.of(Path { last: voicing, earlier: none, cost: sound }))
-    } else if starts.best_approach(piece, is_held, voicing) is some(best) {
+    if starts.best_approach(piece, is_held, voicing) is some(best) {
       longer.push(Frozen.of(Path {
         last: voicing,
         earlier: paths[best.index],
-        cost: best.cost + sound,
+        cost: best.cost + taste.sound_cost(piece, at, voicing),
       }))
     }
   }

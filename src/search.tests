@@ -61,3 +61,8 @@ test "it looks ahead, and gives up a better first chord to reach the second" {
   piece = samples.piece("VOICE a C4 G5\nVOICE b C3 F#3 LEAP 0\nMELODY E4:C E4:E")
   expect part(arrange(piece), 1) == [52, 52]
 }
+
+test "it looks no further than a first step that can't be sung, however many choices follow" {
+  choir = List.filled_by(8, part => "VOICE v{part} C0 B7\n").join("")
+  expect arrange(samples.piece(choir + "MELODY B8:G7 B7")).is_empty()
+}
