@@ -16,11 +16,13 @@ pub data Approach { index: Size, cost: Int }
 // part too, and the cheapest comes first.
 type Group { index: Size, cost: Int, pitch: Pitch, subgroups: List<Group> }
 
-// One step's paths, grouped by the parts in `order`.
+// One step's paths, grouped by the parts in `order`. If they end a verse, the move from them has to
+// keep the rules but costs nothing.
 pub type Starts {
   pub readonly paths: [Frozen<Path>],
   pub readonly order: List<Size>,
   groups: List<Group>,
+  ends_verse: Bool,
 }
   claim is_order(@order) and @order.size > 0
   claim are_groups(@groups, @paths, @order, 0)
@@ -69,14 +71,14 @@ spec fn include(
 }
 
 // The paths have to be in order of cost.
-pub fn Starts.new(piece: Piece, paths: [Frozen<Path>]) -> Starts {
+pub fn Starts.new(piece: Piece, paths: [Frozen<Path>], ends_verse: Bool = false) -> Starts {
   require piece.voices.size > 0
   proved require every path in paths { path.last.size == piece.voices.size }
   claim result.paths == paths and result.order.size == piece.voices.size
 
   order = order_of_parts(piece)
   indexes = List.filled_by(paths.size, index => Size(index))
-  Starts { paths, groups: divide(paths, indexes, order, 0), order }
+  Starts { paths, groups: divide(paths, indexes, order, 0), order, ends_verse }
 }
 
 // The parts that rule out the most come first: the melody, which is the same in every path, then
@@ -213,7 +215,12 @@ fn Starts.improve(
     }
 
     if not beats(group.index, group.cost + motion, best) { break }
-    moved = motion + taste.step_cost(part, group.pitch, voicing[part])
+    moved = if @ends_verse {
+      motion
+    } else {
+      motion + taste.step_cost(part, group.pitch, voicing[part])
+    }
+
     if not beats(group.index, group.cost + moved, best) { continue }
     if not rules.may_join(
       piece,

@@ -1,6 +1,6 @@
 // A piece together with its notes, so that the notes can't be those of an earlier version.
 import ./piece { Piece }
-import ./promises { is_fit_note, is_longest, is_singable }
+import ./promises { is_complete, is_fit_note, is_impossible, is_longest, is_singable }
 import ./refusal { Refusal }
 import ./rules { Voicing }
 import ./search
@@ -9,6 +9,7 @@ pub type Arrangement { pub readonly piece: Piece, pub readonly voicings: List<Vo
   claim not @piece.voices.is_empty() and not @piece.melody.is_empty()
   claim is_singable(@piece, @voicings)
   claim is_longest(@piece, @voicings.size)
+  claim is_complete(@piece, @voicings) or is_impossible(@piece)
 
 pub fn Arrangement.new(take piece: Piece) -> Arrangement {
   if piece.voices.is_empty() { fail Refusal.no_voices }
@@ -17,14 +18,14 @@ pub fn Arrangement.new(take piece: Piece) -> Arrangement {
   Arrangement { piece, voicings }
 }
 
-// The first step that can't be reached, or none if the whole piece has been arranged.
+// The first step that can't be reached, or none if the whole piece has been arranged. After a whole
+// verse that can't be repeated, that's the first step of the second verse.
 pub fn Arrangement.first_unreachable(self) -> Size? {
-  claim match result {
-    some(at) => at == @voicings.size and at < @piece.melody.size
-    none => @voicings.size == @piece.melody.size
-  }
+  claim (result is none) == is_complete(@piece, @voicings)
+  claim if result is some(at) { at == @voicings.size % @piece.melody.size }
 
-  if @voicings.size < @piece.melody.size { @voicings.size } else { none }
+  if @voicings.size < @piece.melody.size { return @voicings.size }
+  if rules.is_repeatable(@piece, @voicings) { none } else { 0 }
 }
 
 // Whatever the director has asked for, no section is left without a note, is sent outside its

@@ -206,8 +206,8 @@ pub spec fn is_valid_in_draft(piece: Piece, command: Command) -> Bool {
   }
 }
 
-// `reached` is how many of the piece's steps can be arranged.
-pub spec fn is_valid_in_revision(piece: Piece, reached: Int, command: Command) -> Bool {
+// `is_arranged` says whether the piece can be sung to the end of its last verse.
+pub spec fn is_valid_in_revision(piece: Piece, is_arranged: Bool, command: Command) -> Bool {
   match command {
     :change(:drop(name)) => is_lower_voice(piece, name)
     :change(change) => is_valid_change(piece, change)
@@ -216,7 +216,7 @@ pub spec fn is_valid_in_revision(piece: Piece, reached: Int, command: Command) -
       is_lower_voice(piece, name) and at < piece.melody.size and piece.pins.has((name, at))
     :hold(steps) => every at in steps { can_be_held(piece.rhythm, at) }
     :unhold(steps) => every at in steps { piece.holds.has(at) }
-    :parts | :finish => reached == piece.melody.size
+    :parts | :finish => is_arranged
     :hold_passing | :key(_) | :arrange | :help | :quit => true
     :melody(_) | :clear | :agree => false
   }

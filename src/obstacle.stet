@@ -16,7 +16,10 @@ pub fn explain(piece: Piece, at: Size) -> Text {
   if not piece.forbidden.is_empty() { causes.push("a forbidden parallel") }
   if piece.voices.any(voice => voice.max_leap is not none) { causes.push("too wide a leap") }
   if piece.holds.has(at) { causes.push("a move during a hold") }
-  "every way from chord {at} has {causes.join(" or ")}"
+
+  // Nothing comes before the first step but the end of an earlier verse.
+  before = if at == 0 { "{piece.melody.size} into the next verse" } else { "{at}" }
+  "every way from chord {before} has {causes.join(" or ")}"
 }
 
 // Says why a part has no note at all.

@@ -76,3 +76,18 @@ pub spec fn is_longest(piece: Piece, steps: Int) -> Bool {
     if is_singable(piece, rival) { rival.size <= steps }
   }
 }
+
+// Whether these voicings are a whole verse, which can be sung as many times as was asked. There's
+// no break between verses, so going from the last voicing back to the first is a move like any
+// other.
+pub spec fn is_complete(piece: Piece, voicings: [List<Pitch>]) -> Bool {
+  0 < voicings.size == piece.melody.size
+    and (piece.verses == 1 or is_fit_move(piece, false, voicings[voicings.size - 1], voicings[0]))
+}
+
+// Whether no arrangement that keeps every rule gets to the end of the last verse.
+pub spec fn is_impossible(piece: Piece) -> Bool {
+  every rival: List<List<Pitch>> {
+    not (is_singable(piece, rival) and is_complete(piece, rival))
+  }
+}

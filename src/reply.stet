@@ -5,6 +5,7 @@ import ./edits
 import ./interval { Interval }
 import ./obstacle
 import ./piece { Piece, Voice }
+import ./promises { is_complete }
 import ./refusal { Refusal }
 import ./score
 import ./session { Session }
@@ -72,8 +73,10 @@ fn preview(tried: Arrangement) -> Text {
 
 fn verdict(arrangement: Arrangement) -> Text {
   // The chord that's named is the one after the last that any arrangement can reach.
-  claim if arrangement.voicings.size == arrangement.piece.melody.size {
+  claim if is_complete(arrangement.piece, arrangement.voicings) {
     result == "OK arranged\n"
+  } else if arrangement.voicings.size == arrangement.piece.melody.size {
+    result.starts_with("IMPOSSIBLE at chord 1 (")
   } else {
     result.starts_with("IMPOSSIBLE at chord {arrangement.voicings.size + 1} (")
   }

@@ -2,7 +2,9 @@
 import ./interval
 import ./note { Pitch }
 import ./piece { Piece }
-import ./promises { is_fit_note, is_fit_top, is_fit_voicing, is_forbidden }
+import ./promises {
+  is_complete, is_fit_move, is_fit_note, is_fit_top, is_fit_voicing, is_forbidden, is_singable,
+}
 
 // The notes that are sung together at one step, with one for each part, from the top.
 pub type Voicing = List<Pitch>
@@ -134,4 +136,27 @@ pub fn may_join(
   }
 
   true
+}
+
+// Whether the whole choir may go from a verse's last voicing straight to the next one's first.
+pub fn may_return(piece: Piece, last: Voicing, first: Voicing) -> Bool {
+  proved require last.size == piece.voices.size and first.size == last.size
+  claim result == is_fit_move(piece, false, last, first)
+
+  parts = List.filled_by(piece.voices.size, part => Size(part))
+  for part in 0..parts.size {
+    invariant is_fit_move_for(piece, false, last, first, parts[..part])
+
+    if not may_join(piece, false, last, first, parts[..part], part) { return false }
+  }
+
+  true
+}
+
+// Whether a whole verse can be sung as many times as was asked.
+pub fn is_repeatable(piece: Piece, verse: [Voicing]) -> Bool {
+  proved require 0 < verse.size == piece.melody.size and is_singable(piece, verse)
+  claim result == is_complete(piece, verse)
+
+  piece.verses == 1 or may_return(piece, verse[verse.size - 1], verse[0])
 }

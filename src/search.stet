@@ -1,7 +1,10 @@
 // Finds the best arrangement, by keeping the cheapest way to reach each voicing of each step.
 import ./approach { Starts }
 import ./piece { Piece }
-import ./promises { is_fit_move, is_fit_voicing, is_longest, is_singable }
+import ./promises {
+  is_complete, is_fit_move, is_fit_voicing, is_impossible, is_longest, is_singable,
+}
+import ./repeat
 import ./rules { Voicing }
 import ./taste
 
@@ -9,7 +12,10 @@ import ./taste
 // are freed, so a long melody usually takes little more memory than a short one.
 pub type Path { pub readonly last: Voicing, earlier: Frozen<Path>?, pub readonly cost: Int }
 
-spec fn Path.sung(self) -> [Voicing] {
+// A path that starts with this voicing, and has already cost this much.
+pub fn Path.new(voicing: Voicing, cost: Int) -> Path { Path { last: voicing, earlier: none, cost } }
+
+pub spec fn Path.sung(self) -> [Voicing] {
   claim result.size >= 1 and result[result.size - 1] == @last
 
   earlier = @earlier else return [@last]
@@ -17,19 +23,19 @@ spec fn Path.sung(self) -> [Voicing] {
 }
 
 // Each path is a singable start of this many steps.
-spec fn are_singable(piece: Piece, steps: Int, paths: [Frozen<Path>]) -> Bool {
+pub spec fn are_singable(piece: Piece, steps: Int, paths: [Frozen<Path>]) -> Bool {
   every path in paths {
     path.sung().size == steps and is_singable(piece, path.sung())
   }
 }
 
-spec fn reaches(paths: [Frozen<Path>], voicing: Voicing) -> Bool {
+pub spec fn reaches(paths: [Frozen<Path>], voicing: Voicing) -> Bool {
   any path in paths { path.last == voicing }
 }
 
 // Wherever a singable arrangement that began with one of the openings could be after this many
 // steps, one of the paths is there too.
-spec fn miss_nothing(
+pub spec fn miss_nothing(
   piece: Piece,
   openings: [Frozen<Path>],
   steps: Int,
@@ -42,32 +48,44 @@ spec fn miss_nothing(
   }
 }
 
-spec fn can_approach(piece: Piece, is_held: Bool, paths: [Frozen<Path>], voicing: Voicing) -> Bool {
+pub spec fn can_approach(
+  piece: Piece,
+  is_held: Bool,
+  paths: [Frozen<Path>],
+  voicing: Voicing,
+) -> Bool {
   any path in paths { is_fit_move(piece, is_held, path.last, voicing) }
 }
 
 // Returns a voicing for each step. If the piece is impossible, the list stops just before the first
-// step that can't be reached.
+// step that can't be reached, or is a whole verse if the trouble is that none can be repeated.
 pub fn arrange(piece: Piece) -> List<Voicing> {
   require not piece.melody.is_empty()
   claim is_singable(piece, result)
   claim is_longest(piece, result.size)
+  claim is_complete(piece, result) or is_impossible(piece)
 
-  (_, paths) = follow(piece, openings(piece))
+  var (steps, paths) = follow(piece, openings(piece))
   cheapest = paths.first() else return []
-  cheapest.voicings()
+  verse = cheapest.voicings()
+  if steps < piece.melody.size or rules.is_repeatable(piece, verse) { return verse }
+
+  // Only where the paths end is still needed, so the rest of them is freed for the next search.
+  endings = paths.map(path => Frozen.of(Path(path.last, path.cost)))
+  paths.clear()
+  repeat.cheapest_verse(piece, endings) else verse
 }
 
 // A path for each way to sing the first step.
 fn openings(piece: Piece) -> List<Frozen<Path>> {
   rules.voicings(piece, 0).map(voicing => {
-    Frozen.of(Path { last: voicing, earlier: none, cost: taste.sound_cost(piece, 0, voicing) })
+    Frozen.of(Path(voicing, taste.sound_cost(piece, 0, voicing)))
   })
 }
 
 // Carries these openings as far into the piece as any can go. Returns how many steps that is, and
 // the cheapest path to each voicing that can be reached there, cheapest first.
-fn follow(piece: Piece, take openings: List<Frozen<Path>>) -> (Size, List<Frozen<Path>>) {
+pub fn follow(piece: Piece, take openings: List<Frozen<Path>>) -> (Size, List<Frozen<Path>>) {
   if openings.is_empty() { return (0, []) }
   var paths = openings
   paths.sort_by_int(path => path.cost)
@@ -118,9 +136,15 @@ fn extend(piece: Piece, at: Size, paths: [Frozen<Path>]) -> List<Frozen<Path>> {
   longer
 }
 
-fn Path.voicings(self) -> List<Voicing> {
+pub fn Path.voicings(self) -> List<Voicing> {
   claim result == @sung()
 
   earlier = @earlier else return [@last]
   earlier.voicings() + [@last]
+}
+
+// The path's first step.
+pub fn Path.opening(self) -> read Path {
+  earlier = @earlier else return self
+  earlier.opening()
 }

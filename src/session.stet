@@ -3,6 +3,7 @@ import ./arrangement { Arrangement }
 import ./command { Change, Command }
 import ./edits
 import ./piece { Piece }
+import ./promises { is_complete }
 import ./refusal { Refusal }
 
 pub type Session =
@@ -55,7 +56,11 @@ spec fn Session.sings(self, name: Text, at: Size, pitch: Int) -> Bool {
 spec fn Session.allows(self, command: Command) -> Bool {
   match self {
     :drafting(piece) => edits.is_valid_in_draft(piece, command)
-    :revising(current) => edits.is_valid_in_revision(current.piece, current.voicings.size, command)
+    :revising(current) => edits.is_valid_in_revision(
+      current.piece,
+      is_complete(current.piece, current.voicings),
+      command,
+    )
     :proposing(_) => command is :agree | :arrange | :key(_) | :help | :quit
     :finished(_) | :abandoned => false
   }
@@ -135,13 +140,11 @@ pub fn Session.after(self, command: Command) -> Session {
     }
   }
 
-  // Nobody is handed a part that stops before the end.
-  claim if succeeds and result is :finished(final) {
-    final.voicings.size == final.piece.melody.size
-  }
+  // Nobody is handed a part that stops before the end, or that can't go on to its next verse.
+  claim if succeeds and result is :finished(final) { is_complete(final.piece, final.voicings) }
 
   claim if succeeds and command is :parts and result is :revising(shown) {
-    shown.voicings.size == shown.piece.melody.size
+    is_complete(shown.piece, shown.voicings)
   }
 
   match self {
