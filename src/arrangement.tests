@@ -51,7 +51,7 @@ fn Case.script(self) -> Text {
     text.add("MELODY {written(beat.tune - @shift)}:{beat.chord_name}\n")
   }
 
-  text.add("ARRANGE\nKEY {@shift}\nAGREE\n")
+  text.add("VERSES {@verses}\nARRANGE\nKEY {@shift}\nAGREE\n")
   for at, beat in @beats {
     for part, pitch in beat.pins { text.add("PIN v{part} {at + 1} {written(pitch)}\n") }
     if beat.is_held { text.add("HOLD {at + 1}\n") }
@@ -90,14 +90,14 @@ fn cost(piece: Piece, rows: [Voicing]) -> Int {
   total
 }
 
-// Reads the printed parts back, as a row for each chord. An impossible piece has no parts, so its
-// table is read instead, as far as it reaches.
+// Reads the printed parts back, as a row for each chord of the first verse. An impossible piece has
+// no parts, so its table is read instead, as far as it reaches.
 fn printed_rows(arrangement: Arrangement) -> List<Voicing> {
   if arrangement.first_unreachable() is some(reach) { return table_rows(arrangement, reach) }
   var rows = List.filled(arrangement.voicings.size, Voicing())
   for line in score.parts(arrangement).lines() {
     // Every chord here lasts one beat.
-    sung = line.words().list()[1..].flat_map(word => {
+    sung = line.cut('|').0.words().list()[1..].flat_map(word => {
       (name, length) = word.cut('=')
       beats = (length else "1").to_int() else panic("{word} doesn't last whole beats")
       List.filled(beats, note.Pitch(pitch_of(name)))
@@ -177,16 +177,26 @@ test "those holds can often be sung, and often can't" {
   expect sung >= 20 and blocked >= 20
 }
 
-// The lowest cost of any arrangement of the whole piece, worked out a chord at a time.
+// The lowest cost of any arrangement of the whole piece.
 fn Case.lowest_cost(self, piece: Piece) -> Int? {
-  var costs = Map<Voicing, Int>()
-  costs[Voicing()] = 0
-  for at in 0..@beats.size {
+  openings = @rows_after(0, [])
+  if @verses == 1 { return @ending_costs(piece, openings).values().min() }
+  openings
+    .flat_map(first => {
+      @ending_costs(piece, [first]).filter((last, _) => @allows(0, last, first)).values()
+    })
+    .min()
+}
+
+// The lowest cost of a verse that has one of these openings, for each row that it can end on. It's
+// worked out a chord at a time.
+fn Case.ending_costs(self, piece: Piece, openings: [Voicing]) -> Map<Voicing, Int> {
+  var costs = Map.of(openings, row => (copy row, taste.sound_cost(piece, 0, row)))
+  for at in 1..@beats.size {
     var next = Map<Voicing, Int>()
     for before, so_far in costs {
       for row in @rows_after(at, before) {
-        motion = if at == 0 { 0 } else { motion_cost(before, row) }
-        total = so_far + motion + taste.sound_cost(piece, at, row)
+        total = so_far + motion_cost(before, row) + taste.sound_cost(piece, at, row)
         next[row] = min(total, next.get(row) else total)
       }
     }
@@ -194,7 +204,7 @@ fn Case.lowest_cost(self, piece: Piece) -> Int? {
     costs = next
   }
 
-  costs.values().min()
+  costs
 }
 
 test "a piece that's too long to try every arrangement is still the cheapest" (seed: u64) {
@@ -255,4 +265,89 @@ test "those divided choirs can usually sing their pieces" {
   set_time_limit(120s)
   cases = List.filled_by(20, seed => divided_case(u64(seed)))
   expect cases.count(case => case.reach() == case.beats.size) >= 10
+}
+
+// A choir that can usually sing a verse, but has enough rules that it often can't just repeat it.
+fn case_with_verses(seed: u64, voices: Size, length: Size) -> Case {
+  var rng = random.new(seed)
+  singers = List.filled_by(voices, part => {
+    max_leap: Int? = if part > 0 and rng.below(3) > 0 { 2 + rng.below(3) } else { none }
+    Singer { low: 63 - 4 * part, high: 72 - 4 * part, max_leap }
+  })
+
+  beats = List.filled_by(length, _ => {
+    (chord_name, tones) = chords[rng.below(chords.size)]
+    Beat { tune: 67 + rng.below(6), chord_name, tones, pins: Map() }
+  })
+
+  forbidden = List.filled_by(rng.below(5), _ => copy interval_names[rng.below(12)])
+  var case = Case { singers, beats, forbidden, shift: 0, verses: 2 + rng.below(7) }
+
+  // Pins at the two ends are what most often leaves no way back.
+  pinned = 1 + rng.below(voices - 1)
+  for at in [0, length - 1] {
+    rows = case.rows_after(at, [])
+    if rng.below(2) == 0 and rng.choice(rows) is some(row) {
+      case.beats[at].pins[pinned] = row[pinned]
+    }
+  }
+
+  if rng.below(3) == 0 { with_holds(case, seed) } else { case }
+}
+
+// What having several verses does to a piece.
+type Outcome = blocked_in_verse | same_notes | other_notes | blocked_between_verses
+
+// `lowest` is the cost of the best arrangement that the model allows.
+fn compare_verses(case: Case, piece: Piece, lowest: Int?) -> Outcome {
+  arrangement = Arrangement(piece)
+  once = printed_rows(Arrangement(samples.piece(case.script() + "VERSES 1")))
+  if lowest is none {
+    is_whole = case.reach() == case.beats.size
+    expect arrangement.first_unreachable() == if is_whole { 0 } else { case.reach() }
+    expect arrangement.voicings == once
+    return if is_whole { :blocked_between_verses } else { :blocked_in_verse }
+  }
+
+  rows = printed_rows(arrangement)
+  expect case.allows_all(rows) and cost(piece, rows) == lowest
+  if not case.allows_all(once) { return :other_notes }
+  expect rows == once
+  :same_notes
+}
+
+fn compare_verses_with_every_arrangement(seed: u64) -> Outcome {
+  case = case_with_verses(seed, voices: 2 + Size(seed % 3), length: 1 + Size(seed / 3 % 5))
+  piece = samples.piece(case.script())
+  allowed = case.longest_arrangements().filter(rows => case.allows_all(rows))
+  compare_verses(case, piece, allowed.map(rows => cost(piece, rows)).min())
+}
+
+test "several verses get the cheapest parts that can be sung straight through" (seed: u64) {
+  set_time_limit(120s)
+  _ = compare_verses_with_every_arrangement(seed)
+}
+
+test "those verses often change the notes, often don't, and sometimes can't be repeated" {
+  set_time_limit(120s)
+  outcomes = List.filled_by(1000, seed => compare_verses_with_every_arrangement(u64(seed)))
+  for outcome in Outcome.all { expect outcomes.count(each => each == outcome) >= 10 }
+}
+
+fn compare_verses_with_plain_search(case: Case) {
+  piece = samples.piece(case.script())
+  _ = compare_verses(case, piece, case.lowest_cost(piece))
+}
+
+test "so do a longer piece's verses, and a larger choir's" (seed: u64) {
+  set_time_limit(120s)
+  (voices, length) = [(4, 10), (6, 3), (6, 4)][Size(seed % 3)]
+  compare_verses_with_plain_search(case_with_verses(seed, Size(voices), Size(length)))
+}
+
+// About one short piece in a hundred needs this. Leaving out either half loses some of these.
+test "so do pieces whose best verse is only found by trying the endings in halves" {
+  set_time_limit(120s)
+  (voices, seed) = each((4, 625), (4, 669), (4, 729), (5, 763), (5, 774), (6, 183), (6, 1424))
+  compare_verses_with_plain_search(case_with_verses(u64(seed), Size(voices), length: 3))
 }

@@ -13,7 +13,13 @@ pub data Beat {
   is_held: Bool = false,
 }
 
-pub data Case { singers: List<Singer>, beats: List<Beat>, forbidden: List<Text>, shift: Int }
+pub data Case {
+  singers: List<Singer>,
+  beats: List<Beat>,
+  forbidden: List<Text>,
+  shift: Int,
+  verses: Int = 1,
+}
 
 // The notes that are sung together, from the top.
 pub type Row = List<Pitch>
@@ -61,8 +67,8 @@ pub fn pitch_of(word: Str) -> Int {
   12 * (octave + 1) + semitones
 }
 
-// Whether these notes, for the top few parts, can be sung at this beat. At the first beat, `before`
-// is empty.
+// Whether these notes, for the top few parts, can be sung at this beat. At the very start,
+// `before` is empty.
 pub fn Case.allows(self, at: Size, before: [Pitch], row: [Pitch]) -> Bool {
   beat = @beats[at]
   for part, pitch in row {
@@ -70,7 +76,7 @@ pub fn Case.allows(self, at: Size, before: [Pitch], row: [Pitch]) -> Bool {
     if part == 0 and pitch != beat.tune { return false }
     if part > 0 and (not beat.tones.has(pitch % 12) or pitch > row[part - 1]) { return false }
     if beat.pins.get(part) is some(pinned) and pinned != pitch { return false }
-    if at == 0 { continue }
+    if before.is_empty() { continue }
     if beat.is_held and part > 0 and pitch != before[part] { return false }
     if @singers[part].max_leap is some(limit) and (pitch - before[part]).abs() > limit {
       return false
@@ -116,4 +122,17 @@ pub fn Case.reach(self) -> Size {
   }
 
   @beats.size
+}
+
+// Whether these rows, one for each beat, can be sung through every verse with no break.
+pub fn Case.allows_all(self, rows: [Row]) -> Bool {
+  var before = Row()
+  for _ in 0..@verses {
+    for at, row in rows {
+      if not @allows(at, before, row) { return false }
+      before = row
+    }
+  }
+
+  rows.size == @beats.size
 }
