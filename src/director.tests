@@ -16,6 +16,7 @@ pub type Order =
   | drop(name: Text)
   | forbid(List<Text>)
   | meter(Barring?)
+  | verses(Int)
   | melody(List<Word>)
   | clear
   | arrange
@@ -39,6 +40,7 @@ pub data Director {
   melody: List<Sung> = [],
   sounds: List<Sound> = [],
   barring: Barring? = none,
+  verses: Int = 1,
   holds: Set<Int> = Set(),
   forbidden: List<Text> = [],
   shift: Int = 0,
@@ -55,6 +57,7 @@ pub fn Order.line(self) -> Text {
     :forbid(names) => "FORBID {if names.is_empty() { "none" } else { names.join(" ") }}"
     :meter(none) => "METER none"
     :meter(some(barring)) => "METER {barring.beats}{if barring.pickup is some(length) { " PICKUP {length.text()}" } else { "" }}"
+    :verses(count) => "VERSES {count}"
     :melody(phrase) => "MELODY " + phrase.map(word => word.text()).join(" ")
     :clear => "CLEAR"
     :arrange => "ARRANGE"
@@ -94,7 +97,7 @@ pub fn Director.case(self) -> Case {
     beats.push(Beat { tune: sung.pitch + shift, chord_name, tones, pins, is_held: @holds.has(at) })
   }
 
-  Case { singers: @choir.values(), beats, forbidden: @forbidden, shift }
+  Case { singers: @choir.values(), beats, forbidden: @forbidden, shift, verses: @verses }
 }
 
 fn Director.is_lower(self, name: Text) -> Bool {
@@ -119,6 +122,7 @@ fn Director.may_give(self, order: Order) -> Bool {
     :forbid(_) | :help => true
     :meter(some(Barring { beats, pickup: some(length) })) => length.above < beats * length.below
     :meter(_) => true
+    :verses(count) => 1 <= count <= 8
     :melody(phrase) => {
       first = phrase.first_where(word => word.pitch is not none) else return is_draft
       is_draft and (first.chord is not none or not @melody.is_empty())
@@ -131,7 +135,7 @@ fn Director.may_give(self, order: Order) -> Bool {
     :unhold(steps) => steps.all(at => @holds.has(at))
     :hold_passing | :key(_) => not is_draft
     :parts if is_draft => not @melody.is_empty()
-    :parts | :finish => not is_draft and @case().reach() == @melody.size
+    :parts | :finish => not is_draft and @case().is_possible()
     :agree | :slip(_) => false
   }
 }
@@ -164,6 +168,7 @@ fn Director.remember(edit self, order: Order) {
     }
     :forbid(names) => @forbidden = names
     :meter(barring) => @barring = barring
+    :verses(count) => @verses = count
     :melody(phrase) => for word in phrase {
       @sounds.push(Sound { length: word.length else Fraction {}, is_rest: word.pitch is none })
       pitch = word.pitch else continue
@@ -232,6 +237,8 @@ pub fn Director.hear(edit self, order: Order, reply: Str) {
   if order is :parts {
     if @stage is :drafting { @check_melody(rows) } else { @check_parts(rows) }
     expect status == "OK parts"
+  } else if order is :verses(count) and @stage is :drafting {
+    expect rows.is_empty() and status == "OK {count} verse{if count > 1 { "s" } else { "" }}"
   } else if order is :help or @stage is :drafting {
     expect status.starts_with("OK")
   } else if @stage is :finished {
@@ -247,25 +254,27 @@ pub fn Director.hear(edit self, order: Order, reply: Str) {
   }
 }
 
-fn Director.line(self, label: Str, part: Int, names: [Text]) -> Text {
+fn Director.line(self, label: Str, part: Int, names: [Text], verses: Int) -> Text {
   var sounds = copy @sounds
   for at, index in @note_places() { sounds[index].is_held = part > 0 and @holds.has(at) }
-  "  {label}: {copyist.write_out(sounds, names, @barring).join(" ")}"
+  verse = copyist.write_out(sounds, names, @barring).join(" ")
+  "  {label}: {List.filled(verses, verse).join(" || ")}"
 }
 
 fn Director.check_melody(self, lines: [Str]) {
   expect lines.size == 1
-    and lines[0] == @line("melody", 0, @melody.map(sung => written(sung.pitch)))
+    and lines[0] == @line("melody", 0, @melody.map(sung => written(sung.pitch)), verses: 1)
 }
 
-// The parts have the last table's notes, which still keep every rule.
+// The parts have the last table's notes, which still keep every rule, from verse to verse as well.
 fn Director.check_parts(self, lines: [Str]) {
   expect lines.size == @choir.size
-  for part, name in @choir.keys() { expect lines[part] == @line(name, part, @shown[part]) }
-  check_sung(
-    @case(),
-    List.filled_by(@melody.size, at => @shown.map(names => Pitch(pitch_of(names[at])))),
-  )
+  for part, name in @choir.keys() {
+    expect lines[part] == @line(name, part, @shown[part], @verses)
+  }
+
+  rows = List.filled_by(@melody.size, at => @shown.map(names => Pitch(pitch_of(names[at]))))
+  expect @case().allows_all(rows)
 }
 
 fn check_sung(case: Case, rows: [Row]) {
@@ -328,14 +337,15 @@ fn Director.check_tables(self, lines: [Str], status: Str) {
     }
   }
 
-  check_sung(
-    case,
-    columns[..reach].map(column => column.cells.map(cell => Pitch(pitch_of(name_in(cell))))),
-  )
+  rows = columns[..reach].map(column => column.cells.map(cell => Pitch(pitch_of(name_in(cell)))))
+  check_sung(case, rows)
   if columns.get(reach) is some(blocked) {
     expect status.starts_with("IMPOSSIBLE at chord {reach + 1} ({blocked.chord}): ")
-  } else {
+  } else if case.allows_all(rows) {
     expect status == "OK arranged"
+  } else {
+    expect not case.is_possible()
+    expect status.starts_with("IMPOSSIBLE at chord 1 ({columns[0].chord}): ")
   }
 }
 

@@ -412,6 +412,13 @@ test "directors who talk at once each have their own rhythm, meter and holds" (s
   })
 }
 
+test "directors who talk at once each have their own number of verses" (seed: u64) with scenarios {
+  set_time_limit(120s)
+  with_server(() => {
+    _ = tasks.map_index(3, i => rehearse("{i}", seed +% u64(i), rehearsal.next_order_with_verses))
+  })
+}
+
 test "a director who hangs up leaves nothing for the next" with scenarios {
   with_server(() => {
     connect("a")

@@ -136,3 +136,17 @@ pub fn Case.allows_all(self, rows: [Row]) -> Bool {
 
   rows.size == @beats.size
 }
+
+// Whether any arrangement gets to the end of the last verse. Every verse has the same notes, so it
+// has to come back to the row that it began with.
+pub fn Case.is_possible(self) -> Bool {
+  if @reach() < @beats.size { return false }
+  @verses == 1 or @rows_after(0, []).any(first => {
+    var reached: List<Row> = [copy first]
+    for at in 1..@beats.size {
+      reached = Set.of(reached.flat_map(before => @rows_after(at, before))).keys()
+    }
+
+    reached.any(last => @allows(0, last, first))
+  })
+}

@@ -142,3 +142,15 @@ pub fn next_order_with_rhythm(edit rng: random.Rng, leader: Director) -> Order {
     }
   }
 }
+
+// Some counts are out of range. Narrow leaps make it harder to get back to the start of a verse.
+pub fn next_order_with_verses(edit rng: random.Rng, leader: Director) -> Order {
+  match rng.below(12) {
+    0 | 1 => :verses(rng.below(10))
+    2 if leader.choir.size > 1 => {
+      name = one_of(edit rng, leader.choir.keys()[1..])
+      :voice(name, Singer { ..leader.choir[name], max_leap: 2 + rng.below(2) })
+    }
+    else => next_order_with_rhythm(edit rng, leader)
+  }
+}

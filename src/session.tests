@@ -159,6 +159,22 @@ test "those runs finish pieces with bars, rests and holds, and are also stopped 
   expect held.count(each => each.holds.has(each.case().reach())) >= 20
 }
 
+test "the table and the parts agree with the model when there are verses too" (seed: u64) {
+  set_time_limit(120s)
+  _ = rehearse(seed, rehearsal.next_order_with_verses)
+}
+
+test "those runs finish pieces with verses, bars and holds, and are also stopped between verses" {
+  set_time_limit(120s)
+  repeated = List
+    .filled_by(30, seed => rehearse(u64(seed), rehearsal.next_order_with_verses))
+    .flat_map(history => history.filter(each => each.verses > 1 and each.choir.size > 1))
+  rich = repeated.filter(each => each.barring is not none and not each.holds.is_empty())
+  expect rich.count(each => each.stage is :finished) >= 10
+  expect repeated.count(each => each.stage is :revising and each.case().reach() == each.melody.size)
+    >= 10
+}
+
 fn chosen_notes(current: Session) -> List<Voicing>? {
   match current {
     :revising(arrangement) => arrangement.voicings
