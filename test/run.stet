@@ -19,7 +19,7 @@ fn ask(edit director: listener.Connection, line: Str) -> Reply {
 fn read_reply(edit director: listener.Connection) -> Reply {
   var rows = List<Text>()
   loop {
-    line = director.read_line(1 << 20).utf8_lossy()
+    line = director.read_line(2 << 20).utf8_lossy()
     if not line.starts_with(" ") { return Reply { rows, status: line } }
     rows.push(line)
   }
@@ -100,9 +100,49 @@ fn arrange_largest(edit director: listener.Connection) {
   if notes_in(parts, "v0:") != melody { panic("the melody has changed") }
 }
 
+// Whether two of the parts move in fifths from their last notes to their first.
+fn returns_in_fifths(tables: [Text]) -> Bool {
+  ends = List.filled_by(8, part => {
+    notes = notes_in(tables, "v{part}")
+    (pitch_of(notes[notes.size - 1]), pitch_of(notes[0]))
+  })
+
+  ends.any(((last, first)) => ends.any(((last_below, first_below)) => {
+    (first - last) * (first_below - last_below) > 0
+      and (last - last_below) % 12 == 7
+      and (first - first_below) % 12 == 7
+  }))
+}
+
+// The note has to be natural or sharp.
+fn pitch_of(name: Str) -> Int {
+  semitones = "C D EF G A B".find(name[0]) else panic("{name} isn't a note")
+  semitones + name.count("#") + 12 * (name[name.size - 1] - '0')
+}
+
+// With this first chord, the largest piece's best verse can't be repeated, and another is found.
+fn repeat_largest(edit director: listener.Connection) {
+  draft_largest(edit director, ["C4 E5", "A3 B4", "D3 E4", "G2 B3"])
+  check(edit director, "CLEAR", "OK")
+  check(edit director, "MELODY B4:Em{phrase.repeat(100).trim_prefix(" G4:G")}", "OK 1,000 notes")
+  if not returns_in_fifths(rows_for(edit director, "ARRANGE", "OK arranged")) {
+    panic("the best verse can be repeated, so this tries nothing")
+  }
+
+  tables = rows_for(edit director, "VERSES 8", "OK arranged")
+  if returns_in_fifths(tables) { panic("there are fifths between the verses") }
+  expected = List.filled_by(8, part => {
+    "  v{part}: {List.filled(8, notes_in(tables, "v{part}").join(" ")).join(" || ")}"
+  })
+
+  if rows_for(edit director, "FINISH", "OK finished") != expected {
+    panic("the verses aren't what the tables showed")
+  }
+}
+
 // The most voices, notes and rests, at the greatest length and in the shortest bars. Every other
 // note is a passing one.
-fn print_longest(edit director: listener.Connection) {
+fn print_longest(edit director: listener.Connection, verses: Int) {
   for part in 0..8 {
     check(edit director, "VOICE v{part} {ordinary_ranges[part / 2]}", "OK")
   }
@@ -133,7 +173,12 @@ fn print_longest(edit director: listener.Connection) {
     }
   }
 
-  if rows_for(edit director, "FINISH", "OK finished") != parts {
+  if rows_for(edit director, "VERSES {verses}", "OK arranged") != tables {
+    panic("VERSES changed the tables")
+  }
+
+  repeated = parts.map(line => line + " ||{line.cut(':').1 else ""}".repeat(verses - 1))
+  if rows_for(edit director, "FINISH", "OK finished") != repeated {
     panic("FINISH differs from PARTS")
   }
 }
@@ -258,7 +303,9 @@ fn main() {
       0 => arrange_largest(edit director)
       1 => run_out_of_memory(edit director)
       2 => run_out_while_revising(edit director)
-      3 => print_longest(edit director)
+      3 => print_longest(edit director, verses: 1)
+      4 => print_longest(edit director, verses: 8)
+      5 => repeat_largest(edit director)
       else => revise_hymn(edit director)
     }))
   })
