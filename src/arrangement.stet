@@ -1,6 +1,8 @@
 // A piece together with its notes, so that the notes can't be those of an earlier version.
 import ./piece { Piece }
-import ./promises { is_complete, is_fit_note, is_impossible, is_longest, is_singable }
+import ./promises {
+  avoids_parallels, is_complete, is_fit_note, is_impossible, is_longest, is_singable, keeps_leaps,
+}
 import ./refusal { Refusal }
 import ./rules { Voicing }
 import ./search
@@ -54,4 +56,25 @@ pub proof fn a_held_note_stays_fit(arrangement: Arrangement, first: Size, at: Si
   claim arrangement.voicings[first][part] <= arrangement.voicings[at][part - 1]
 
   if first < at { a_held_note_stays_fit(arrangement, first, at - 1, part) }
+}
+
+// All that the choir sings, from the start of the first of these verses to the end of the last.
+spec fn sung_through(verse: [Voicing], verses: Int) -> [Voicing] {
+  if verses <= 0 { [] } else { sung_through(verse, verses - 1) + verse }
+}
+
+// A choir that's given its parts, and sings them straight through, is never asked for a leap that
+// it can't manage or a parallel that was forbidden.
+pub proof fn no_verse_trips_anyone(arrangement: Arrangement, verses: Int) {
+  require is_complete(arrangement.piece, arrangement.voicings)
+  require 1 <= verses <= arrangement.piece.verses
+
+  spec sung = sung_through(arrangement.voicings, verses)
+  claim sung.size > 0 and sung[sung.size - 1] == arrangement.voicings[arrangement.voicings.size - 1]
+  claim every at in 1..sung.size {
+    keeps_leaps(arrangement.piece, sung[at - 1], sung[at])
+      and avoids_parallels(arrangement.piece, sung[at - 1], sung[at])
+  }
+
+  if verses > 1 { no_verse_trips_anyone(arrangement, verses - 1) }
 }

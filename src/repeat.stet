@@ -7,19 +7,48 @@
 // that repeats.
 import ./approach { Starts }
 import ./piece { Piece }
+import ./promises { is_complete, is_fit_move, is_impossible, is_singable }
 import ./rules { Voicing }
-import ./search { Path }
+import ./search { Path, are_singable, can_approach, reaches }
 import ./taste
 
 // A verse that can be repeated, and what it costs by itself.
 data Verse { path: Frozen<Path>, cost: Int }
 
+spec fn repeats(piece: Piece, verse: [Voicing]) -> Bool {
+  is_singable(piece, verse) and is_complete(piece, verse)
+}
+
+spec fn is_fit(piece: Piece, found: Verse?) -> Bool {
+  if found is some(verse) { repeats(piece, verse.path.sung()) }
+}
+
+spec fn are_endings(piece: Piece, endings: [Frozen<Path>]) -> Bool {
+  every ending in endings { ending.last.size == piece.voices.size }
+}
+
 // `endings` has each voicing on which a verse can end, with the cost of the cheapest verse that
 // does, cheapest first. Returns none if no verse can be repeated.
 pub fn cheapest_verse(piece: Piece, take endings: List<Frozen<Path>>) -> List<Voicing>? {
+  proved require piece.verses > 1 and not piece.melody.is_empty() and are_endings(piece, endings)
+  proved require every rival: List<Voicing> {
+    if repeats(piece, rival) { reaches(endings, rival[rival.size - 1]) }
+  }
+
+  claim if result is some(verse) { repeats(piece, verse) } else { is_impossible(piece) }
+
   var best: Verse? = none
   var batches: List<List<Frozen<Path>>> = [endings]
   while batches.pop() is some(batch) {
+    invariant is_fit(piece, best) and every each in batches { are_endings(piece, each) }
+
+    // Until a verse has been found, no ending that one could have is given up.
+    invariant every rival: List<Voicing> {
+      if best is none and repeats(piece, rival) {
+        any each in batches { reaches(each, rival[rival.size - 1]) }
+      }
+    }
+
     hopeful = batch.filter(ending => beats(ending.cost, best))
     if hopeful.is_empty() { continue }
 
@@ -34,6 +63,16 @@ pub fn cheapest_verse(piece: Piece, take endings: List<Frozen<Path>>) -> List<Vo
 // Replaces `best` if a verse that follows these endings can be repeated and beats it. Returns the
 // endings that a still better one might have.
 fn try_batch(piece: Piece, endings: [Frozen<Path>], edit best: Verse?) -> List<Frozen<Path>> {
+  proved require piece.verses > 1 and not piece.melody.is_empty() and are_endings(piece, endings)
+  proved require is_fit(piece, best)
+  claim is_fit(piece, best) and are_endings(piece, result)
+  claim if best is none { old best is none }
+  claim every rival: List<Voicing> {
+    if best is none and repeats(piece, rival) and reaches(endings, rival[rival.size - 1]) {
+      reaches(result, rival[rival.size - 1])
+    }
+  }
+
   var costs = Map<Voicing, Int>()
   for path in next_verses(piece, endings) {
     costs[path.last] = path.cost
@@ -52,9 +91,23 @@ fn try_batch(piece: Piece, endings: [Frozen<Path>], edit best: Verse?) -> List<F
 // The cheapest path to each end of a verse that follows one of these endings. Its cost includes
 // that ending's.
 fn next_verses(piece: Piece, endings: [Frozen<Path>]) -> List<Frozen<Path>> {
+  proved require piece.verses > 1 and not piece.melody.is_empty() and are_endings(piece, endings)
+  claim are_singable(piece, piece.melody.size, result)
+  claim every rival: List<Voicing> {
+    if repeats(piece, rival) and reaches(endings, rival[rival.size - 1]) {
+      reaches(result, rival[rival.size - 1])
+    }
+  }
+
   starts = Starts(piece, endings, ends_verse: true)
   var openings = List<Frozen<Path>>()
-  for voicing in rules.voicings(piece, 0) {
+  voicings = rules.voicings(piece, 0)
+  for done, voicing in voicings {
+    invariant are_singable(piece, 1, openings)
+    invariant every seen in voicings[..done] {
+      if can_approach(piece, false, endings, seen) { reaches(openings, seen) }
+    }
+
     if starts.best_approach(piece, false, voicing) is some(way) {
       openings.push(Frozen.of(Path(voicing, way.cost + taste.sound_cost(piece, 0, voicing))))
     }

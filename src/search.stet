@@ -78,6 +78,12 @@ pub fn arrange(piece: Piece) -> List<Voicing> {
 
 // A path for each way to sing the first step.
 fn openings(piece: Piece) -> List<Frozen<Path>> {
+  proved require not piece.melody.is_empty()
+  claim are_singable(piece, 1, result)
+  claim every voicing: Voicing {
+    if is_fit_voicing(piece, 0, voicing) { reaches(result, voicing) }
+  }
+
   rules.voicings(piece, 0).map(voicing => {
     Frozen.of(Path(voicing, taste.sound_cost(piece, 0, voicing)))
   })
@@ -86,6 +92,16 @@ fn openings(piece: Piece) -> List<Frozen<Path>> {
 // Carries these openings as far into the piece as any can go. Returns how many steps that is, and
 // the cheapest path to each voicing that can be reached there, cheapest first.
 pub fn follow(piece: Piece, take openings: List<Frozen<Path>>) -> (Size, List<Frozen<Path>>) {
+  proved require are_singable(piece, 1, openings)
+  claim result.0 <= piece.melody.size and result.1.is_empty() == (result.0 == 0)
+  claim are_singable(piece, result.0, result.1)
+  claim miss_nothing(piece, old openings, result.0, result.1)
+  claim every rival: List<Voicing> {
+    if rival.size > 0 and is_singable(piece, rival) and reaches(old openings, rival[0]) {
+      rival.size <= result.0
+    }
+  }
+
   if openings.is_empty() { return (0, []) }
   var paths = openings
   paths.sort_by_int(path => path.cost)
@@ -145,6 +161,8 @@ pub fn Path.voicings(self) -> List<Voicing> {
 
 // The path's first step.
 pub fn Path.opening(self) -> read Path {
+  claim result.last == @sung()[0]
+
   earlier = @earlier else return self
   earlier.opening()
 }
