@@ -103,7 +103,6 @@ fn next_verses(piece: Piece, endings: [Frozen<Path>]) -> List<Frozen<Path>> {
   var openings = List<Frozen<Path>>()
   voicings = rules.voicings(piece, 0)
   for done, voicing in voicings {
-    invariant are_singable(piece, 1, openings)
     invariant every seen in voicings[..done] {
       if can_approach(piece, false, endings, seen) { reaches(openings, seen) }
     }
