@@ -26,7 +26,7 @@
     reply but `HELP`'s, not even in a refusal.
 14. Every section sings the number of verses that I asked for. Its verses are all the same, and have the
     notes that the table shows.
-15. With one verse, no reply but those to `VERSES` and `HELP` shows anything of verses.
+15. With one verse, every command but `VERSES` and `HELP` is answered as if there were no verses.
 
 ## Other rules
 - The director tries a key, sees what it would give, and then agrees to it. The server never changes
@@ -47,9 +47,7 @@
 - A length that's printed needn't be one that can be typed. A hold or a bar line can give `=20` or `=5/24`.
 - Rests at the start count toward the pickup, or the first bar.
 - The move from a verse's last chord to the next one's first has to keep the rules, even for the
-  melody. Its size doesn't count toward which parts are best, so notes that can be repeated stay.
-- If a verse can be sung but none can be repeated, the chord that's named is chord 1, which the second
-  verse can't reach. The table then shows the whole first verse.
+  melody, and even across a rest. Its size doesn't count toward which parts are best.
 - The note after a slash belongs to the chord. The lowest part is steered to it, but it takes a pin
   to insist.
 - A pin that can't be sung, even one outside its chord, is kept and makes the piece impossible.

@@ -84,6 +84,7 @@ If you close your sending side, whatever follows the last newline is answered as
 | `DROP name` | Does without a voice. |
 | `FORBID interval ...` | Sets the forbidden parallels: any of `seconds thirds fourths tritones fifths sixths sevenths octaves`, or `none`, which is how you start. |
 | `METER beats [PICKUP length]` | Sets 2 to 12 whole beats to a bar, or `none`, which is how you start. It outlasts `CLEAR`, and can be changed after `ARRANGE`. |
+| `VERSES number` | Sets how many times the piece is sung, from 1, which is how you start, to 8. It outlasts `CLEAR`, and can be changed after `ARRANGE`. |
 | `MELODY note:chord=length ...` | Adds to the melody. A note with no chord keeps the one before, and one with no length lasts a beat. `R` is a rest. |
 | `CLEAR` | Starts the melody again. |
 | `ARRANGE` | Settles the melody, with its lengths and rests, and starts revision, where each change is arranged at once. Later, it shows the arrangement again. |
@@ -111,8 +112,8 @@ its last line, with `Now allowed: any leap in bass` or `Now allowed: parallel th
 Notes are written like `F#3` or `Bb2`, and middle C is `C4`. A chord is a root, then nothing or one of
 `m dim aug sus2 sus4 6 m6 7 maj7 m7 m7b5 dim7 7sus4 add9`, and perhaps a bass, as in `G7/B`.
 
-A piece can have 8 voices, 1,000 notes and 1,000 rests, and move two octaves either way. A line can
-have 16 KB.
+A piece can have 8 voices, 1,000 notes and 1,000 rests in a verse, and move two octaves either way. A
+line can have 16 KB.
 
 Four parts take milliseconds. Eight, in ordinary ranges, take 1 to 6 seconds for a hymn of 60 notes,
 and longest with a high melody, seventh chords and forbidden parallels. A command that needs more
@@ -165,19 +166,53 @@ impossible.
 its whole length, and is spelled as at its start. A note or a rest is split at each bar line, `|`, and
 every piece of a note but the last ends in `~`.
 
+## Verses
+With the voices `s C4 G5` and `a G3 C5`:
+
+    > MELODY E4:C F4:F G4:C=2
+    OK 3 notes, ending on G4:C
+    > VERSES 3
+    OK 3 verses
+    > ARRANGE
+         1   2   3
+         C   F   C
+      s  E4  F4  G4
+      a  C4  A3  C4
+    OK arranged
+    > FINISH
+      s: E4 F4 G4=2 || E4 F4 G4=2 || E4 F4 G4=2
+      a: C4 A3 C4=2 || C4 A3 C4=2 || C4 A3 C4=2
+    OK finished
+
+The table shows one verse, and a pin or a hold applies in all of them. In the parts, each verse is
+written as it would be alone, with its own pickup, and `||` stands between verses. Before `ARRANGE`,
+`PARTS` prints the melody once.
+
+**There's no break between verses,** so your leaps and forbidden parallels also apply from the last chord
+back to the first. If the notes for one verse keep those rules there, they stay. Otherwise you get the
+best notes that do. If there are none, the table shows the first verse, and the second can't begin:
+
+    IMPOSSIBLE at chord 1 (C): every way from chord 3 into the next verse has too wide a leap
+
+Finding other notes takes a hymn about twice as long. For eight voices, a chant of three to five chords
+can occasionally take 5 to 20 seconds.
+
 ## What's proved
 The notes that are chosen, in the terms of src/promises.stet:
 - The top voice has the melody, every added note belongs to its chord, and every pinned note is sung.
   Nobody goes outside their range or their leap.
 - No parts cross, and no two move in a forbidden parallel.
 - No lower part moves at a held chord, and a held note keeps those rules at each chord that it lasts through.
+- If the parts of several verses can be printed, the move from each verse into the next keeps the rules
+  on leaps and parallels too.
 - A piece is found impossible only if no arrangement keeps those rules, and the chord that's found is
-  the first that none can reach. Only a whole arrangement can be finished.
+  the first that none can reach. That's chord 1 if a verse can be sung but none can be repeated. Only a
+  whole arrangement can be finished.
 
 What each command does once it has been read, in the terms of src/edits.stet:
 - `MELODY` adds just its phrase, `CLEAR` empties the melody, and no other command changes its notes,
   chords, lengths or rests. Both are refused after `ARRANGE`, and from then on the same voice has the melody.
-- The meter is that of the last `METER`.
+- The meter is that of the last `METER`, and the number of verses is that of the last `VERSES`, or else 1.
 - `HOLD` adds just the chords that it names, or the passing ones, and `UNHOLD` frees just those that it
   names. No other revision changes the holds. Chord 1 is never held, and nor is one just after a rest.
 - Only `AGREE` changes the key, and only to the one that was tried. Nothing else about the piece
@@ -192,12 +227,14 @@ What each command does once it has been read, in the terms of src/edits.stet:
   a limit on time or memory. A line that's too long is only tested.
 
 What's printed, partly in the terms of src/timing.stet:
-- `FINISH`, or `PARTS` after `ARRANGE`, gives each section a line with all of its notes, in order.
-- The melody's line has the rhythm that was submitted. Every other line is just as long, has the same
-  rests, and begins a note whenever the melody does, except at a held chord.
-- Every line has each of the meter's bar lines, and no others. Only a note that's split by one is tied.
-- An arrangement's verdict is `OK arranged` if it's whole, and otherwise `IMPOSSIBLE` with the number
-  of the first unreachable chord. That each table is followed by its own verdict is only tested.
+- `FINISH`, or `PARTS` after `ARRANGE`, gives each section a line with all of its notes, in order. It has
+  them once for each verse, written just the same, with `||` between.
+- In each verse, the melody's line has the rhythm that was submitted. Every other line is just as long,
+  has the same rests, and begins a note whenever the melody does, except at a held chord.
+- Each verse has all of the meter's bar lines, and no others. Only a note that's split by one is tied.
+- An arrangement's verdict is `OK arranged` if it can be sung to the end of the last verse, and otherwise
+  `IMPOSSIBLE` with the number of the first unreachable chord. That each table is followed by its own
+  verdict is only tested.
 - A command that allows a forbidden parallel, or takes the `LEAP` off a voice that's still singing,
   gets a `Now allowed` line for it. Which voice or intervals it names, where it stands, and that no
   other reply has one are only tested.
@@ -219,7 +256,9 @@ finishes, or that it never panics. One that panics gets `ERR`.
 - The table, with its bars' numbers and marks for holds, the chords' names, a new key's sharps or flats,
   and the words that say why a chord is unreachable.
 - How a length is read and written, and the line that `PARTS` prints before `ARRANGE`.
-- That lengths, rests and bars never change which notes are chosen.
+- That lengths, rests and bars never change which notes are chosen, and that verses change them only
+  if they couldn't be repeated.
+- That the table shows the same notes as the parts.
 - That the arrangement is the best by the costs in src/taste.stet, which favor small steps, whole
   chords and a firm bass. Small pieces are compared with every arrangement, and pieces of up to 32
   chords with a plain search.
@@ -232,4 +271,5 @@ src/director.tests is a model of the dialogue that calls none of the server's co
 run of random commands, it reads the table and the parts back, and checks them against all that was
 asked for. src/copyist.tests writes out the lines that it expects. Three such directors also talk to a
 simulated server at once. test/run.stet gives the built server the largest piece, with and without
-rhythm, and reads all of its parts. It also times hymns for eight voices.
+rhythm, for one verse and for eight, and reads all of its parts. It also times hymns for eight
+voices.

@@ -107,7 +107,7 @@ test "PARTS keeps the connection" with scenarios {
   })
 }
 
-test "HELP covers rhythm" with scenarios {
+test "HELP covers rhythm and verses" with scenarios {
   with_server(() => {
     help = send("a", "HELP\n")
     for topic in [
@@ -118,6 +118,8 @@ test "HELP covers rhythm" with scenarios {
       "PARTS",
       "=1/2",
       "R=",
+      "VERSES number",
+      "||",
     ] {
       expect help.contains(topic)
     }

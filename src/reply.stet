@@ -93,8 +93,13 @@ const rhythm_help: List<Text> = [
   "In the table, ~ comes before a held note. In the parts, | is a bar line, and ~ ties across it.",
 ]
 
+const verses_help: List<Text> = [
+  "The table shows one verse. The parts have them all, with || between, and they're all the same.",
+  "There's no break between verses, so leaps and parallels count from the last chord to the first.",
+]
+
 fn help() -> Text {
-  lines = Verb.all.map(verb => "{verb.form.pad_end(38)}{verb.purpose}") + rhythm_help
+  lines = Verb.all.map(verb => "{verb.form.pad_end(38)}{verb.purpose}") + rhythm_help + verses_help
   lines.map(line => "  {line}\n").join("") + "OK\n"
 }
 
