@@ -198,51 +198,53 @@ Finding other notes takes a hymn about twice as long. For eight voices, a chant 
 can occasionally take 5 to 20 seconds.
 
 ## What's proved
-The notes that are chosen, in the terms of src/promises.stet:
+The notes that are chosen (src/promises.stet has the exact rules):
 - The top voice has the melody, every added note belongs to its chord, and every pinned note is sung.
   Nobody goes outside their range or their leap.
 - No parts cross, and no two move in a forbidden parallel.
-- No lower part moves at a held chord, and a held note keeps those rules at each chord that it lasts through.
-- If the parts of several verses can be printed, the move from each verse into the next keeps the rules
-  on leaps and parallels too.
-- A piece is found impossible only if no arrangement keeps those rules, and the chord that's found is
-  the first that none can reach. That's chord 1 if a verse can be sung but none can be repeated. Only a
-  whole arrangement can be finished.
+- No lower part moves at a held chord. A held note keeps all of these rules for as long as it lasts.
+- In the printed parts, leaps and parallels keep the rules from each verse into the next too.
+- A piece is impossible only if there's no way to keep these rules with the same notes in every verse.
+  The chord that's named is the first that can't be reached, or chord 1 if the piece can be sung once
+  but can't be repeated. An impossible piece has no parts, and can't be finished.
 
-What each command does once it has been read, in the terms of src/edits.stet:
+What each command does (src/edits.stet):
 - `MELODY` adds just its phrase, `CLEAR` empties the melody, and no other command changes its notes,
   chords, lengths or rests. Both are refused after `ARRANGE`, and from then on the same voice has the melody.
 - The meter is that of the last `METER`, and the number of verses is that of the last `VERSES`, or else 1.
 - `HOLD` adds just the chords that it names, or the passing ones, and `UNHOLD` frees just those that it
   names. No other revision changes the holds. Chord 1 is never held, and nor is one just after a rest.
-- Only `AGREE` changes the key, and only to the one that was tried. Nothing else about the piece
-  differs in that key.
+- Only `AGREE` changes the key, and only to the one that was tried. The melody, chords and pins move
+  with it, and the rest of what you asked for stays as it was.
 - A pin stays until you pin or unpin that voice at that chord, or drop that voice.
 - The forbidden parallels are those of the last `FORBID`. A voice's range and leap are those of its
   last `VOICE`.
 - A new voice goes where its range fits, by the rule above. The others keep their order.
-- A command that isn't valid at that stage is refused. A valid one is accepted, unless it runs out of
-  time or memory, or the server is busy or has a bug.
+- A command that isn't valid at that stage is refused. A valid one is accepted, if its work finishes.
 - A line that's refused changes nothing, whether it couldn't be understood, wasn't valid or ran into
-  a limit on time or memory. A line that's too long is only tested.
+  a limit on time or memory. For a line that's too long, this is only tested.
 
-What's printed, partly in the terms of src/timing.stet:
+What's printed (src/timing.stet has the rules on rhythm):
 - `FINISH`, or `PARTS` after `ARRANGE`, gives each section a line with all of its notes, in order. It has
-  them once for each verse, written just the same, with `||` between.
+  as many verses as you asked for, all written the same, with `||` between.
 - In each verse, the melody's line has the rhythm that was submitted. Every other line is just as long,
   has the same rests, and begins a note whenever the melody does, except at a held chord.
 - Each verse has all of the meter's bar lines, and no others. Only a note that's split by one is tied.
-- An arrangement's verdict is `OK arranged` if it can be sung to the end of the last verse, and otherwise
-  `IMPOSSIBLE` with the number of the first unreachable chord. That each table is followed by its own
-  verdict is only tested.
+- The verdict on a piece is `OK arranged` if it can be sung to the end of the last verse. Otherwise it's
+  `IMPOSSIBLE`, with the number of the first unreachable chord. That this verdict is the one printed
+  under the piece's table is only tested.
 - A command that allows a forbidden parallel, or takes the `LEAP` off a voice that's still singing,
   gets a `Now allowed` line for it. Which voice or intervals it names, where it stands, and that no
   other reply has one are only tested.
 
-The proofs start from a command that has been read, and stop before its reply is sent. They take as
-given which notes a chord has, which interval two notes make, that each note is printed under the
-right name, and that each length is printed as the right fraction. They don't show that a command
-finishes, or that it never panics. One that panics gets `ERR`.
+All of these proofs have the same limits:
+- **They don't promise an answer.** A piece that can be sung may still get `ERR`, if its search runs out
+  of time or memory, or the server is busy or has a bug. For eight voices, even a short one can.
+- They cover working out a command. Reading it, keeping its result for the next command and sending its
+  reply are only tested.
+- They cover the notes in the parts. That the table shows the same notes is only tested.
+- They take as given which notes a chord has, which interval two notes make, and how a note or a length
+  is written.
 
 ## What's checked as it runs
 - The name that's chosen for a note matches its pitch. The octave that's printed is only tested.
@@ -251,14 +253,12 @@ finishes, or that it never panics. One that panics gets `ERR`.
 ## What's only tested
 - Which notes each chord has, the interval between every two pitches, and that a spelled note reads
   back as its pitch.
-- Reading commands, including a last one with no newline, and that a connection keeps an accepted
-  command's result and sends its reply.
+- Reading commands, including a last one with no newline.
 - The table, with its bars' numbers and marks for holds, the chords' names, a new key's sharps or flats,
   and the words that say why a chord is unreachable.
 - How a length is read and written, and the line that `PARTS` prints before `ARRANGE`.
 - That lengths, rests and bars never change which notes are chosen, and that verses change them only
   if they couldn't be repeated.
-- That the table shows the same notes as the parts.
 - That the arrangement is the best by the costs in src/taste.stet, which favor small steps, whole
   chords and a firm bass. Small pieces are compared with every arrangement, and pieces of up to 32
   chords with a plain search.
