@@ -85,3 +85,49 @@ Each of these is as the documents say, or they're silent, so I didn't count it a
 - **Should a file's byte-order mark be ignored?** Some editors add one, and the first line then gets
   `ERR that isn't a command`. If that line was the soprano's, the rest of the file goes on, the alto
   gets the melody, and the last reply is `OK finished`.
+
+## 2027-01-09, a third review, of what the second left out
+I compared 29,000 random pieces, for two to eight voices, with a plain search of my own that uses the
+costs in src/taste.stet. They had pins, holds, leaps, keys and verses. Every table was the cheapest
+there is, and every verdict was right, including 5,200 pieces whose verses needed dearer notes. I timed
+1,525 random hymns for five to eight voices, in two sets of ranges. Only eight voices were ever refused.
+I also tried minor and chromatic tunes in new keys, slips that look like HTTP, 20,000 revisions on one
+connection, 150 stopped searches on another, and hanging up with searches queued. Nothing leaked, and
+no piece was lost. The second review's two bugs haven't been mended yet.
+
+### Bugs
+Both are for eight voices, two in each of the ranges given, with `FORBID fifths octaves`, and with no
+leaps, holds or verses. In both, the log says that the search ran out of memory.
+
+1. **A cadence of four notes can't be arranged.** Use `C4 G5`, `G3 D5`, `C3 G4` and `E2 C4`. Send
+   `MELODY E5:C F5:Dm7/G G5 E5:C` and `ARRANGE`. The reply should be the table and `OK arranged`. It is
+   in under a second if the altos stop at `C5` and the basses at `F2`, and those notes fit these ranges
+   too. README.md gives seconds for 60 notes in ordinary ranges, and expects refusals at a few hundred.
+   The reply was `ERR there are too many choices to search`, in all 50 tries on ten new servers. Such a
+   piece can't be pinned or tried in another key either, since those need `ARRANGE` first. With the
+   ranges of bug 2, `MELODY G5:C A5:Dm7/G G5 G5:C` was refused 50 times of 50 as well. Every random hymn
+   that was refused had a seventh over a bass outside it, as `Dm7/G` is.
+2. **The same line is accepted or refused by chance.** Use `C4 A5`, `F3 F5`, `C3 A4` and `E2 E4`, and the
+   same four notes. With nobody else connected, the first `ARRANGE` got `OK arranged` on five new servers
+   of ten, and `ERR there are too many choices to search` on the rest. Where it had been arranged,
+   `METER 4` was then refused 10 times of 20. The answer should be the same each time, and a meter,
+   which changes no note, should be accepted. The refusal says to narrow the ranges or drop a voice,
+   when sending the line again often works. Other directors change the odds: the second review's
+   `HOLD 3 4 5` was refused 10 times of 10 alone, and accepted 32 times of 32 when eight directors sent
+   it at once. So whoever mends either memory bug can't judge by one run.
+
+### For the owner to decide
+Each of these is as the documents say, or they're silent, so I didn't count it as a bug.
+- **Should a new key avoid seven sharps or flats?** NOTES.md counts the signs on the notes, and not the
+  key's. So `MELODY A4:Am G#4:E A4:Am F4:Dm E4:E7 A4:Am` with `KEY -1` is in A flat minor, with `Cb` and
+  `Fb`, and not G sharp minor. One diminished chord brings back the first review's C sharp major:
+  `MELODY C5:C Cb5:Fdim7 C5:C/E A4:F G4:C` with `KEY +1`.
+- **Should a pin that's outside its chord keep its spelling?** Under an `E` chord, `PIN a 2 Db4` gets
+  `the pin C#4 in a isn't in the chord`. In D flat, `Gb4` is shown as `F#4`.
+- **Should `FINISH` mention a `MELODY` line that was refused?** In a file, one unknown chord, such as
+  `G9`, drops its whole phrase, and the next phrase may carry on under the wrong chord. The `ERR` is far
+  above the parts, and the last reply is `OK finished`.
+- **Should a small choir wait behind large ones?** Short commands don't, but beside 20 searches of five
+  seconds each, 960 notes for four voices took 32 seconds, and not 0.1. Eight such searches took 26
+  seconds, with over half of the four processors' time unused. It seems to be the server library's way
+  of holding off callers.
