@@ -1,6 +1,9 @@
 // The model borrows these costs, so it wouldn't notice if they stopped favoring small steps, or the
 // bass that a chord names.
+import random
+import ./model { pitch_of, written }
 import ./samples { full_choir, reply_to }
+import ./search
 
 test "in every lower part, up or down, a smaller step costs less" {
   before: Voicing = [84, 72, 60, 48]
@@ -42,4 +45,44 @@ test "that note yields to a pin, a range or a forbidden parallel" {
 test "it yields to a leap or a hold too" {
   expect bass_after("VOICE bass F2 C4 LEAP 0\nMELODY A4:F G4:F/G A4:F\nARRANGE").count("G") == 0
   expect bass_after("MELODY A4:F G4:F/G G4:C\nARRANGE\nHOLD 2").count("G") == 0
+}
+
+// Any chord on C, over any bass.
+fn slash_chord(edit rng: random.Rng) -> Text {
+  suffixes = "m dim aug sus2 sus4 6 m6 7 maj7 m7 m7b5 dim7 7sus4 add9".words().list() + [""]
+  "C{suffixes[rng.below(suffixes.size)]}/{written(48 + rng.below(12)).trim_suffix("3")}"
+}
+
+// Everyone has at least an octave, and can stay on one note throughout.
+test "if nothing's in the way, the lowest part has the slash note whatever the melody" (seed: u64) {
+  var rng = random.new(seed), script = ""
+  for part in 0..4 + rng.below(2) {
+    script.add("VOICE v{part} {written(72 - 8 * part)} {written(83 - 8 * part)}\n")
+  }
+
+  name = slash_chord(edit rng)
+  bass = pitch_of("{name.cut('/').1 else ""}3") % 12
+  for tune in 72..84 {
+    piece = samples.piece("{script}MELODY {written(tune)}:{name}{" {written(tune)}".repeat(19)}")
+    expect search.arrange(piece).all(voicing => voicing[voicing.size - 1] % 12 == bass)
+  }
+}
+
+test "the melody makes no difference to how firmly the lowest part is steered there" (seed: u64) {
+  var rng = random.new(seed)
+  name = slash_chord(edit rng)
+  bass = pitch_of("{name.cut('/').1 else ""}2")
+  inner = List.filled_by(1 + rng.below(6), _ => Pitch(48 + rng.below(12))).sorted().reversed()
+  other = 36 + rng.below(12)
+  piece = samples.piece("MELODY C5:{name} C5 C5")
+
+  // The chord's own notes also count toward its balance, which does depend on the melody.
+  if piece.role(0, bass) != :bass or piece.role(0, other) is not none { return }
+  at = rng.below(3)
+  gains = List.filled_by(12, step => {
+    upper = [Pitch(60 + step)] + inner
+    sound_cost(piece, at, upper + [Pitch(other)]) - sound_cost(piece, at, upper + [Pitch(bass)])
+  })
+
+  expect gains.all(gain => gain == gains[0])
 }
