@@ -49,7 +49,8 @@
 - The move from a verse's last chord to the next one's first has to keep the rules, even for the
   melody, and even across a rest. Its size doesn't count toward which parts are best.
 - The note after a slash belongs to the chord. The lowest part is steered to it, but it takes a pin
-  to insist.
+  to insist. If it's from outside the chord, as in `F/G`, the steering is just as firm when the melody
+  has it too. If it's in the chord, as in `C/E`, doubling the melody's note counts as any doubling does.
 - A pin that can't be sung, even one outside its chord, is kept and makes the piece impossible.
 - `VOICE` for a name that's known keeps its place and its pins, and replaces its range and leap. A
   `LEAP` on the top voice applies to the melody.

@@ -57,7 +57,10 @@ pub fn sound_cost(piece: Piece, at: Size, voicing: Voicing) -> Int {
 fn balance_cost(chord: Chord, roles: [Role?]) -> Int {
   Role.all.sum(role => {
     if chord.name(role) is none { return 0 }
-    singers = roles.count(each => each == role)
+
+    // The melody can't stand in for the lowest part, so it doesn't count as a singer of the bass.
+    first_part = if role is :bass { 1 } else { 0 }
+    singers = roles[first_part..].count(each => each == role)
     if singers > 0 { (singers - 1) * doubling_cost(role) } else { missing_cost(role) }
   })
 }
