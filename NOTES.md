@@ -1,10 +1,7 @@
 # Notes
 
 ## Open questions
-- **Do leaps and parallels count from the end of one verse into the next?** The ticket for `VERSES`
-  doesn't say. The verses are sung without a break, and rules 2 and 4 have no exception, so they do
-  count, as they do across a rest. `VERSES 2` can therefore change the notes, or make a piece
-  impossible, but only where repeating the one verse's notes would break one of those rules.
+None.
 
 ## Rules that must always hold
 1. The melody is the one I submitted, moved only by the shift of key that I agreed to.
