@@ -1,72 +1,11 @@
 // Tries the built server, for what a simulation can't show: real sockets, time and memory.
-// The program's path is in PROGRAM, and a free port is in PORT.
 import exec
 import net
 import random
-import settings
 import tasks
-import unix
 import server/listener
-
-// The status is a reply's last line, which is the only one that isn't indented.
-data Reply { rows: List<Text>, status: Text }
-
-fn ask(edit director: listener.Connection, line: Str) -> Reply {
-  director.send("{line}\n")
-  read_reply(edit director)
-}
-
-fn read_reply(edit director: listener.Connection) -> Reply {
-  var rows = List<Text>()
-  loop {
-    line = director.read_line(2 << 20).utf8_lossy()
-    if not line.starts_with(" ") { return Reply { rows, status: line } }
-    rows.push(line)
-  }
-}
-
-// Sends one line, checks how its status line starts, and returns the rows above that.
-fn rows_for(edit director: listener.Connection, line: Str, start: Str) -> List<Text> {
-  Reply { rows, status } = ask(edit director, line)
-  if not status.starts_with(start) { panic("{line.first_bytes(40)} got: {status}") }
-  rows
-}
-
-fn check(edit director: listener.Connection, line: Str, start: Str) {
-  _ = rows_for(edit director, line, start)
-}
-
-fn read_greeting(edit director: listener.Connection) {
-  if not read_reply(edit director).status.starts_with("OK") { panic("there was no greeting") }
-}
-
-fn with_director(port: net.Port, talk: fn(edit listener.Connection) fails listener.EndReason) {
-  socket = net.connect("127.0.0.1", port)
-  var director = listener.wrap_outgoing(socket.id(), 120s)
-  read_greeting(edit director)
-  talk(edit director)
-}
-
-fn with_server<E>(
-  search_time: Str,
-  limits: [exec.ResourceLimit] = [],
-  scenario: fn(net.Port) fails E,
-) {
-  program = Env.get("PROGRAM") else panic("PROGRAM isn't set")
-  port = settings.port("PORT") else panic("PORT isn't set")
-  command =
-    exec.any_program(program, ["--listen", "127.0.0.1:{port}", "--search-time", search_time])
-  :started(server) = exec.start(command, exec.Start { output: :pipe, error: :inherit, limits })
-    else panic("the server didn't start")
-  if Exec.stream(server, :output)?.next() is none { panic("the server didn't start") }
-
-  scenario(port)
-
-  // On Windows, :term is a kill.
-  stopped = exec.stop(server, :term, 10s)
-  if stopped is not :exited(0) and Process.system() is not :windows {
-    panic("the server didn't stop cleanly")
-  }
+import ./client {
+  ask, check, notes_in, read_greeting, returns_in_fifths, rows_for, with_director, with_server,
 }
 
 const phrase = " G4:G F#4:D E4:Em D4:Bm G4:Em A4:D7 B4:G C5:C B4:G A4:D7"
@@ -98,26 +37,6 @@ fn arrange_largest(edit director: listener.Connection) {
 
   melody = phrase.repeat(100).words().map(step => Text(step.cut(':').0))
   if notes_in(parts, "v0:") != melody { panic("the melody has changed") }
-}
-
-// Whether two of the parts move in fifths from their last notes to their first.
-fn returns_in_fifths(tables: [Text]) -> Bool {
-  ends = List.filled_by(8, part => {
-    notes = notes_in(tables, "v{part}")
-    (pitch_of(notes[notes.size - 1]), pitch_of(notes[0]))
-  })
-
-  ends.any(((last, first)) => ends.any(((last_below, first_below)) => {
-    (first - last) * (first_below - last_below) > 0
-      and (last - last_below) % 12 == 7
-      and (first - first_below) % 12 == 7
-  }))
-}
-
-// The note has to be natural or sharp.
-fn pitch_of(name: Str) -> Int {
-  semitones = "C D EF G A B".find(name[0]) else panic("{name} isn't a note")
-  semitones + name.count("#") + 12 * (name[name.size - 1] - '0')
 }
 
 // With this first chord, the largest piece's best verse can't be repeated, and another is found.
@@ -181,13 +100,6 @@ fn print_longest(edit director: listener.Connection, verses: Int) {
   if rows_for(edit director, "FINISH", "OK finished") != repeated {
     panic("FINISH differs from PARTS")
   }
-}
-
-// All that follows the label, in the rows that begin with it.
-fn notes_in(rows: [Text], label: Str) -> List<Text> {
-  rows
-    .filter_map(row => row.strip_prefix("  {label} "))
-    .flat_map(rest => rest.words().map(word => Text(word)))
 }
 
 fn arrange_hymn_with_leaps(edit director: listener.Connection) {
