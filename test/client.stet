@@ -38,7 +38,10 @@ pub fn read_greeting(edit director: listener.Connection) {
   if not read_reply(edit director).status.starts_with("OK") { panic("there was no greeting") }
 }
 
-pub fn with_director(port: net.Port, talk: fn(edit listener.Connection) fails listener.EndReason) {
+pub fn with_director<R>(
+  port: net.Port,
+  talk: fn(edit listener.Connection) -> R fails listener.EndReason,
+) -> R {
   socket = net.connect("127.0.0.1", port)
   var director = listener.wrap_outgoing(socket.id(), 120s)
   read_greeting(edit director)

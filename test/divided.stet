@@ -1,0 +1,80 @@
+// Gives the built server short pieces for eight voices, which it mustn't refuse.
+import net
+import tasks
+import server/listener
+import ./client { check, notes_in, rows_for, with_director, with_server }
+
+// A choir has two voices in each of four ranges.
+const divided: List<Text> = ["C4 G5", "G3 C5", "C3 G4", "F2 C4"]
+const wider: List<Text> = ["C4 G5", "G3 D5", "C3 G4", "E2 C4"]
+const widest: List<Text> = ["C4 A5", "F3 F5", "C3 A4", "E2 E4"]
+
+// Returns the table.
+fn arrange(edit director: listener.Connection, choir: [Text], melody: Str) -> List<Text> {
+  for part in 0..8 {
+    check(edit director, "VOICE v{part} {choir[part / 2]}", "OK")
+  }
+
+  check(edit director, "FORBID fifths octaves", "OK")
+  check(edit director, "MELODY {melody}", "OK")
+  rows_for(edit director, "ARRANGE", "OK arranged")
+}
+
+// Holds these chords, and returns the table.
+fn hold(edit director: listener.Connection, first: Size, last: Size) -> List<Text> {
+  numbers = List.filled_by(last + 1 - first, step => "{first + step}")
+  table = rows_for(edit director, "HOLD {numbers.join(" ")}", "OK arranged")
+  for part in 1..8 {
+    notes = notes_in(table, "v{part}")
+    if notes[first - 1..last].any(note => note != "~{notes[first - 2]}") {
+      panic("v{part} doesn't hold its note")
+    }
+  }
+
+  table
+}
+
+// Has one director get a table alone, and then several at once, who have to get the same.
+fn get_same_tables(
+  port: net.Port,
+  directors: Size,
+  talk: concurrent fn(edit listener.Connection) -> List<Text> fails listener.EndReason,
+) {
+  alone = with_director(port, director => talk(edit director))
+  tables = tasks.map_index(directors, _ => with_director(port, director => talk(edit director)))
+  if tables.any(table => table != alone) { panic("the same lines got different tables") }
+}
+
+fn arrange_cadences(port: net.Port) {
+  for (choir, melody) in [
+    (wider, "E5:C F5:Dm7/G G5 E5:C"),
+    (widest, "E5:C F5:Dm7/G G5 E5:C"),
+    (widest, "G5:C A5:Dm7/G G5 G5:C"),
+  ] {
+    get_same_tables(port, 2, director => arrange(edit director, choir, melody))
+  }
+}
+
+fn hold_short_notes(port: net.Port) {
+  get_same_tables(port, 8, director => {
+    _ = arrange(edit director, divided, "E5:C G5:Dm7/G F5 E5 D5 C5:C")
+    hold(edit director, 3, 5)
+  })
+
+  for (melody, first, last) in [
+    ("E5:C G5:Dm7/G G5 G5 E5:C", 3, 4),
+    ("G5:G7{" G5".repeat(15)} E5:C", 2, 16),
+  ] {
+    with_director(port, director => {
+      _ = arrange(edit director, divided, melody)
+      _ = hold(edit director, first, last)
+    })
+  }
+}
+
+fn main() {
+  with_server("30s", port => {
+    arrange_cadences(port)
+    hold_short_notes(port)
+  })
+}
