@@ -10,7 +10,7 @@ import ./reply
 import ./session { Session }
 
 const max_line_size = 16 << 10
-const search_memory = 64 << 20
+const search_memory = 256 << 20
 
 // A director may stop at any point to try a passage with the choir, and hanging up loses the piece.
 const max_pause = 1h
