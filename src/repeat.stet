@@ -20,7 +20,7 @@ spec fn repeats(piece: Piece, verse: [Voicing]) -> Bool {
 }
 
 spec fn is_fit(piece: Piece, found: Verse?) -> Bool {
-  if found is some(verse) { repeats(piece, verse.path.sung()) }
+  if found is some(verse) { repeats(piece, verse.path.sung(piece)) }
 }
 
 spec fn are_endings(piece: Piece, endings: [Frozen<Path>]) -> Bool {
@@ -57,7 +57,7 @@ pub fn cheapest_verse(piece: Piece, take endings: List<Frozen<Path>>) -> List<Vo
     batches.push(cheaper)
   }
 
-  best?.path.voicings()
+  best?.path.voicings(piece)
 }
 
 // Replaces `best` if a verse that follows these endings can be repeated and beats it. Returns the

@@ -1,5 +1,6 @@
 // Finds the best arrangement, by keeping the cheapest way to reach each voicing of each step.
 import ./approach { Starts }
+import ./note { Pitch }
 import ./piece { Piece }
 import ./promises {
   is_complete, is_fit_move, is_fit_voicing, is_impossible, is_longest, is_singable,
@@ -10,22 +11,41 @@ import ./taste
 
 // A way to sing the first few steps. Paths share their beginnings, and those that lead nowhere
 // are freed, so a long melody usually takes little more memory than a short one.
-pub type Path { pub readonly last: Voicing, earlier: Frozen<Path>?, pub readonly cost: Int }
+pub type Path {
+  pub readonly last: Voicing,
+  earlier: Frozen<Path>?,
+  // How many held steps come between `earlier` and `last`. They aren't stored, since no two paths
+  // can share one, and a hold would keep every voicing of every step.
+  held_steps: Size = 0,
+  pub readonly cost: Int,
+}
 
 // A path that starts with this voicing, and has already cost this much.
 pub fn Path.new(voicing: Voicing, cost: Int) -> Path { Path { last: voicing, earlier: none, cost } }
 
-pub spec fn Path.sung(self) -> [Voicing] {
+pub spec fn Path.sung(self, piece: Piece) -> [Voicing] {
   claim result.size >= 1 and result[result.size - 1] == @last
 
   earlier = @earlier else return [@last]
-  earlier.sung() + [@last]
+  held_on(piece, earlier.sung(piece), @held_steps) + [@last]
+}
+
+// These voicings, and then this many steps at which only the melody moves.
+spec fn held_on(piece: Piece, sung: [Voicing], steps: Int) -> [Voicing] {
+  claim result.size >= sung.size and result[..sung.size] == sung
+
+  if steps <= 0 { return sung }
+  before = held_on(piece, sung, steps - 1)
+  last = before.last() else return before
+  if before.size >= piece.melody.size or last.is_empty() { return before }
+  tune = Pitch.of(piece.melody[before.size].note.pitch + piece.key.shift) else return before
+  before + [last.with_item_at(0, tune)]
 }
 
 // Each path is a singable start of this many steps.
 pub spec fn are_singable(piece: Piece, steps: Int, paths: [Frozen<Path>]) -> Bool {
   every path in paths {
-    path.sung().size == steps and is_singable(piece, path.sung())
+    path.sung(piece).size == steps and is_singable(piece, path.sung(piece))
   }
 }
 
@@ -67,7 +87,7 @@ pub fn arrange(piece: Piece) -> List<Voicing> {
 
   var (steps, paths) = follow(piece, openings(piece))
   cheapest = paths.first() else return []
-  verse = cheapest.voicings()
+  verse = cheapest.voicings(piece)
   if steps < piece.melody.size or rules.is_repeatable(piece, verse) { return verse }
 
   // Only where the paths end is still needed, so the rest of them is freed for the next search.
@@ -140,11 +160,8 @@ fn extend(piece: Piece, at: Size, paths: [Frozen<Path>]) -> List<Frozen<Path>> {
     }
 
     if starts.best_approach(piece, is_held, voicing) is some(best) {
-      longer.push(Frozen.of(Path {
-        last: voicing,
-        earlier: paths[best.index],
-        cost: best.cost + taste.sound_cost(piece, at, voicing),
-      }))
+      cost = best.cost + taste.sound_cost(piece, at, voicing)
+      longer.push(Frozen.of(lengthen(piece, at, paths[best.index], voicing, cost)))
     }
   }
 
@@ -152,16 +169,38 @@ fn extend(piece: Piece, at: Size, paths: [Frozen<Path>]) -> List<Frozen<Path>> {
   longer
 }
 
-pub fn Path.voicings(self) -> List<Voicing> {
-  claim result == @sung()
+// The path, and then this voicing at this step. `cost` is that of the whole.
+pub fn lengthen(piece: Piece, at: Size, path: Frozen<Path>, voicing: Voicing, cost: Int) -> Path {
+  proved require piece.voices.size > 0
+  proved require path.sung(piece).size == at and is_singable(piece, path.sung(piece))
+  claim result.last == voicing and result.sung(piece) == path.sung(piece) + [voicing]
+
+  if piece.holds.has(at - 1) {
+    Path { last: voicing, earlier: path.earlier, held_steps: path.held_steps + 1, cost }
+  } else {
+    Path { last: voicing, earlier: path, cost }
+  }
+}
+
+pub fn Path.voicings(self, piece: Piece) -> List<Voicing> {
+  claim result == @sung(piece)
 
   earlier = @earlier else return [@last]
-  earlier.voicings() + [@last]
+  var voicings = earlier.voicings(piece)
+  for done in 0..@held_steps {
+    invariant voicings == held_on(piece, earlier.sung(piece), done)
+
+    var held = copy voicings[voicings.size - 1]
+    held[0] = Pitch(piece.tune(voicings.size))
+    voicings.push(held)
+  }
+
+  voicings + [@last]
 }
 
 // The path's first step.
 pub fn Path.opening(self) -> read Path {
-  claim result.last == @sung()[0]
+  claim every piece: Piece { result.last == @sung(piece)[0] }
 
   earlier = @earlier else return self
   earlier.opening()
