@@ -161,17 +161,25 @@ spec fn Starts.is_fit(
   }
 }
 
-// The cheapest way to move to this voicing, or none if every way breaks a rule.
-pub fn Starts.best_approach(self, piece: Piece, is_held: Bool, voicing: Voicing) -> Approach? {
+// The cheapest way to move to this voicing, or none if every way breaks a rule or costs as much as
+// the ceiling.
+pub fn Starts.best_approach(
+  self,
+  piece: Piece,
+  is_held: Bool,
+  voicing: Voicing,
+  ceiling: Int? = none,
+) -> Approach? {
   proved require voicing.size == piece.voices.size and voicing.size == @order.size
   claim match result {
     some(best) =>
       best.index < @paths.size and is_fit_move(piece, is_held, @paths[best.index].last, voicing)
-    none => every path in @paths { not is_fit_move(piece, is_held, path.last, voicing) }
+    none => ceiling is not none
+      or every path in @paths { not is_fit_move(piece, is_held, path.last, voicing) }
   }
 
   var best: Approach? = none
-  @improve(edit best, piece, is_held, voicing, @groups, 0, 0)
+  @improve(edit best, piece, is_held, voicing, ceiling, @groups, 0, 0)
   best
 }
 
@@ -183,6 +191,7 @@ fn Starts.improve(
   piece: Piece,
   is_held: Bool,
   voicing: Voicing,
+  ceiling: Int?,
   groups: [Group],
   depth: Size,
   motion: Int,
@@ -195,7 +204,7 @@ fn Starts.improve(
 
   proved require @is_fit(piece, is_held, best, voicing)
   claim @is_fit(piece, is_held, best, voicing)
-  claim if best is none {
+  claim if best is none and ceiling is none {
     old best is none and every last: Voicing {
       if include(groups, @paths, last, @order, depth) {
         not is_fit_move(piece, is_held, last, voicing)
@@ -206,7 +215,7 @@ fn Starts.improve(
   part = @order[depth]
   for done, group in groups {
     invariant @is_fit(piece, is_held, best, voicing)
-    invariant if best is none {
+    invariant if best is none and ceiling is none {
       old best is none and every last: Voicing {
         if include(groups[..done], @paths, last, @order, depth) {
           not is_fit_move(piece, is_held, last, voicing)
@@ -214,14 +223,14 @@ fn Starts.improve(
       }
     }
 
-    if not beats(group.index, group.cost + motion, best) { break }
+    if not beats(group.index, group.cost + motion, best, ceiling) { break }
     moved = if @ends_verse {
       motion
     } else {
       motion + taste.step_cost(part, group.pitch, voicing[part])
     }
 
-    if not beats(group.index, group.cost + moved, best) { continue }
+    if not beats(group.index, group.cost + moved, best, ceiling) { continue }
     if not rules.may_join(
       piece,
       is_held,
@@ -236,13 +245,13 @@ fn Starts.improve(
     if depth + 1 == @order.size {
       best = Approach { index: group.index, cost: group.cost + moved }
     } else {
-      @improve(edit best, piece, is_held, voicing, group.subgroups, depth + 1, moved)
+      @improve(edit best, piece, is_held, voicing, ceiling, group.subgroups, depth + 1, moved)
     }
   }
 }
 
 // A tie goes to the earlier path, so the order of the parts never decides which notes are sung.
-fn beats(index: Size, cost: Int, best: Approach?) -> Bool {
-  rival = best else return true
+fn beats(index: Size, cost: Int, best: Approach?, ceiling: Int?) -> Bool {
+  rival = best else return if ceiling is some(limit) { cost < limit } else { true }
   cost < rival.cost or (cost == rival.cost and index < rival.index)
 }

@@ -121,12 +121,19 @@ fn table_rows(arrangement: Arrangement, reach: Size) -> List<Voicing> {
   )
 }
 
+// The usual margin seldom cuts off a path that matters, so narrow ones are tried too.
+fn compare_margins(piece: Piece, rows: [Voicing]) {
+  margins: List<Int?> = [0, 8, 20, 40, none]
+  for margin in margins { expect search.arrange(piece, margin) == rows }
+}
+
 // Returns whether the whole piece could be arranged.
 fn compare_with_model(case: Case) -> Bool {
   piece = samples.piece(case.script())
   arrangement = Arrangement(piece)
   rows = printed_rows(arrangement)
   allowed = case.longest_arrangements()
+  compare_margins(piece, rows)
   expect allowed.has(rows)
   expect cost(piece, rows) == allowed.map(other => cost(piece, other)).min()
   expect (arrangement.first_unreachable() else case.beats.size) == allowed[0].size
@@ -220,6 +227,7 @@ test "a piece that's too long to try every arrangement is still the cheapest" (s
   case = Case { singers, beats, forbidden: ["fifths", "octaves"], shift: 0 }
   piece = samples.piece(case.script())
   rows = printed_rows(Arrangement(piece))
+  compare_margins(piece, rows)
   expect rows.size == beats.size
   expect cost(piece, rows) == case.lowest_cost(piece)
 }
@@ -254,6 +262,7 @@ test "so are a divided choir's parts with holds" (seed: u64) {
 fn compare_with_plain_search(case: Case) {
   piece = samples.piece(case.script())
   rows = printed_rows(Arrangement(piece))
+  compare_margins(piece, rows)
   if rows.size == case.beats.size {
     expect cost(piece, rows) == case.lowest_cost(piece)
   } else {

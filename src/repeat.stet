@@ -9,7 +9,7 @@ import ./approach { Starts }
 import ./piece { Piece }
 import ./promises { is_complete, is_fit_move, is_impossible, is_singable }
 import ./rules { Voicing }
-import ./search { Path, are_singable, can_approach, reaches }
+import ./search { Path, are_real, are_singable, can_approach, reaches }
 import ./taste
 
 // A verse that can be repeated, and what it costs by itself.
@@ -27,8 +27,8 @@ spec fn are_endings(piece: Piece, endings: [Frozen<Path>]) -> Bool {
   every ending in endings { ending.last.size == piece.voices.size }
 }
 
-// `endings` has each voicing on which a verse can end, with the cost of the cheapest verse that
-// does, cheapest first. Returns none if no verse can be repeated.
+// `endings` has each voicing on which a verse can end, with a cost that no verse that ends there is
+// under, cheapest first. Returns none if no verse can be repeated.
 pub fn cheapest_verse(piece: Piece, take endings: List<Frozen<Path>>) -> List<Voicing>? {
   proved require piece.verses > 1 and not piece.melody.is_empty() and are_endings(piece, endings)
   proved require every rival: List<Voicing> {
@@ -92,7 +92,7 @@ fn try_batch(piece: Piece, endings: [Frozen<Path>], edit best: Verse?) -> List<F
 // that ending's.
 fn next_verses(piece: Piece, endings: [Frozen<Path>]) -> List<Frozen<Path>> {
   proved require piece.verses > 1 and not piece.melody.is_empty() and are_endings(piece, endings)
-  claim are_singable(piece, piece.melody.size, result)
+  claim are_singable(piece, piece.melody.size, result) and are_real(result)
   claim every rival: List<Voicing> {
     if repeats(piece, rival) and reaches(endings, rival[rival.size - 1]) {
       reaches(result, rival[rival.size - 1])
@@ -112,7 +112,7 @@ fn next_verses(piece: Piece, endings: [Frozen<Path>]) -> List<Frozen<Path>> {
     }
   }
 
-  (steps, paths) = search.follow(piece, openings)
+  (steps, paths) = search.follow(piece, openings, margin: none)
   if steps == piece.melody.size { paths } else { [] }
 }
 

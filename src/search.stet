@@ -1,4 +1,9 @@
 // Finds the best arrangement, by keeping the cheapest way to reach each voicing of each step.
+//
+// Eight voices can sing one chord in 200,000 ways, and most are far worse than the best. So a first
+// search only follows the paths that are within a margin of the cheapest, and puts an estimate in
+// place of any other. An estimate never costs more than the paths that it stands for, so a real
+// path that ends up ahead of them all is the best there is. If none does, every path is followed.
 import ./approach { Starts }
 import ./note { Pitch }
 import ./piece { Piece }
@@ -9,6 +14,9 @@ import ./repeat
 import ./rules { Voicing }
 import ./taste
 
+// This affects only the speed. A wider margin is slower, and a narrower one is more often in vain.
+const usual_margin = 80
+
 // A way to sing the first few steps. Paths share their beginnings, and those that lead nowhere
 // are freed, so a long melody usually takes little more memory than a short one.
 pub type Path {
@@ -18,10 +26,16 @@ pub type Path {
   // can share one, and a hold would keep every voicing of every step.
   held_steps: Size = 0,
   pub readonly cost: Int,
+  // An estimate says only that no way to reach `last` costs less. There may be no way at all.
+  pub readonly is_estimate: Bool = false,
 }
 
 // A path that starts with this voicing, and has already cost this much.
 pub fn Path.new(voicing: Voicing, cost: Int) -> Path { Path { last: voicing, earlier: none, cost } }
+
+fn Path.estimate(voicing: Voicing, cost: Int) -> Path {
+  Path { last: voicing, earlier: none, cost, is_estimate: true }
+}
 
 pub spec fn Path.sung(self, piece: Piece) -> [Voicing] {
   claim result.size >= 1 and result[result.size - 1] == @last
@@ -42,11 +56,17 @@ spec fn held_on(piece: Piece, sung: [Voicing], steps: Int) -> [Voicing] {
   before + [last.with_item_at(0, tune)]
 }
 
-// Each path is a singable start of this many steps.
+// Each path but an estimate is a singable start of this many steps.
 pub spec fn are_singable(piece: Piece, steps: Int, paths: [Frozen<Path>]) -> Bool {
   every path in paths {
-    path.sung(piece).size == steps and is_singable(piece, path.sung(piece))
+    path.last.size == piece.voices.size
+      and (path.is_estimate
+        or (path.sung(piece).size == steps and is_singable(piece, path.sung(piece))))
   }
+}
+
+pub spec fn are_real(paths: [Frozen<Path>]) -> Bool {
+  every path in paths { not path.is_estimate }
 }
 
 pub spec fn reaches(paths: [Frozen<Path>], voicing: Voicing) -> Bool {
@@ -79,13 +99,18 @@ pub spec fn can_approach(
 
 // Returns a voicing for each step. If the piece is impossible, the list stops just before the first
 // step that can't be reached, or is a whole verse if the trouble is that none can be repeated.
-pub fn arrange(piece: Piece) -> List<Voicing> {
+pub fn arrange(piece: Piece, margin: Int? = usual_margin) -> List<Voicing> {
   require not piece.melody.is_empty()
   claim is_singable(piece, result)
   claim is_longest(piece, result.size)
   claim is_complete(piece, result) or is_impossible(piece)
 
-  var (steps, paths) = follow(piece, openings(piece))
+  var (steps, paths) = follow(piece, openings(piece), margin)
+  if steps > 0 and paths[0].is_estimate {
+    paths.clear()
+    (steps, paths) = follow(piece, openings(piece), margin: none)
+  }
+
   cheapest = paths.first() else return []
   verse = cheapest.voicings(piece)
   if steps < piece.melody.size or rules.is_repeatable(piece, verse) { return verse }
@@ -99,7 +124,7 @@ pub fn arrange(piece: Piece) -> List<Voicing> {
 // A path for each way to sing the first step.
 fn openings(piece: Piece) -> List<Frozen<Path>> {
   proved require not piece.melody.is_empty()
-  claim are_singable(piece, 1, result)
+  claim are_singable(piece, 1, result) and are_real(result)
   claim every voicing: Voicing {
     if is_fit_voicing(piece, 0, voicing) { reaches(result, voicing) }
   }
@@ -110,15 +135,21 @@ fn openings(piece: Piece) -> List<Frozen<Path>> {
 }
 
 // Carries these openings as far into the piece as any can go. Returns how many steps that is, and
-// the cheapest path to each voicing that can be reached there, cheapest first.
-pub fn follow(piece: Piece, take openings: List<Frozen<Path>>) -> (Size, List<Frozen<Path>>) {
-  proved require are_singable(piece, 1, openings)
+// the cheapest path to each voicing that can be reached there, cheapest first. With a margin, it
+// also stops where only estimates are left.
+pub fn follow(
+  piece: Piece,
+  take openings: List<Frozen<Path>>,
+  margin: Int?,
+) -> (Size, List<Frozen<Path>>) {
+  proved require are_singable(piece, 1, openings) and are_real(openings)
+  claim if margin is none { are_real(result.1) }
   claim result.0 <= piece.melody.size and result.1.is_empty() == (result.0 == 0)
   claim are_singable(piece, result.0, result.1)
   claim miss_nothing(piece, old openings, result.0, result.1)
   claim every rival: List<Voicing> {
     if rival.size > 0 and is_singable(piece, rival) and reaches(old openings, rival[0]) {
-      rival.size <= result.0
+      rival.size <= result.0 or (result.0 > 0 and result.1[0].is_estimate)
     }
   }
 
@@ -128,8 +159,10 @@ pub fn follow(piece: Piece, take openings: List<Frozen<Path>>) -> (Size, List<Fr
   for at in 1..piece.melody.size {
     // This is why a dead end really is one: no way of getting this far has been thrown away.
     invariant are_singable(piece, at, paths) and miss_nothing(piece, old openings, at, paths)
+    invariant if margin is none { are_real(paths) }
 
-    longer = extend(piece, at, paths)
+    if paths.all(path => path.is_estimate) { return (at, paths) }
+    longer = extend(piece, at, paths, margin)
     if longer.is_empty() { return (at, paths) }
     paths = longer
   }
@@ -137,10 +170,12 @@ pub fn follow(piece: Piece, take openings: List<Frozen<Path>>) -> (Size, List<Fr
   (piece.melody.size, paths)
 }
 
-// Returns the cheapest path to each voicing that can be reached at this step, cheapest first.
-fn extend(piece: Piece, at: Size, paths: [Frozen<Path>]) -> List<Frozen<Path>> {
+// Returns the cheapest path to each voicing that can be reached at this step, or an estimate of it,
+// cheapest first.
+fn extend(piece: Piece, at: Size, paths: [Frozen<Path>], margin: Int?) -> List<Frozen<Path>> {
   proved require 0 < at < piece.melody.size and are_singable(piece, at, paths)
   claim are_singable(piece, at + 1, result)
+  claim if margin is none and are_real(paths) { are_real(result) }
   claim every voicing: Voicing {
     if is_fit_voicing(piece, at, voicing)
         and can_approach(piece, piece.holds.has(at), paths, voicing) {
@@ -148,20 +183,41 @@ fn extend(piece: Piece, at: Size, paths: [Frozen<Path>]) -> List<Frozen<Path>> {
     }
   }
 
-  var longer = List<Frozen<Path>>()
+  var longer = List<Frozen<Path>>(), cheapest: Int? = none
   is_held = piece.holds.has(at)
-  starts = Starts(piece, paths)
+  least = paths[0].cost
+  followed = if margin is some(width) {
+    paths[..paths.partition_point(path => path.cost < least + width)]
+  } else {
+    paths
+  }
+
+  starts = Starts(piece, followed)
   voicings = rules.voicings(piece, at)
   for done, voicing in voicings {
-    // Every path that's kept is singable, and every voicing that can be reached gets one.
+    // Every real path that's kept is singable, and every voicing that can be reached gets a path.
     invariant are_singable(piece, at + 1, longer)
+    invariant if margin is none and are_real(paths) { are_real(longer) }
     invariant every seen in voicings[..done] {
       if can_approach(piece, is_held, paths, seen) { reaches(longer, seen) }
     }
 
-    if starts.best_approach(piece, is_held, voicing) is some(best) {
-      cost = best.cost + taste.sound_cost(piece, at, voicing)
-      longer.push(Frozen.of(lengthen(piece, at, paths[best.index], voicing, cost)))
+    // A way here isn't worth finding if it's outside the margin at the last step, or at this one.
+    sound = taste.sound_cost(piece, at, voicing)
+    ceiling = margin.map(width => {
+      if cheapest is some(cost) {
+        (cost + width - sound).clamp(least, least + width)
+      } else {
+        least + width
+      }
+    })
+
+    if starts.best_approach(piece, is_held, voicing, ceiling) is some(best) {
+      cost = best.cost + sound
+      cheapest = min(cheapest else cost, cost)
+      longer.push(Frozen.of(lengthen(piece, at, followed[best.index], voicing, cost)))
+    } else if ceiling is some(bound) {
+      longer.push(Frozen.of(Path.estimate(voicing, bound + sound)))
     }
   }
 
@@ -172,9 +228,12 @@ fn extend(piece: Piece, at: Size, paths: [Frozen<Path>]) -> List<Frozen<Path>> {
 // The path, and then this voicing at this step. `cost` is that of the whole.
 pub fn lengthen(piece: Piece, at: Size, path: Frozen<Path>, voicing: Voicing, cost: Int) -> Path {
   proved require piece.voices.size > 0
-  proved require path.sung(piece).size == at and is_singable(piece, path.sung(piece))
-  claim result.last == voicing and result.sung(piece) == path.sung(piece) + [voicing]
+  proved require path.is_estimate
+    or (path.sung(piece).size == at and is_singable(piece, path.sung(piece)))
+  claim result.last == voicing and result.is_estimate == path.is_estimate
+  claim path.is_estimate or result.sung(piece) == path.sung(piece) + [voicing]
 
+  if path.is_estimate { return Path.estimate(voicing, cost) }
   if piece.holds.has(at - 1) {
     Path { last: voicing, earlier: path.earlier, held_steps: path.held_steps + 1, cost }
   } else {
