@@ -56,10 +56,32 @@ fn arrange_cadences(port: net.Port) {
   }
 }
 
+// Sets the meter, which has to be quick and keep the notes. Returns the new table.
+fn set_meter(edit director: listener.Connection, meter: Str, before: [Text]) -> List<Text> {
+  start = Clock.monotonic()
+  table = rows_for(edit director, "METER {meter}", "OK arranged")
+  if Clock.monotonic() - start > 1s { panic("METER {meter} wasn't answered at once") }
+  for part in 0..8 {
+    if notes_in(table, "v{part}") != notes_in(before, "v{part}") { panic("METER changed v{part}") }
+  }
+
+  table
+}
+
+fn bar_hymn(edit director: listener.Connection) {
+  line = " D5:G D5:D7 E5:Cmaj7 E5:Am7 D5:G7 C5:Am7 B4:Em7 C5:D7 D5:Bm7 B4:G"
+  table = arrange(edit director, divided, line.repeat(6))
+  for meter in ["4", "3 PICKUP 1"] { _ = set_meter(edit director, meter, table) }
+  if set_meter(edit director, "none", table) != table { panic("METER none left a trace") }
+}
+
 fn hold_short_notes(port: net.Port) {
   get_same_tables(port, 8, director => {
     _ = arrange(edit director, divided, "E5:C G5:Dm7/G F5 E5 D5 C5:C")
-    hold(edit director, 3, 5)
+    held = hold(edit director, 3, 5)
+    barred = set_meter(edit director, "4", held)
+    if notes_in(barred, "(bar)").join(" ") != "1 1 1 1 2 2" { panic("the bars are wrong") }
+    barred
   })
 
   for (melody, first, last) in [
@@ -107,6 +129,7 @@ fn arrange_long_pedal(edit director: listener.Connection) {
 
 fn main() {
   with_server("30s", port => {
+    with_director(port, director => bar_hymn(edit director))
     arrange_cadences(port)
     hold_short_notes(port)
     _ = tasks.map_index(5, case => with_director(port, director => match case {
