@@ -140,6 +140,11 @@ pub fn Session.after(self, command: Command) -> Session {
     }
   }
 
+  // A meter leaves every note as it was.
+  claim if command is :change(:meter(_)) and self is :revising(before) {
+    succeeds and result is :revising(now) and now.voicings == before.voicings
+  }
+
   // Nobody is handed a part that stops before the end, or that can't go on to its next verse.
   claim if succeeds and result is :finished(final) { is_complete(final.piece, final.voicings) }
 

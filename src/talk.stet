@@ -7,6 +7,7 @@ import ./command { Command }
 import ./edits
 import ./refusal { Refusal }
 import ./reply
+import ./rules
 import ./session { Session }
 
 const max_line_size = 16 << 10
@@ -107,6 +108,9 @@ fn carry_out(current: Session, request: Command) -> (Session, Text) {
     (if edits.lifts_a_parallel(before, now) { result.1.contains("  Now allowed: parallel ") })
       and (if edits.lifts_a_leap(before, now) { result.1.contains("  Now allowed: any leap in ") })
   }
+
+  // A meter never goes through a chord's voicings, so there can't be too many for it.
+  claim if request is :change(:meter(_)) { rules.voicings never called }
 
   next = current.after(request)
   answer = reply.accepted(request, current, next)
