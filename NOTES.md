@@ -24,6 +24,7 @@ None.
 14. Every section sings the number of verses that I asked for. Its verses are all the same, and have the
     notes that the table shows.
 15. With one verse, every command but `VERSES` and `HELP` is answered as if there were no verses.
+16. `METER` leaves every note as it was, and is never refused for having too many choices.
 
 ## Other rules
 - The director tries a key, sees what it would give, and then agrees to it. The server never changes

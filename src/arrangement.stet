@@ -1,4 +1,5 @@
 // A piece together with its notes, so that the notes can't be those of an earlier version.
+import ./meter { Meter }
 import ./piece { Piece }
 import ./promises {
   avoids_parallels, is_complete, is_fit_note, is_impossible, is_longest, is_singable, keeps_leaps,
@@ -18,6 +19,13 @@ pub fn Arrangement.new(take piece: Piece) -> Arrangement {
   if piece.melody.is_empty() { fail Refusal.no_melody }
   voicings = search.arrange(piece)
   Arrangement { piece, voicings }
+}
+
+// Bars have no bearing on the notes, so there's nothing to search for.
+pub fn Arrangement.with_meter(self, meter: Meter?) -> Arrangement {
+  var piece = copy @piece
+  piece.set_meter(meter)
+  Arrangement { piece, voicings: @voicings }
 }
 
 // The first step that can't be reached, or none if the whole piece has been arranged. After a whole

@@ -9,7 +9,7 @@ pub fn explain(piece: Piece, at: Size) -> Text {
     if rules.choices(piece, at, part).is_empty() { return explain_silence(piece, at, part) }
   }
 
-  if rules.voicings(piece, at).is_empty() { return "the parts would have to cross" }
+  if must_cross(piece, at) { return "the parts would have to cross" }
 
   // The step can be sung by itself, so the trouble is in getting there.
   var causes = List<Text>()
@@ -20,6 +20,17 @@ pub fn explain(piece: Piece, at: Size) -> Text {
   // Nothing comes before the first step but the end of an earlier verse.
   before = if at == 0 { "{piece.melody.size} into the next verse" } else { "{at}" }
   "every way from chord {before} has {causes.join(" or ")}"
+}
+
+// Each part leaves the most room for those below by taking its highest note. This doesn't list the
+// voicings, since a METER gets an explanation too, and there may be too many.
+fn must_cross(piece: Piece, at: Size) -> Bool {
+  var above = piece.tune(at)
+  for part in 1..piece.voices.size {
+    above = rules.choices(piece, at, part).filter(pitch => pitch <= above).max() else return true
+  }
+
+  false
 }
 
 // Says why a part has no note at all.

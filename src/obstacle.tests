@@ -1,3 +1,5 @@
+import random
+import ./model { chords, written }
 import ./samples
 import ./search
 
@@ -28,3 +30,17 @@ expect obstacle("HOLD 2\nPIN b 2 F#4") == "the pin F#4 in b isn't in the chord"
 
 expect obstacle("VOICE c C3 D3 LEAP 2\nFORBID fifths\nHOLD 2")
   == "every way from chord 1 has a forbidden parallel or too wide a leap or a move during a hold"
+
+test "the parts have to cross just when a step has no voicing" (seed: u64) {
+  var rng = random.new(seed), script = "VOICE v0 C0 B8\n"
+  lower_parts = rng.below(5)
+  for part in 1..=lower_parts { script.add("VOICE v{part} C0 C0\n") }
+  for part in 1..=lower_parts {
+    low = 60 - 2 * part + rng.below(8)
+    script.add("VOICE v{part} {written(low)} {written(low + 4)}\n")
+  }
+
+  piece =
+    samples.piece("{script}MELODY {written(60 + rng.below(12))}:{chords[rng.below(chords.size)].0}")
+  expect must_cross(piece, 0) == rules.voicings(piece, 0).is_empty()
+}

@@ -60,3 +60,10 @@ test "a chord in the first verse is named before the way into the second" {
   expect reply_to("VOICE a C4 G5 LEAP 2\nMELODY C4:C D4 G4\nVERSES 2\nARRANGE")
     .ends_with("\nIMPOSSIBLE at chord 3 (C): every way from chord 2 has too wide a leap\n")
 }
+
+test "METER keeps the notes and the verdict, whether or not the verse can be repeated" {
+  var director = Dialogue("{climb}VERSES 2")
+  before = director.ask(each("ARRANGE", "PIN b 1 C3\nPIN b 3 G3", "PIN b 2 C3"))
+  expect director.ask("METER 2").contains("(bar)")
+  expect director.ask("METER none") == before
+}

@@ -187,6 +187,7 @@ fn revise(current: Arrangement, command: Command) -> Session {
   var next = copy current.piece
   match command {
     :change(:drop(name)) if name == next.voices[0].name => fail Refusal.has_the_melody(name)
+    :change(:meter(meter)) => return :revising(current.with_meter(meter))
     :change(change) => apply(edit next, change, is_melody_settled: true)
     :pin(name, at, pitch) => next.pin(name, at, pitch)
     :unpin(name, at) => next.unpin(name, at)
