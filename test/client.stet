@@ -77,18 +77,28 @@ pub fn notes_in(rows: [Text], label: Str) -> List<Text> {
     .flat_map(rest => rest.words().map(word => Text(word)))
 }
 
-// Whether two of the parts move in fifths from their last notes to their first.
-pub fn returns_in_fifths(tables: [Text]) -> Bool {
+pub const fifths = 7
+pub const octaves = 0
+
+// Whether two of the parts move in parallel from their last notes to their first, this many
+// semitones apart.
+pub fn returns_in(semitones: Int, tables: [Text]) -> Bool {
   ends = List.filled_by(8, part => {
     notes = notes_in(tables, "v{part}")
     (pitch_of(notes[notes.size - 1]), pitch_of(notes[0]))
   })
 
-  ends.any(((last, first)) => ends.any(((last_below, first_below)) => {
-    (first - last) * (first_below - last_below) > 0
-      and (last - last_below) % 12 == 7
-      and (first - first_below) % 12 == 7
-  }))
+  for upper, (last, first) in ends {
+    for (last_below, first_below) in ends[upper + 1..] {
+      if (first - last) * (first_below - last_below) > 0
+          and (last - last_below) % 12 == semitones
+          and (first - first_below) % 12 == semitones {
+        return true
+      }
+    }
+  }
+
+  false
 }
 
 // The note has to be natural or sharp.

@@ -3,7 +3,9 @@ import net
 import random
 import tasks
 import server/listener
-import ./client { check, notes_in, rows_for, with_director, with_server }
+import ./client {
+  check, fifths, notes_in, octaves, returns_in, rows_for, with_director, with_server,
+}
 
 // A choir has two voices in each of four ranges.
 const divided: List<Text> = ["C4 G5", "G3 C5", "C3 G4", "F2 C4"]
@@ -127,7 +129,21 @@ fn arrange_long_pedal(edit director: listener.Connection) {
   _ = arrange(edit director, widest, "G5:C A5:Dm7/G{" G5 A5".repeat(9)} G5:C")
 }
 
+fn repeat_chant(edit director: listener.Connection, choir: [Text], melody: Str) {
+  _ = arrange(edit director, choir, melody)
+  table = rows_for(edit director, "VERSES 2", "OK arranged")
+  if returns_in(fifths, table) or returns_in(octaves, table) {
+    panic("{melody} has a parallel between its verses")
+  }
+}
+
 fn main() {
+  with_server("20s", port => {
+    for melody in ["E5:Cmaj7 G5:G7 D5:Dm7", "F5:Dm7 F5:G7 G5:Cmaj7"] {
+      with_director(port, director => repeat_chant(edit director, divided, melody))
+    }
+  })
+
   with_server("30s", port => {
     with_director(port, director => bar_hymn(edit director))
     arrange_cadences(port)

@@ -5,7 +5,7 @@ import random
 import tasks
 import server/listener
 import ./client {
-  ask, check, notes_in, read_greeting, returns_in_fifths, rows_for, with_director, with_server,
+  ask, check, fifths, notes_in, read_greeting, returns_in, rows_for, with_director, with_server,
 }
 
 const phrase = " G4:G F#4:D E4:Em D4:Bm G4:Em A4:D7 B4:G C5:C B4:G A4:D7"
@@ -44,12 +44,12 @@ fn repeat_largest(edit director: listener.Connection) {
   draft_largest(edit director, ["C4 E5", "A3 B4", "D3 E4", "G2 B3"])
   check(edit director, "CLEAR", "OK")
   check(edit director, "MELODY B4:Em{phrase.repeat(100).trim_prefix(" G4:G")}", "OK 1,000 notes")
-  if not returns_in_fifths(rows_for(edit director, "ARRANGE", "OK arranged")) {
+  if not returns_in(fifths, rows_for(edit director, "ARRANGE", "OK arranged")) {
     panic("the best verse can be repeated, so this tries nothing")
   }
 
   tables = rows_for(edit director, "VERSES 8", "OK arranged")
-  if returns_in_fifths(tables) { panic("there are fifths between the verses") }
+  if returns_in(fifths, tables) { panic("there are fifths between the verses") }
   expected = List.filled_by(8, part => {
     "  v{part}: {List.filled(8, notes_in(tables, "v{part}").join(" ")).join(" || ")}"
   })
