@@ -137,11 +137,28 @@ fn repeat_chant(edit director: listener.Connection, choir: [Text], melody: Str) 
   }
 }
 
+const sevenths: List<Text> = ["Cmaj7", "Dm7", "Em7", "Fmaj7", "G7", "Am7", "Dm7/G"]
+
+// Draws a chant of three to five chords. The cases go through the choirs.
+fn repeat_drawn_chant(edit director: listener.Connection, case: Size) {
+  var rng = random.new(u64(case))
+  steps = List.filled_by(
+    3 + rng.below(3),
+    _ => "{one_of(edit rng, high_notes)}:{one_of(edit rng, sevenths)}",
+  )
+  repeat_chant(edit director, [divided, wider, widest][case % 3], steps.join(" "))
+}
+
 fn main() {
   with_server("20s", port => {
     for melody in ["E5:Cmaj7 G5:G7 D5:Dm7", "F5:Dm7 F5:G7 G5:Cmaj7"] {
       with_director(port, director => repeat_chant(edit director, divided, melody))
     }
+
+    _ = tasks.map_index(
+      18,
+      case => with_director(port, director => repeat_drawn_chant(edit director, case)),
+    )
   })
 
   with_server("30s", port => {
