@@ -320,6 +320,13 @@ fn compare_verses(case: Case, piece: Piece, lowest: Int?) -> Outcome {
 
   rows = printed_rows(arrangement)
   expect case.allows_all(rows) and cost(piece, rows) == lowest
+
+  // Pieces this small would otherwise never have an estimate that matters, or run out of room.
+  for (margin, room) in [(20, 1000), (20, 0), (80, 0), (80, 20)] {
+    other = search.arrange(piece, margin, Size(room))
+    expect case.allows_all(other) and cost(piece, other) == lowest
+  }
+
   if not case.allows_all(once) { return :other_notes }
   expect rows == once
   :same_notes

@@ -5,12 +5,19 @@
 // the two ends of a hymn hardly depend on each other. If it isn't, the endings that might still do
 // better are tried in halves. A batch of one is always settled, as any path back to it is a verse
 // that repeats.
+//
+// A chant's two ends do depend on each other, and it can take hundreds of batches. So they're first
+// tried on a shortlist for verses that cost little more than the cheapest, and then on longer ones.
 import ./approach { Starts }
 import ./piece { Piece }
-import ./promises { is_complete, is_fit_move, is_impossible, is_singable }
+import ./promises { is_complete, is_fit_move, is_fit_voicing, is_impossible, is_singable }
 import ./rules { Voicing }
 import ./search { Path, are_real, are_singable, can_approach, reaches }
+import ./shortlist { Shortlist }
 import ./taste
+
+// How much dearer than the cheapest a verse may be, on each shortlist in turn.
+const markups = [12, 32, 64, 128, 256]
 
 // A verse that can be repeated, and what it costs by itself.
 data Verse { path: Frozen<Path>, cost: Int }
@@ -27,9 +34,15 @@ spec fn are_endings(piece: Piece, endings: [Frozen<Path>]) -> Bool {
   every ending in endings { ending.last.size == piece.voices.size }
 }
 
-// `endings` has each voicing on which a verse can end, with a cost that no verse that ends there is
-// under, cheapest first. Returns none if no verse can be repeated.
-pub fn cheapest_verse(piece: Piece, take endings: List<Frozen<Path>>) -> List<Voicing>? {
+// `endings` has each voicing on which a verse can end, cheapest first. A verse costs at least as
+// much as its ending does there, and `least` is from the same search. Returns none if no verse can
+// be repeated.
+pub fn cheapest_verse(
+  piece: Piece,
+  least: [Int],
+  endings: [Frozen<Path>],
+  room: Size,
+) -> List<Voicing>? {
   proved require piece.verses > 1 and not piece.melody.is_empty() and are_endings(piece, endings)
   proved require every rival: List<Voicing> {
     if repeats(piece, rival) { reaches(endings, rival[rival.size - 1]) }
@@ -37,22 +50,61 @@ pub fn cheapest_verse(piece: Piece, take endings: List<Frozen<Path>>) -> List<Vo
 
   claim if result is some(verse) { repeats(piece, verse) } else { is_impossible(piece) }
 
+  // If pins or the melody leave no way back, there's no sense in making every shortlist.
+  if not can_any_return(piece, endings) { return none }
+  for markup in markups {
+    list = shortlist.under(piece, least, endings[0].cost + markup, room) else break
+    if try_in_halves(piece, endings, list) is some(verse) { return verse }
+  }
+
+  try_in_halves(piece, endings, none)
+}
+
+fn can_any_return(piece: Piece, endings: [Frozen<Path>]) -> Bool {
+  proved require are_endings(piece, endings)
+  claim result or every first: Voicing {
+    if is_fit_voicing(piece, 0, first) { not can_approach(piece, false, endings, first) }
+  }
+
+  starts = Starts(piece, endings, ends_verse: true)
+  rules.voicings(piece, 0).any(first => starts.best_approach(piece, false, first) is not none)
+}
+
+spec fn suits(piece: Piece, list: Shortlist?) -> Bool {
+  if list is some(short) { short.is_for(piece) }
+}
+
+// The cheapest verse that has one of these endings and can be repeated. With a shortlist, it has to
+// be under that list's limit.
+fn try_in_halves(piece: Piece, endings: [Frozen<Path>], list: Shortlist?) -> List<Voicing>? {
+  proved require piece.verses > 1 and not piece.melody.is_empty() and are_endings(piece, endings)
+  proved require suits(piece, list)
+  claim if result is some(verse) { repeats(piece, verse) }
+  claim every rival: List<Voicing> {
+    if result is none and list is none and repeats(piece, rival) {
+      not reaches(endings, rival[rival.size - 1])
+    }
+  }
+
   var best: Verse? = none
-  var batches: List<List<Frozen<Path>>> = [endings]
+  var batches: List<List<Frozen<Path>>> = [copy endings]
   while batches.pop() is some(batch) {
     invariant is_fit(piece, best) and every each in batches { are_endings(piece, each) }
 
     // Until a verse has been found, no ending that one could have is given up.
     invariant every rival: List<Voicing> {
-      if best is none and repeats(piece, rival) {
+      if best is none
+          and list is none
+          and repeats(piece, rival)
+          and reaches(endings, rival[rival.size - 1]) {
         any each in batches { reaches(each, rival[rival.size - 1]) }
       }
     }
 
-    hopeful = batch.filter(ending => beats(ending.cost, best))
+    hopeful = batch.filter(ending => beats(ending.cost, best, list))
     if hopeful.is_empty() { continue }
 
-    var cheaper = try_batch(piece, hopeful, edit best)
+    var cheaper = try_batch(piece, hopeful, list, edit best)
     batches.push(cheaper.split_off(cheaper.size / 2))
     batches.push(cheaper)
   }
@@ -62,30 +114,48 @@ pub fn cheapest_verse(piece: Piece, take endings: List<Frozen<Path>>) -> List<Vo
 
 // Replaces `best` if a verse that follows these endings can be repeated and beats it. Returns the
 // endings that a still better one might have.
-fn try_batch(piece: Piece, endings: [Frozen<Path>], edit best: Verse?) -> List<Frozen<Path>> {
+fn try_batch(
+  piece: Piece,
+  endings: [Frozen<Path>],
+  list: Shortlist?,
+  edit best: Verse?,
+) -> List<Frozen<Path>> {
   proved require piece.verses > 1 and not piece.melody.is_empty() and are_endings(piece, endings)
-  proved require is_fit(piece, best)
+  proved require is_fit(piece, best) and suits(piece, list)
   claim is_fit(piece, best) and are_endings(piece, result)
   claim if best is none { old best is none }
   claim every rival: List<Voicing> {
-    if best is none and repeats(piece, rival) and reaches(endings, rival[rival.size - 1]) {
+    if best is none
+        and list is none
+        and repeats(piece, rival)
+        and reaches(endings, rival[rival.size - 1]) {
       reaches(result, rival[rival.size - 1])
     }
   }
 
+  verses = if list is some(short) {
+    // A path's cost includes its ending's, and the last ending is the dearest.
+    ceiling = endings[endings.size - 1].cost + (best?.cost else short.limit)
+    short.next_verses(piece, endings, ceiling)
+  } else {
+    next_verses(piece, endings)
+  }
+
   var costs = Map<Voicing, Int>()
-  for path in next_verses(piece, endings) {
+  for path in verses {
     costs[path.last] = path.cost
     opening = path.opening()
     cost = path.cost - opening.cost + taste.sound_cost(piece, 0, opening.last)
-    if beats(cost, best) and rules.may_return(piece, path.last, opening.last) {
+    if beats(cost, best, list) and rules.may_return(piece, path.last, opening.last) {
       best = Verse { path, cost }
     }
   }
 
   // A verse that repeats is one of the ways from its ending back to that ending. So it costs at
   // least as much as the cheapest path there does, less what the ending had cost already.
-  endings.filter(ending => costs.get(ending.last) is some(cost) and beats(cost - ending.cost, best))
+  endings.filter(
+    ending => costs.get(ending.last) is some(cost) and beats(cost - ending.cost, best, list)
+  )
 }
 
 // The cheapest path to each end of a verse that follows one of these endings. Its cost includes
@@ -112,11 +182,11 @@ fn next_verses(piece: Piece, endings: [Frozen<Path>]) -> List<Frozen<Path>> {
     }
   }
 
-  (steps, paths) = search.follow(piece, openings, margin: none)
-  if steps == piece.melody.size { paths } else { [] }
+  (least, paths) = search.follow(piece, openings, margin: none)
+  if least.size == piece.melody.size { paths } else { [] }
 }
 
-fn beats(cost: Int, best: Verse?) -> Bool {
-  rival = best else return true
-  cost < rival.cost
+fn beats(cost: Int, best: Verse?, list: Shortlist?) -> Bool {
+  rival = best?.cost else list?.limit else return true
+  cost < rival
 }

@@ -14,8 +14,10 @@ import ./repeat
 import ./rules { Voicing }
 import ./taste
 
-// This affects only the speed. A wider margin is slower, and a narrower one is more often in vain.
+// These affect only time and memory. A wider margin is slower, and a narrower one is more often in
+// vain. The room is for a shortlist's voicings, which take about 200 bytes each.
 const usual_margin = 80
+const usual_room = 300_000
 
 // A way to sing the first few steps. Paths share their beginnings, and those that lead nowhere
 // are freed, so a long melody usually takes little more memory than a short one.
@@ -99,26 +101,30 @@ pub spec fn can_approach(
 
 // Returns a voicing for each step. If the piece is impossible, the list stops just before the first
 // step that can't be reached, or is a whole verse if the trouble is that none can be repeated.
-pub fn arrange(piece: Piece, margin: Int? = usual_margin) -> List<Voicing> {
+pub fn arrange(
+  piece: Piece,
+  margin: Int? = usual_margin,
+  room: Size = usual_room,
+) -> List<Voicing> {
   require not piece.melody.is_empty()
   claim is_singable(piece, result)
   claim is_longest(piece, result.size)
   claim is_complete(piece, result) or is_impossible(piece)
 
-  var (steps, paths) = follow(piece, openings(piece), margin)
-  if steps > 0 and paths[0].is_estimate {
+  var (least, paths) = follow(piece, openings(piece), margin)
+  if least.size > 0 and paths[0].is_estimate {
     paths.clear()
-    (steps, paths) = follow(piece, openings(piece), margin: none)
+    (least, paths) = follow(piece, openings(piece), margin: none)
   }
 
   cheapest = paths.first() else return []
   verse = cheapest.voicings(piece)
-  if steps < piece.melody.size or rules.is_repeatable(piece, verse) { return verse }
+  if least.size < piece.melody.size or rules.is_repeatable(piece, verse) { return verse }
 
   // Only where the paths end is still needed, so the rest of them is freed for the next search.
   endings = paths.map(path => Frozen.of(Path(path.last, path.cost)))
   paths.clear()
-  repeat.cheapest_verse(piece, endings) else verse
+  repeat.cheapest_verse(piece, least, endings, room) else verse
 }
 
 // A path for each way to sing the first step.
@@ -134,40 +140,42 @@ fn openings(piece: Piece) -> List<Frozen<Path>> {
   })
 }
 
-// Carries these openings as far into the piece as any can go. Returns how many steps that is, and
-// the cheapest path to each voicing that can be reached there, cheapest first. With a margin, it
-// also stops where only estimates are left.
+// Carries these openings as far into the piece as any can go. Returns the least that a path cost at
+// each of those steps, and the cheapest path to each voicing that can be reached at the last one,
+// cheapest first. With a margin, it also stops where only estimates are left.
 pub fn follow(
   piece: Piece,
   take openings: List<Frozen<Path>>,
   margin: Int?,
-) -> (Size, List<Frozen<Path>>) {
+) -> (List<Int>, List<Frozen<Path>>) {
   proved require are_singable(piece, 1, openings) and are_real(openings)
   claim if margin is none { are_real(result.1) }
-  claim result.0 <= piece.melody.size and result.1.is_empty() == (result.0 == 0)
-  claim are_singable(piece, result.0, result.1)
-  claim miss_nothing(piece, old openings, result.0, result.1)
+  claim result.0.size <= piece.melody.size and result.1.is_empty() == (result.0.size == 0)
+  claim are_singable(piece, result.0.size, result.1)
+  claim miss_nothing(piece, old openings, result.0.size, result.1)
   claim every rival: List<Voicing> {
     if rival.size > 0 and is_singable(piece, rival) and reaches(old openings, rival[0]) {
-      rival.size <= result.0 or (result.0 > 0 and result.1[0].is_estimate)
+      rival.size <= result.0.size or (result.0.size > 0 and result.1[0].is_estimate)
     }
   }
 
-  if openings.is_empty() { return (0, []) }
+  if openings.is_empty() { return ([], []) }
   var paths = openings
   paths.sort_by_int(path => path.cost)
+  var least: List<Int> = [paths[0].cost]
   for at in 1..piece.melody.size {
     // This is why a dead end really is one: no way of getting this far has been thrown away.
     invariant are_singable(piece, at, paths) and miss_nothing(piece, old openings, at, paths)
-    invariant if margin is none { are_real(paths) }
+    invariant least.size == at and if margin is none { are_real(paths) }
 
-    if paths.all(path => path.is_estimate) { return (at, paths) }
+    if paths.all(path => path.is_estimate) { return (least, paths) }
     longer = extend(piece, at, paths, margin)
-    if longer.is_empty() { return (at, paths) }
+    if longer.is_empty() { return (least, paths) }
     paths = longer
+    least.push(paths[0].cost)
   }
 
-  (piece.melody.size, paths)
+  (least, paths)
 }
 
 // Returns the cheapest path to each voicing that can be reached at this step, or an estimate of it,

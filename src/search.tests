@@ -77,9 +77,10 @@ test "a real path costs what the cheapest does, and an estimate never costs more
   }
 
   piece = samples.piece(script)
-  (steps, exact) = follow(piece, openings(piece), margin: none)
-  (near_steps, near) = follow(piece, openings(piece), margin: 20 + rng.below(60))
-  if near_steps != steps { return }
+  (least, exact) = follow(piece, openings(piece), margin: none)
+  (near_least, near) = follow(piece, openings(piece), margin: 20 + rng.below(60))
+  if near_least.size != least.size { return }
+  for at, cost in near_least { expect cost <= least[at] }
   found = Map.of(near, path => (copy path.last, copy path))
   for best in exact {
     path = found[best.last]

@@ -1,0 +1,106 @@
+// The voicings that a verse could have, if it's to cost less than some limit. They're found by
+// going through the piece backward, which has the same rules and costs. That also says how much the
+// rest of the verse will cost after each, so a search can give up a path long before it's over the
+// limit.
+import ./approach { Starts }
+import ./piece { Piece }
+import ./promises { is_fit_voicing }
+import ./rules { Voicing }
+import ./search { Path, are_real, are_singable }
+import ./taste
+
+// For each step, its voicings with the cost from there to the end, cheapest first. A voicing's own
+// sound is part of that cost.
+pub type Shortlist { pub readonly limit: Int, steps: List<List<Frozen<Path>>> }
+
+spec fn are_fit(piece: Piece, at: Size, entries: [Frozen<Path>]) -> Bool {
+  every entry in entries { is_fit_voicing(piece, at, entry.last) }
+}
+
+pub spec fn Shortlist.is_for(self, piece: Piece) -> Bool {
+  @steps.size == piece.melody.size and every at, entries in @steps { are_fit(piece, at, entries) }
+}
+
+// `least` has a cost for each step, and every way to sing that far costs at least as much. Returns
+// none if the list would have more voicings than there's room for.
+pub fn under(piece: Piece, least: [Int], limit: Int, room: Size) -> Shortlist? {
+  claim if result is some(list) { list.is_for(piece) }
+
+  var steps = List.filled(piece.melody.size, List<Frozen<Path>>()), size = 0
+  for at in reverse 0..piece.melody.size {
+    invariant steps.size == piece.melody.size
+      and every step, entries in steps { are_fit(piece, step, entries) }
+
+    allowance = if at == 0 { limit } else { limit - least[at - 1] }
+    entries = entries_at(piece, at, steps.get(at + 1) else [], allowance)
+    size += entries.size
+    if size > room { return none }
+    steps[at] = entries
+  }
+
+  Shortlist { limit, steps }
+}
+
+// The voicings at this step from which the verse can be ended for less than the allowance. `later`
+// has those of the next step.
+fn entries_at(piece: Piece, at: Size, later: [Frozen<Path>], allowance: Int) -> List<Frozen<Path>> {
+  proved require every entry in later { entry.last.size == piece.voices.size }
+  claim are_fit(piece, at, result)
+
+  var entries = List<Frozen<Path>>()
+  is_held = piece.holds.has(at + 1)
+  starts = Starts(piece, later)
+  for voicing in rules.voicings(piece, at) {
+    var cost = taste.sound_cost(piece, at, voicing)
+    if at + 1 < piece.melody.size {
+      way = starts.best_approach(piece, is_held, voicing, allowance - cost) else continue
+      cost += way.cost
+    }
+
+    if cost < allowance { entries.push(Frozen.of(Path(voicing, cost))) }
+  }
+
+  entries.sort_by_int(entry => entry.cost)
+  entries
+}
+
+// The cheapest path to each end of a verse that follows one of these endings, if that costs less
+// than the ceiling. Its cost includes that ending's.
+pub fn Shortlist.next_verses(
+  self,
+  piece: Piece,
+  endings: [Frozen<Path>],
+  ceiling: Int,
+) -> List<Frozen<Path>> {
+  proved require @is_for(piece) and not piece.melody.is_empty()
+  proved require every ending in endings { ending.last.size == piece.voices.size }
+  claim are_singable(piece, piece.melody.size, result) and are_real(result)
+
+  var paths = copy endings
+  for at, entries in @steps {
+    invariant every path in paths { path.last.size == piece.voices.size }
+    invariant if at > 0 { are_singable(piece, at, paths) and are_real(paths) }
+
+    var longer = List<Frozen<Path>>()
+    is_held = piece.holds.has(at)
+    starts = Starts(piece, paths, ends_verse: at == 0)
+    for entry in entries {
+      invariant are_singable(piece, at + 1, longer) and are_real(longer)
+
+      way = starts.best_approach(piece, is_held, entry.last, ceiling - entry.cost) else continue
+      cost = way.cost + taste.sound_cost(piece, at, entry.last)
+      path = if at == 0 {
+        Path(entry.last, cost)
+      } else {
+        search.lengthen(piece, at, paths[way.index], entry.last, cost)
+      }
+
+      longer.push(Frozen.of(path))
+    }
+
+    longer.sort_by_int(path => path.cost)
+    paths = longer
+  }
+
+  paths
+}
