@@ -1,9 +1,10 @@
 // Finds the best arrangement, by keeping the cheapest way to reach each voicing of each step.
 //
-// Eight voices can sing one chord in 200,000 ways, and most are far worse than the best. So a first
-// search only follows the paths that are within a margin of the cheapest, and puts an estimate in
-// place of any other. An estimate never costs more than the paths that it stands for, so a real
-// path that ends up ahead of them all is the best there is. If none does, every path is followed.
+// Eight voices can sing one chord in 200,000 ways, and most are far worse than the best. So a short
+// piece's first search only follows the paths that are within a margin of the cheapest, and puts an
+// estimate in place of any other. An estimate never costs more than the paths that it stands for,
+// so a real path that ends up ahead of them all is the best there is. If none does, every path is
+// followed.
 import ./approach { Starts }
 import ./note { Pitch }
 import ./piece { Piece }
@@ -18,6 +19,10 @@ import ./taste
 // vain. The room is for a shortlist's voicings, which take about 200 bytes each.
 const usual_margin = 80
 const usual_room = 300_000
+
+// A longer piece gets neither. When they're in vain they can nearly double its time, and it might
+// then be refused.
+const max_short_steps = 100
 
 // A way to sing the first few steps. Paths share their beginnings, and those that lead nowhere
 // are freed, so a long melody usually takes little more memory than a short one.
@@ -111,7 +116,8 @@ pub fn arrange(
   claim is_longest(piece, result.size)
   claim is_complete(piece, result) or is_impossible(piece)
 
-  var (least, paths) = follow(piece, openings(piece), margin)
+  is_short = piece.melody.size <= max_short_steps
+  var (least, paths) = follow(piece, openings(piece), if is_short { margin } else { none })
   if least.size > 0 and paths[0].is_estimate {
     paths.clear()
     (least, paths) = follow(piece, openings(piece), margin: none)
@@ -124,7 +130,7 @@ pub fn arrange(
   // Only where the paths end is still needed, so the rest of them is freed for the next search.
   endings = paths.map(path => Frozen.of(Path(path.last, path.cost)))
   paths.clear()
-  repeat.cheapest_verse(piece, least, endings, room) else verse
+  repeat.cheapest_verse(piece, least, endings, if is_short { room } else { 0 }) else verse
 }
 
 // A path for each way to sing the first step.
