@@ -1,0 +1,41 @@
+// Choirs of eight voices, and what the scripts ask of them. Each request has to be accepted.
+import server/listener
+import ./client { check, fifths, notes_in, octaves, returns_in, rows_for }
+
+// A choir has two voices in each of four ranges.
+pub const divided: List<Text> = ["C4 G5", "G3 C5", "C3 G4", "F2 C4"]
+pub const wider: List<Text> = ["C4 G5", "G3 D5", "C3 G4", "E2 C4"]
+pub const widest: List<Text> = ["C4 A5", "F3 F5", "C3 A4", "E2 E4"]
+
+// Returns the table.
+pub fn arrange(edit director: listener.Connection, choir: [Text], melody: Str) -> List<Text> {
+  for part in 0..8 {
+    check(edit director, "VOICE v{part} {choir[part / 2]}", "OK")
+  }
+
+  check(edit director, "FORBID fifths octaves", "OK")
+  check(edit director, "MELODY {melody}", "OK")
+  rows_for(edit director, "ARRANGE", "OK arranged")
+}
+
+// Holds these chords, and returns the table.
+pub fn hold(edit director: listener.Connection, first: Size, last: Size) -> List<Text> {
+  numbers = List.filled_by(last + 1 - first, step => "{first + step}")
+  table = rows_for(edit director, "HOLD {numbers.join(" ")}", "OK arranged")
+  for part in 1..8 {
+    notes = notes_in(table, "v{part}")
+    if notes[first - 1..last].any(note => note != "~{notes[first - 2]}") {
+      panic("v{part} doesn't hold its note")
+    }
+  }
+
+  table
+}
+
+pub fn repeat_chant(edit director: listener.Connection, choir: [Text], melody: Str) {
+  _ = arrange(edit director, choir, melody)
+  table = rows_for(edit director, "VERSES 2", "OK arranged")
+  if returns_in(fifths, table) or returns_in(octaves, table) {
+    panic("{melody} has a parallel between its verses")
+  }
+}
