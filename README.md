@@ -115,11 +115,30 @@ Notes are written like `F#3` or `Bb2`, and middle C is `C4`. A chord is a root, 
 A piece can have 8 voices, 1,000 notes and 1,000 rests in a verse, and move two octaves either way. A
 line can have 16 KB.
 
+## Which pieces are too large
+You always get the best parts or a refusal. A command that needs more than 30 seconds of processor time,
+or about 256 MB, gets `ERR there are too many choices to search`. `--search-time 2m` allows longer.
+`METER` searches for nothing, so it's answered at once, and is never refused in this way.
+
 Four parts take milliseconds. Eight, in ordinary ranges, take 1 to 6 seconds for a hymn of 60 notes,
-and longest with a high melody, seventh chords and forbidden parallels. A command that needs more
-than 64 MB, or 30 seconds of processor time, is refused, as a few hundred such notes would be.
-`--search-time 2m` allows longer. Eight voices can also run out of memory by holding one note through
-dozens of chords in a row.
+and longest with a high melody, seventh chords and forbidden parallels. A cadence or a short hold takes
+a second or two. For eight voices under a high melody, these are refused:
+
+| The piece | Is refused from about | For lack of |
+|-|-|-|
+| Seventh chords, in ordinary ranges | 250 notes | time |
+| Chords of five notes, such as `Dm7/G`, in ordinary ranges | 100 notes, or 35 if it's tight | time |
+| The same, in ranges of two octaves | 100 notes, or 12 if it's tight | time |
+| The same, in ranges of two and a half octaves or more | 1 or 2 notes | memory |
+| One seventh chord, with `LEAP 0` in every lower voice | 100 notes, or 60 if it's tight | memory |
+
+A piece is tight if a pin, a hold, a `LEAP` or a parallel forces a poor chord somewhere, or blocks the
+way. That can make it several times slower. Plainer chords allow wider ranges, and a hold takes no more
+memory for being long. A piece of over 100 notes takes longer for each note.
+
+**Close to either limit, the answer can vary.** Time depends on the machine and its load, and memory is
+measured loosely, so the same line may be accepted once and refused the next time. Whenever it's
+accepted, it gets the same notes. Well inside the limits it's always accepted, unless the server is busy.
 
 ## Rhythm
 With the four voices `C4 G5`, `G3 C5`, `C3 G4` and `F2 C4`, and `FORBID fifths octaves`:
@@ -194,8 +213,9 @@ best notes that do. If there are none, the table shows the first verse, and the 
 
     IMPOSSIBLE at chord 1 (C): every way from chord 3 into the next verse has too wide a leap
 
-Finding other notes takes a hymn about twice as long. For eight voices, a chant of three to five chords
-can occasionally take 5 to 20 seconds.
+Finding other notes takes a hymn up to about twice as long. For eight voices, a chant of three to five
+chords usually takes under two seconds. If repeating it costs the bass its proper note at one end, it can
+take 5 to 20, and with pins or more forbidden parallels it may rarely be refused.
 
 ## What's proved
 The notes that are chosen (src/promises.stet has the exact rules):
@@ -212,6 +232,7 @@ What each command does (src/edits.stet):
 - `MELODY` adds just its phrase, `CLEAR` empties the melody, and no other command changes its notes,
   chords, lengths or rests. Both are refused after `ARRANGE`, and from then on the same voice has the melody.
 - The meter is that of the last `METER`, and the number of verses is that of the last `VERSES`, or else 1.
+- After `ARRANGE`, `METER` leaves every note as it was. It never goes through the ways to sing a chord.
 - `HOLD` adds just the chords that it names, or the passing ones, and `UNHOLD` frees just those that it
   names. No other revision changes the holds. Chord 1 is never held, and nor is one just after a rest.
 - Only `AGREE` changes the key, and only to the one that was tried. The melody, chords and pins move
@@ -239,7 +260,7 @@ What's printed (src/timing.stet has the rules on rhythm):
 
 All of these proofs have the same limits:
 - **They don't promise an answer.** A piece that can be sung may still get `ERR`, if its search runs out
-  of time or memory, or the server is busy or has a bug. For eight voices, even a short one can.
+  of time or memory, or the server is busy or has a bug. For eight voices in wide ranges, even a short one can.
 - They cover working out a command. Reading it, keeping its result for the next command and sending its
   reply are only tested.
 - They cover the notes in the parts. That the table shows the same notes is only tested.
@@ -261,7 +282,9 @@ All of these proofs have the same limits:
   if they couldn't be repeated.
 - That the arrangement is the best by the costs in src/taste.stet, which favor small steps, whole
   chords and a firm bass. Small pieces are compared with every arrangement, and pieces of up to 32
-  chords with a plain search.
+  chords with a plain search. So are the shortcuts that a piece of up to 100 notes gets.
+- That the lowest part is steered to a slash note from outside the chord, whatever the melody has.
+- That short pieces for eight voices are accepted, and that `METER` is quick.
 - That directors don't affect each other's pieces, that a pause of under an hour loses nothing, and
   that the limits on time and memory work.
 - That a director is told when the server is full, or is too short of memory for their search. The
@@ -272,4 +295,5 @@ run of random commands, it reads the table and the parts back, and checks them a
 asked for. src/copyist.tests writes out the lines that it expects. Three such directors also talk to a
 simulated server at once. test/run.stet gives the built server the largest piece, with and without
 rhythm, for one verse and for eight, and reads all of its parts. It also times hymns for eight
-voices.
+voices. test/divided.stet and test/drawn.stet give it short cadences, holds and chants for eight voices,
+some from several directors at once.
