@@ -215,6 +215,8 @@ fn Starts.improve(
   part = @order[depth]
   for done, group in groups {
     invariant @is_fit(piece, is_held, best, voicing)
+
+    // Only a ceiling can leave a legal move unfound.
     invariant if best is none and ceiling is none {
       old best is none and every last: Voicing {
         if include(groups[..done], @paths, last, @order, depth) {

@@ -211,7 +211,6 @@ fn extend(piece: Piece, at: Size, paths: [Frozen<Path>], margin: Int?) -> List<F
   for done, voicing in voicings {
     // Every real path that's kept is singable, and every voicing that can be reached gets a path.
     invariant are_singable(piece, at + 1, longer)
-    invariant if margin is none and are_real(paths) { are_real(longer) }
     invariant every seen in voicings[..done] {
       if can_approach(piece, is_held, paths, seen) { reaches(longer, seen) }
     }

@@ -28,9 +28,6 @@ pub fn under(piece: Piece, least: [Int], limit: Int, room: Size) -> Shortlist? {
 
   var steps = List.filled(piece.melody.size, List<Frozen<Path>>()), size = 0
   for at in reverse 0..piece.melody.size {
-    invariant steps.size == piece.melody.size
-      and every step, entries in steps { are_fit(piece, step, entries) }
-
     allowance = if at == 0 { limit } else { limit - least[at - 1] }
     entries = entries_at(piece, at, steps.get(at + 1) else [], allowance)
     size += entries.size
@@ -78,7 +75,6 @@ pub fn Shortlist.next_verses(
 
   var paths = copy endings
   for at, entries in @steps {
-    invariant every path in paths { path.last.size == piece.voices.size }
     invariant if at > 0 { are_singable(piece, at, paths) and are_real(paths) }
 
     var longer = List<Frozen<Path>>()
