@@ -8,16 +8,25 @@
 //
 // A chant's two ends do depend on each other, and it can take hundreds of batches. So they're first
 // tried on a shortlist for verses that cost little more than the cheapest, and then on longer ones.
-import ./approach { Starts }
+import ./approach { Start, Starts, are_for_choir, can_approach, reaches }
+import ./note { Pitch }
 import ./piece { Piece }
 import ./promises { is_complete, is_fit_move, is_fit_voicing, is_impossible, is_singable }
 import ./rules { Voicing }
-import ./search { Path, are_real, are_singable, can_approach, reaches }
+import ./search { Path, are_real, are_singable }
 import ./shortlist { Shortlist }
 import ./taste
 
 // How much dearer than the cheapest a verse may be, on each shortlist in turn.
 const markups = [12, 32, 64, 128, 256]
+
+// A voicing on which a verse might end. No verse that ends there costs less than `least_cost`.
+pub data Ending { voicing: Voicing, least_cost: Int }
+
+pub Ending is Start {
+  fn notes(self) -> [Pitch] { @voicing }
+  fn base_cost(self) -> Int { @least_cost }
+}
 
 // A verse that can be repeated, and what it costs by itself.
 data Verse { path: Frozen<Path>, cost: Int }
@@ -30,20 +39,10 @@ spec fn is_fit(piece: Piece, found: Verse?) -> Bool {
   if found is some(verse) { repeats(piece, verse.path.sung(piece)) }
 }
 
-spec fn are_endings(piece: Piece, endings: [Frozen<Path>]) -> Bool {
-  every ending in endings { ending.last.size == piece.voices.size }
-}
-
-// `endings` has each voicing on which a verse can end, cheapest first. A verse costs at least as
-// much as its ending does there, and `least` is from the same search. Returns none if no verse can
-// be repeated.
-pub fn cheapest_verse(
-  piece: Piece,
-  least: [Int],
-  endings: [Frozen<Path>],
-  room: Size,
-) -> List<Voicing>? {
-  proved require piece.verses > 1 and not piece.melody.is_empty() and are_endings(piece, endings)
+// `endings` has each voicing on which a verse can end, cheapest first, and `least` is from the same
+// search. Returns none if no verse can be repeated.
+pub fn cheapest_verse(piece: Piece, least: [Int], endings: [Ending], room: Size) -> List<Voicing>? {
+  proved require piece.verses > 1 and not piece.melody.is_empty() and are_for_choir(piece, endings)
   proved require every rival: List<Voicing> {
     if repeats(piece, rival) { reaches(endings, rival[rival.size - 1]) }
   }
@@ -53,15 +52,15 @@ pub fn cheapest_verse(
   // If pins or the melody leave no way back, there's no sense in making every shortlist.
   if not can_any_return(piece, endings) { return none }
   for markup in markups {
-    list = shortlist.under(piece, least, endings[0].cost + markup, room) else break
+    list = shortlist.under(piece, least, endings[0].least_cost + markup, room) else break
     if try_in_halves(piece, endings, list) is some(verse) { return verse }
   }
 
   try_in_halves(piece, endings, none)
 }
 
-fn can_any_return(piece: Piece, endings: [Frozen<Path>]) -> Bool {
-  proved require are_endings(piece, endings)
+fn can_any_return(piece: Piece, endings: [Ending]) -> Bool {
+  proved require are_for_choir(piece, endings)
   claim result or every first: Voicing {
     if is_fit_voicing(piece, 0, first) { not can_approach(piece, false, endings, first) }
   }
@@ -76,8 +75,8 @@ spec fn suits(piece: Piece, list: Shortlist?) -> Bool {
 
 // The cheapest verse that has one of these endings and can be repeated. With a shortlist, it has to
 // be under that list's limit.
-fn try_in_halves(piece: Piece, endings: [Frozen<Path>], list: Shortlist?) -> List<Voicing>? {
-  proved require piece.verses > 1 and not piece.melody.is_empty() and are_endings(piece, endings)
+fn try_in_halves(piece: Piece, endings: [Ending], list: Shortlist?) -> List<Voicing>? {
+  proved require piece.verses > 1 and not piece.melody.is_empty() and are_for_choir(piece, endings)
   proved require suits(piece, list)
   claim if result is some(verse) { repeats(piece, verse) }
   claim every rival: List<Voicing> {
@@ -87,9 +86,9 @@ fn try_in_halves(piece: Piece, endings: [Frozen<Path>], list: Shortlist?) -> Lis
   }
 
   var best: Verse? = none
-  var batches: List<List<Frozen<Path>>> = [copy endings]
+  var batches: List<List<Ending>> = [copy endings]
   while batches.pop() is some(batch) {
-    invariant is_fit(piece, best) and every each in batches { are_endings(piece, each) }
+    invariant is_fit(piece, best) and every each in batches { are_for_choir(piece, each) }
 
     // Until a verse has been found, no ending that one could have is given up.
     invariant every rival: List<Voicing> {
@@ -101,7 +100,7 @@ fn try_in_halves(piece: Piece, endings: [Frozen<Path>], list: Shortlist?) -> Lis
       }
     }
 
-    hopeful = batch.filter(ending => beats(ending.cost, best, list))
+    hopeful = batch.filter(ending => beats(ending.least_cost, best, list))
     if hopeful.is_empty() { continue }
 
     var cheaper = try_batch(piece, hopeful, list, edit best)
@@ -114,15 +113,10 @@ fn try_in_halves(piece: Piece, endings: [Frozen<Path>], list: Shortlist?) -> Lis
 
 // Replaces `best` if a verse that follows these endings can be repeated and beats it. Returns the
 // endings that a still better one might have.
-fn try_batch(
-  piece: Piece,
-  endings: [Frozen<Path>],
-  list: Shortlist?,
-  edit best: Verse?,
-) -> List<Frozen<Path>> {
-  proved require piece.verses > 1 and not piece.melody.is_empty() and are_endings(piece, endings)
+fn try_batch(piece: Piece, endings: [Ending], list: Shortlist?, edit best: Verse?) -> List<Ending> {
+  proved require piece.verses > 1 and not piece.melody.is_empty() and are_for_choir(piece, endings)
   proved require is_fit(piece, best) and suits(piece, list)
-  claim is_fit(piece, best) and are_endings(piece, result)
+  claim is_fit(piece, best) and are_for_choir(piece, result)
   claim if best is none { old best is none }
   claim every rival: List<Voicing> {
     if best is none
@@ -135,7 +129,7 @@ fn try_batch(
 
   verses = if list is some(short) {
     // A path's cost includes its ending's, and the last ending is the dearest.
-    ceiling = endings[endings.size - 1].cost + (best?.cost else short.limit)
+    ceiling = endings[endings.size - 1].least_cost + (best?.cost else short.limit)
     short.next_verses(piece, endings, ceiling)
   } else {
     next_verses(piece, endings)
@@ -154,14 +148,15 @@ fn try_batch(
   // A verse that repeats is one of the ways from its ending back to that ending. So it costs at
   // least as much as the cheapest path there does, less what the ending had cost already.
   endings.filter(
-    ending => costs.get(ending.last) is some(cost) and beats(cost - ending.cost, best, list)
+    ending => costs.get(ending.voicing) is some(cost)
+      and beats(cost - ending.least_cost, best, list)
   )
 }
 
 // The cheapest path to each end of a verse that follows one of these endings. Its cost includes
 // that ending's.
-fn next_verses(piece: Piece, endings: [Frozen<Path>]) -> List<Frozen<Path>> {
-  proved require piece.verses > 1 and not piece.melody.is_empty() and are_endings(piece, endings)
+fn next_verses(piece: Piece, endings: [Ending]) -> List<Frozen<Path>> {
+  proved require piece.verses > 1 and not piece.melody.is_empty() and are_for_choir(piece, endings)
   claim are_singable(piece, piece.melody.size, result) and are_real(result)
   claim every rival: List<Voicing> {
     if repeats(piece, rival) and reaches(endings, rival[rival.size - 1]) {

@@ -5,13 +5,13 @@
 // estimate in place of any other. An estimate never costs more than the paths that it stands for,
 // so a real path that ends up ahead of them all is the best there is. If none does, every path is
 // followed.
-import ./approach { Starts }
+import ./approach { Start, Starts, can_approach, reaches }
 import ./note { Pitch }
 import ./piece { Piece }
 import ./promises {
   is_complete, is_fit_move, is_fit_voicing, is_impossible, is_longest, is_singable,
 }
-import ./repeat
+import ./repeat { Ending }
 import ./rules { Voicing }
 import ./taste
 
@@ -35,6 +35,11 @@ pub type Path {
   pub readonly cost: Int,
   // An estimate says only that no way to reach `last` costs less. There may be no way at all.
   pub readonly is_estimate: Bool = false,
+}
+
+pub Path is Start {
+  fn notes(self) -> [Pitch] { @last }
+  fn base_cost(self) -> Int { @cost }
 }
 
 // A path that starts with this voicing, and has already cost this much.
@@ -76,10 +81,6 @@ pub spec fn are_real(paths: [Frozen<Path>]) -> Bool {
   every path in paths { not path.is_estimate }
 }
 
-pub spec fn reaches(paths: [Frozen<Path>], voicing: Voicing) -> Bool {
-  any path in paths { path.last == voicing }
-}
-
 // Wherever a singable arrangement that began with one of the openings could be after this many
 // steps, one of the paths is there too.
 pub spec fn miss_nothing(
@@ -93,15 +94,6 @@ pub spec fn miss_nothing(
       reaches(paths, rival[steps - 1])
     }
   }
-}
-
-pub spec fn can_approach(
-  piece: Piece,
-  is_held: Bool,
-  paths: [Frozen<Path>],
-  voicing: Voicing,
-) -> Bool {
-  any path in paths { is_fit_move(piece, is_held, path.last, voicing) }
 }
 
 // Returns a voicing for each step. If the piece is impossible, the list stops just before the first
@@ -128,7 +120,7 @@ pub fn arrange(
   if least.size < piece.melody.size or rules.is_repeatable(piece, verse) { return verse }
 
   // Only where the paths end is still needed, so the rest of them is freed for the next search.
-  endings = paths.map(path => Frozen.of(Path(path.last, path.cost)))
+  endings = paths.map(path => Ending { voicing: path.last, least_cost: path.cost })
   paths.clear()
   repeat.cheapest_verse(piece, least, endings, if is_short { room } else { 0 }) else verse
 }

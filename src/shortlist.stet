@@ -2,19 +2,28 @@
 // going through the piece backward, which has the same rules and costs. That also says how much the
 // rest of the verse will cost after each, so a search can give up a path long before it's over the
 // limit.
-import ./approach { Starts }
+import ./approach { Start, Starts, are_for_choir }
+import ./note { Pitch }
 import ./piece { Piece }
 import ./promises { is_fit_voicing }
+import ./repeat { Ending }
 import ./rules { Voicing }
 import ./search { Path, are_real, are_singable }
 import ./taste
 
-// For each step, its voicings with the cost from there to the end, cheapest first. A voicing's own
-// sound is part of that cost.
-pub type Shortlist { pub readonly limit: Int, steps: List<List<Frozen<Path>>> }
+// A voicing, and the least that it costs to sing it and then finish the verse.
+data Entry { voicing: Voicing, cost_to_end: Int }
 
-spec fn are_fit(piece: Piece, at: Size, entries: [Frozen<Path>]) -> Bool {
-  every entry in entries { is_fit_voicing(piece, at, entry.last) }
+Entry is Start {
+  fn notes(self) -> [Pitch] { @voicing }
+  fn base_cost(self) -> Int { @cost_to_end }
+}
+
+// Each step's entries, cheapest first.
+pub type Shortlist { pub readonly limit: Int, steps: List<List<Entry>> }
+
+spec fn are_fit(piece: Piece, at: Size, entries: [Entry]) -> Bool {
+  every entry in entries { is_fit_voicing(piece, at, entry.voicing) }
 }
 
 pub spec fn Shortlist.is_for(self, piece: Piece) -> Bool {
@@ -26,7 +35,7 @@ pub spec fn Shortlist.is_for(self, piece: Piece) -> Bool {
 pub fn under(piece: Piece, least: [Int], limit: Int, room: Size) -> Shortlist? {
   claim if result is some(list) { list.is_for(piece) }
 
-  var steps = List.filled(piece.melody.size, List<Frozen<Path>>()), size = 0
+  var steps = List.filled(piece.melody.size, List<Entry>()), size = 0
   for at in reverse 0..piece.melody.size {
     allowance = if at == 0 { limit } else { limit - least[at - 1] }
     entries = entries_at(piece, at, steps.get(at + 1) else [], allowance)
@@ -40,11 +49,11 @@ pub fn under(piece: Piece, least: [Int], limit: Int, room: Size) -> Shortlist? {
 
 // The voicings at this step from which the verse can be ended for less than the allowance. `later`
 // has those of the next step.
-fn entries_at(piece: Piece, at: Size, later: [Frozen<Path>], allowance: Int) -> List<Frozen<Path>> {
-  proved require every entry in later { entry.last.size == piece.voices.size }
+fn entries_at(piece: Piece, at: Size, later: [Entry], allowance: Int) -> List<Entry> {
+  proved require are_for_choir(piece, later)
   claim are_fit(piece, at, result)
 
-  var entries = List<Frozen<Path>>()
+  var entries = List<Entry>()
   is_held = piece.holds.has(at + 1)
   starts = Starts(piece, later)
   for voicing in rules.voicings(piece, at) {
@@ -54,10 +63,10 @@ fn entries_at(piece: Piece, at: Size, later: [Frozen<Path>], allowance: Int) -> 
       cost += way.cost
     }
 
-    if cost < allowance { entries.push(Frozen.of(Path(voicing, cost))) }
+    if cost < allowance { entries.push(Entry { voicing, cost_to_end: cost }) }
   }
 
-  entries.sort_by_int(entry => entry.cost)
+  entries.sort_by_int(entry => entry.cost_to_end)
   entries
 }
 
@@ -66,32 +75,35 @@ fn entries_at(piece: Piece, at: Size, later: [Frozen<Path>], allowance: Int) -> 
 pub fn Shortlist.next_verses(
   self,
   piece: Piece,
-  endings: [Frozen<Path>],
+  endings: [Ending],
   ceiling: Int,
 ) -> List<Frozen<Path>> {
   proved require @is_for(piece) and not piece.melody.is_empty()
-  proved require every ending in endings { ending.last.size == piece.voices.size }
+  proved require are_for_choir(piece, endings)
   claim are_singable(piece, piece.melody.size, result) and are_real(result)
 
-  var paths = copy endings
-  for at, entries in @steps {
-    invariant if at > 0 { are_singable(piece, at, paths) and are_real(paths) }
+  var paths = List<Frozen<Path>>()
+  returns = Starts(piece, endings, ends_verse: true)
+  for entry in @steps[0] {
+    way = returns.best_approach(piece, false, entry.voicing, ceiling - entry.cost_to_end)
+      else continue
+    paths.push(Frozen.of(Path(entry.voicing, way.cost + taste.sound_cost(piece, 0, entry.voicing))))
+  }
+
+  paths.sort_by_int(path => path.cost)
+  for at in 1..@steps.size {
+    invariant are_singable(piece, at, paths) and are_real(paths)
 
     var longer = List<Frozen<Path>>()
     is_held = piece.holds.has(at)
-    starts = Starts(piece, paths, ends_verse: at == 0)
-    for entry in entries {
+    starts = Starts(piece, paths)
+    for entry in @steps[at] {
       invariant are_singable(piece, at + 1, longer) and are_real(longer)
 
-      way = starts.best_approach(piece, is_held, entry.last, ceiling - entry.cost) else continue
-      cost = way.cost + taste.sound_cost(piece, at, entry.last)
-      path = if at == 0 {
-        Path(entry.last, cost)
-      } else {
-        search.lengthen(piece, at, paths[way.index], entry.last, cost)
-      }
-
-      longer.push(Frozen.of(path))
+      way = starts.best_approach(piece, is_held, entry.voicing, ceiling - entry.cost_to_end)
+        else continue
+      cost = way.cost + taste.sound_cost(piece, at, entry.voicing)
+      longer.push(Frozen.of(search.lengthen(piece, at, paths[way.index], entry.voicing, cost)))
     }
 
     longer.sort_by_int(path => path.cost)
