@@ -123,8 +123,11 @@ fn table_rows(arrangement: Arrangement, reach: Size) -> List<Voicing> {
 
 // The usual margin seldom cuts off a path that matters, so narrow ones are tried too.
 fn compare_margins(piece: Piece, rows: [Voicing]) {
-  margins: List<Int?> = [0, 8, 20, 40, none]
-  for margin in margins { expect search.arrange(piece, margin) == rows }
+  for margin in [0, 8, 20, 40] {
+    expect search.arrange_with_shortcuts(piece, margin, search.usual_room) == rows
+  }
+
+  expect search.arrange_in_full(piece) == rows
 }
 
 // Returns whether the whole piece could be arranged.
@@ -323,7 +326,7 @@ fn compare_verses(case: Case, piece: Piece, lowest: Int?) -> Outcome {
 
   // Pieces this small would otherwise never have an estimate that matters, or run out of room.
   for (margin, room) in [(20, 1000), (20, 0), (80, 0), (80, 20)] {
-    other = search.arrange(piece, margin, Size(room))
+    other = search.arrange_with_shortcuts(piece, margin, Size(room))
     expect case.allows_all(other) and cost(piece, other) == lowest
   }
 

@@ -8,25 +8,18 @@
 //
 // A chant's two ends do depend on each other, and it can take hundreds of batches. So they're first
 // tried on a shortlist for verses that cost little more than the cheapest, and then on longer ones.
-import ./approach { Start, Starts, are_for_choir, can_approach, reaches }
-import ./note { Pitch }
+import ./approach { Starts, are_for_choir, can_approach, reaches }
+import ./full_search
+import ./path { Path, are_singable }
 import ./piece { Piece }
 import ./promises { is_complete, is_fit_move, is_fit_voicing, is_impossible, is_singable }
 import ./rules { Voicing }
-import ./search { Path, are_real, are_singable }
 import ./shortlist { Shortlist }
+import ./survey { Ending, Survey }
 import ./taste
 
 // How much dearer than the cheapest a verse may be, on each shortlist in turn.
 const markups = [12, 32, 64, 128, 256]
-
-// A voicing on which a verse might end. No verse that ends there costs less than `least_cost`.
-pub data Ending { voicing: Voicing, least_cost: Int }
-
-pub Ending is Start {
-  fn notes(self) -> [Pitch] { @voicing }
-  fn base_cost(self) -> Int { @least_cost }
-}
 
 // A verse that can be repeated, and what it costs by itself.
 data Verse { path: Frozen<Path>, cost: Int }
@@ -39,9 +32,9 @@ spec fn is_fit(piece: Piece, found: Verse?) -> Bool {
   if found is some(verse) { repeats(piece, verse.path.sung(piece)) }
 }
 
-// `endings` has each voicing on which a verse can end, cheapest first, and `least` is from the same
-// search. Returns none if no verse can be repeated.
-pub fn cheapest_verse(piece: Piece, least: [Int], endings: [Ending], room: Size) -> List<Voicing>? {
+// The cheapest verse that can be repeated, or none if there isn't one. `endings` has each voicing
+// on which a verse can end, cheapest first.
+pub fn cheapest_verse(piece: Piece, endings: [Ending]) -> List<Voicing>? {
   proved require piece.verses > 1 and not piece.melody.is_empty() and are_for_choir(piece, endings)
   proved require every rival: List<Voicing> {
     if repeats(piece, rival) { reaches(endings, rival[rival.size - 1]) }
@@ -49,17 +42,25 @@ pub fn cheapest_verse(piece: Piece, least: [Int], endings: [Ending], room: Size)
 
   claim if result is some(verse) { repeats(piece, verse) } else { is_impossible(piece) }
 
-  // If pins or the melody leave no way back, there's no sense in making every shortlist.
-  if not can_any_return(piece, endings) { return none }
-  for markup in markups {
-    list = shortlist.under(piece, least, endings[0].least_cost + markup, room) else break
-    if try_in_halves(piece, endings, list) is some(verse) { return verse }
-  }
-
   try_in_halves(piece, endings, none)
 }
 
-fn can_any_return(piece: Piece, endings: [Ending]) -> Bool {
+// The same verse, or one as cheap, if it's on a shortlist that there's room for.
+pub fn cheapest_listed_verse(piece: Piece, found: Survey, room: Size) -> List<Voicing>? {
+  proved require piece.verses > 1 and not piece.melody.is_empty() and found.is_of(piece)
+  claim if result is some(verse) { repeats(piece, verse) }
+
+  for markup in markups {
+    limit = found.endings[0].least_cost + markup
+    list = try shortlist.under(piece, found.least_costs, limit, room)
+    if try_in_halves(piece, found.endings, list) is some(verse) { return verse }
+  }
+
+  none
+}
+
+// Whether any of these endings can move to any way of singing the first step.
+pub fn can_any_return(piece: Piece, endings: [Ending]) -> Bool {
   proved require are_for_choir(piece, endings)
   claim result or every first: Voicing {
     if is_fit_voicing(piece, 0, first) { not can_approach(piece, false, endings, first) }
@@ -157,7 +158,7 @@ fn try_batch(piece: Piece, endings: [Ending], list: Shortlist?, edit best: Verse
 // that ending's.
 fn next_verses(piece: Piece, endings: [Ending]) -> List<Frozen<Path>> {
   proved require piece.verses > 1 and not piece.melody.is_empty() and are_for_choir(piece, endings)
-  claim are_singable(piece, piece.melody.size, result) and are_real(result)
+  claim are_singable(piece, piece.melody.size, result)
   claim every rival: List<Voicing> {
     if repeats(piece, rival) and reaches(endings, rival[rival.size - 1]) {
       reaches(result, rival[rival.size - 1])
@@ -177,8 +178,9 @@ fn next_verses(piece: Piece, endings: [Ending]) -> List<Frozen<Path>> {
     }
   }
 
-  (least, paths) = search.follow(piece, openings, margin: none)
-  if least.size == piece.melody.size { paths } else { [] }
+  openings.sort_by_int(path => path.cost)
+  progress = full_search.follow(piece, openings)
+  if progress.steps() == piece.melody.size { progress.front } else { [] }
 }
 
 fn beats(cost: Int, best: Verse?, list: Shortlist?) -> Bool {

@@ -1,5 +1,3 @@
-import random
-import ./model { chords, written }
 import ./samples { full_choir, hymn }
 
 fn part(voicings: [Voicing], index: Size) -> List<Int> { voicings.map(each => Int(each[index])) }
@@ -67,29 +65,4 @@ test "it looks ahead, and gives up a better first chord to reach the second" {
 test "it looks no further than a first step that can't be sung, however many choices follow" {
   choir = List.filled_by(8, part => "VOICE v{part} C0 B7\n").join("")
   expect arrange(samples.piece(choir + "MELODY B8:G7 B7")).is_empty()
-}
-
-test "a real path costs what the cheapest does, and an estimate never costs more" (seed: u64) {
-  set_time_limit(120s)
-  var rng = random.new(seed), script = "{full_choir}FORBID fifths octaves\n"
-  for _ in 0..2 + rng.below(4) {
-    script.add("MELODY {written(65 + rng.below(8))}:{chords[rng.below(chords.size)].0}\n")
-  }
-
-  piece = samples.piece(script)
-  (least, exact) = follow(piece, openings(piece), margin: none)
-  (near_least, near) = follow(piece, openings(piece), margin: 20 + rng.below(60))
-  if near_least.size != least.size { return }
-  for at, cost in near_least { expect cost <= least[at] }
-  found = Map.of(near, path => (copy path.last, copy path))
-  for best in exact {
-    path = found[best.last]
-    expect if path.is_estimate { path.cost <= best.cost } else { path.cost == best.cost }
-  }
-}
-
-test "a hymn is settled within the usual margin, though it passes over some paths" {
-  piece = samples.piece("{full_choir}FORBID fifths octaves\n{hymn}")
-  (_, paths) = follow(piece, openings(piece), usual_margin)
-  expect not paths[0].is_estimate and paths.any(path => path.is_estimate)
 }

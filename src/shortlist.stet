@@ -4,11 +4,11 @@
 // limit.
 import ./approach { Start, Starts, are_for_choir }
 import ./note { Pitch }
+import ./path { Path, are_singable, lengthen }
 import ./piece { Piece }
 import ./promises { is_fit_voicing }
-import ./repeat { Ending }
 import ./rules { Voicing }
-import ./search { Path, are_real, are_singable }
+import ./survey { Ending }
 import ./taste
 
 // A voicing, and the least that it costs to sing it and then finish the verse.
@@ -80,7 +80,7 @@ pub fn Shortlist.next_verses(
 ) -> List<Frozen<Path>> {
   proved require @is_for(piece) and not piece.melody.is_empty()
   proved require are_for_choir(piece, endings)
-  claim are_singable(piece, piece.melody.size, result) and are_real(result)
+  claim are_singable(piece, piece.melody.size, result)
 
   var paths = List<Frozen<Path>>()
   returns = Starts(piece, endings, ends_verse: true)
@@ -92,18 +92,18 @@ pub fn Shortlist.next_verses(
 
   paths.sort_by_int(path => path.cost)
   for at in 1..@steps.size {
-    invariant are_singable(piece, at, paths) and are_real(paths)
+    invariant are_singable(piece, at, paths)
 
     var longer = List<Frozen<Path>>()
     is_held = piece.holds.has(at)
     starts = Starts(piece, paths)
     for entry in @steps[at] {
-      invariant are_singable(piece, at + 1, longer) and are_real(longer)
+      invariant are_singable(piece, at + 1, longer)
 
       way = starts.best_approach(piece, is_held, entry.voicing, ceiling - entry.cost_to_end)
         else continue
       cost = way.cost + taste.sound_cost(piece, at, entry.voicing)
-      longer.push(Frozen.of(search.lengthen(piece, at, paths[way.index], entry.voicing, cost)))
+      longer.push(Frozen.of(lengthen(piece, at, paths[way.index], entry.voicing, cost)))
     }
 
     longer.sort_by_int(path => path.cost)
