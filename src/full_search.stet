@@ -1,6 +1,7 @@
 // Searches a verse by keeping the cheapest path to every voicing of each step.
-import ./approach { Starts, can_approach, reaches }
-import ./path { Path, are_singable, lengthen }
+import ./advance
+import ./approach { reaches }
+import ./path { Path, are_singable }
 import ./piece { Piece }
 import ./promises { is_fit_voicing, is_singable }
 import ./rules { Voicing }
@@ -67,42 +68,11 @@ pub fn follow(piece: Piece, take openings: List<Frozen<Path>>) -> Progress<Froze
     invariant are_singable(piece, at, paths) and keep_up_with(piece, old openings, at, paths)
     invariant least_costs.size == at
 
-    longer = extend(piece, at, paths)
+    longer = advance.extend(piece, at, paths, advance.all_candidates(piece, at))
     if longer.is_empty() { break }
     paths = longer
     least_costs.push(paths[0].cost)
   }
 
   Progress { least_costs, front: paths }
-}
-
-// The cheapest path to each voicing that can be reached at this step, cheapest first.
-fn extend(piece: Piece, at: Size, paths: [Frozen<Path>]) -> List<Frozen<Path>> {
-  proved require 0 < at < piece.melody.size and are_singable(piece, at, paths)
-  claim are_singable(piece, at + 1, result)
-  claim every voicing: Voicing {
-    if is_fit_voicing(piece, at, voicing)
-        and can_approach(piece, piece.holds.has(at), paths, voicing) {
-      reaches(result, voicing)
-    }
-  }
-
-  var longer = List<Frozen<Path>>()
-  is_held = piece.holds.has(at)
-  starts = Starts(piece, paths)
-  voicings = rules.voicings(piece, at)
-  for done, voicing in voicings {
-    // Every path that's kept is singable, and every voicing that can be reached gets a path.
-    invariant are_singable(piece, at + 1, longer)
-    invariant every seen in voicings[..done] {
-      if can_approach(piece, is_held, paths, seen) { reaches(longer, seen) }
-    }
-
-    way = starts.best_approach(piece, is_held, voicing) else continue
-    cost = way.cost + taste.sound_cost(piece, at, voicing)
-    longer.push(Frozen.of(lengthen(piece, at, paths[way.index], voicing, cost)))
-  }
-
-  longer.sort_by_int(path => path.cost)
-  longer
 }

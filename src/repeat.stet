@@ -8,6 +8,7 @@
 //
 // A chant's two ends do depend on each other, and it can take hundreds of batches. So they're first
 // tried on a shortlist for verses that cost little more than the cheapest, and then on longer ones.
+import ./advance
 import ./approach { Starts, are_for_choir, can_approach, reaches }
 import ./full_search
 import ./path { Path, are_singable }
@@ -165,20 +166,7 @@ fn next_verses(piece: Piece, endings: [Ending]) -> List<Frozen<Path>> {
     }
   }
 
-  starts = Starts(piece, endings, ends_verse: true)
-  var openings = List<Frozen<Path>>()
-  voicings = rules.voicings(piece, 0)
-  for done, voicing in voicings {
-    invariant every seen in voicings[..done] {
-      if can_approach(piece, false, endings, seen) { reaches(openings, seen) }
-    }
-
-    if starts.best_approach(piece, false, voicing) is some(way) {
-      openings.push(Frozen.of(Path(voicing, way.cost + taste.sound_cost(piece, 0, voicing))))
-    }
-  }
-
-  openings.sort_by_int(path => path.cost)
+  openings = advance.begin_next_verse(piece, endings, advance.all_candidates(piece, 0))
   progress = full_search.follow(piece, openings)
   if progress.steps() == piece.melody.size { progress.front } else { [] }
 }
