@@ -8,6 +8,7 @@ import ./piece { Piece }
 import ./promises { is_complete, is_impossible, is_longest, is_singable }
 import ./repeat
 import ./rules { Voicing }
+import ./shortlist
 import ./survey { Survey }
 
 // These affect only time and memory. A wider margin is slower, and a narrower one is more often in
@@ -57,7 +58,7 @@ pub fn arrange_with_shortcuts(piece: Piece, margin: Int, room: Size) -> List<Voi
 
   found = narrow_search.survey(piece, margin) else full_search.survey(piece)
   if is_final(piece, found) { return found.best }
-  repeat.cheapest_listed_verse(piece, found, room)
+  shortlist.cheapest_verse(piece, found, room)
     else repeat.cheapest_verse(piece, found.endings)
     else found.best
 }

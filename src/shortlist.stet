@@ -1,31 +1,52 @@
-// The voicings that a verse could have, if it's to cost less than some limit. They're found by
-// going through the piece backward, which has the same rules and costs. That also says how much the
-// rest of the verse will cost after each, so a search can give up a path long before it's over the
-// limit.
+// A shortcut to the best verse that can be repeated. A chant's two ends depend on each other, so it
+// can take hundreds of batches of endings. They're tried on a shortlist for verses that cost little
+// more than the cheapest, and then on longer ones.
+//
+// A shortlist has the voicings that a verse could have, if it's to cost less than some limit.
+// They're found by going through the piece backward, which has the same rules and costs. That also
+// says how much the rest of the verse will cost after each, so a path can be given up long before
+// it's over the limit.
 import ./advance { Candidate, are_fit }
 import ./approach { Starts, are_for_choir }
+import ./halving { Halving, repeats }
 import ./path { Path, are_singable }
 import ./piece { Piece }
 import ./rules { Voicing }
-import ./survey { Ending }
+import ./survey { Ending, Survey }
 import ./taste
 
-// Each step's candidates, cheapest first.
-pub type Shortlist { pub readonly limit: Int, steps: List<List<Candidate>> }
+// How much dearer than the cheapest a verse may be, on each shortlist in turn.
+const markups = [12, 32, 64, 128, 256]
 
-pub spec fn Shortlist.is_for(self, piece: Piece) -> Bool {
+// Each step's candidates, cheapest first.
+type Shortlist { limit: Int, steps: List<List<Candidate>> }
+
+spec fn Shortlist.is_for(self, piece: Piece) -> Bool {
   @steps.size == piece.melody.size
     and every at, candidates in @steps { are_fit(piece, at, candidates) }
 }
 
-// `least` has a cost for each step, and every way to sing that far costs at least as much. Returns
-// none if the list would have more voicings than there's room for.
-pub fn under(piece: Piece, least: [Int], limit: Int, room: Size) -> Shortlist? {
+// The cheapest verse that can be repeated, if it's on a shortlist of at most `room` voicings.
+pub fn cheapest_verse(piece: Piece, found: Survey, room: Size) -> List<Voicing>? {
+  proved require piece.verses > 1 and not piece.melody.is_empty() and found.is_of(piece)
+  claim if result is some(verse) { repeats(piece, verse) }
+
+  for markup in markups {
+    list = try under(piece, found.least_costs, found.endings[0].least_cost + markup, room)
+    if list.cheapest_verse(piece, found.endings) is some(verse) { return verse }
+  }
+
+  none
+}
+
+// `least_costs` has a cost for each step, and every way to sing that far costs at least as much.
+// Returns none if the list would have more voicings than there's room for.
+fn under(piece: Piece, least_costs: [Int], limit: Int, room: Size) -> Shortlist? {
   claim if result is some(list) { list.is_for(piece) }
 
   var steps = List.filled(piece.melody.size, List<Candidate>()), size = 0
   for at in reverse 0..piece.melody.size {
-    allowance = if at == 0 { limit } else { limit - least[at - 1] }
+    allowance = if at == 0 { limit } else { limit - least_costs[at - 1] }
     candidates = candidates_at(piece, at, steps.get(at + 1) else [], allowance)
     size += candidates.size
     if size > room { return none }
@@ -58,16 +79,33 @@ fn candidates_at(piece: Piece, at: Size, later: [Candidate], allowance: Int) -> 
   candidates
 }
 
+// The cheapest verse under this list's limit that has one of these endings and can be repeated.
+fn Shortlist.cheapest_verse(self, piece: Piece, endings: [Ending]) -> List<Voicing>? {
+  proved require piece.verses > 1 and not piece.melody.is_empty()
+  proved require @is_for(piece) and are_for_choir(piece, endings)
+  claim if result is some(verse) { repeats(piece, verse) }
+
+  var halves = Halving(endings, ceiling: @limit)
+  while halves.next_batch(piece) is some(batch) {
+    invariant halves.is_for(piece)
+
+    // A path's cost includes its ending's, and the last ending is the dearest.
+    ceiling = halves.ceiling.map(cost => cost + batch[batch.size - 1].least_cost)
+    halves.judge(piece, batch, @next_verses(piece, batch, ceiling))
+  }
+
+  halves.verse(piece)
+}
+
 // The cheapest path to each end of a verse that follows one of these endings, if that costs less
 // than the ceiling. Its cost includes that ending's.
-pub fn Shortlist.next_verses(
+fn Shortlist.next_verses(
   self,
   piece: Piece,
   endings: [Ending],
-  ceiling: Int,
+  ceiling: Int?,
 ) -> List<Frozen<Path>> {
-  proved require @is_for(piece) and not piece.melody.is_empty()
-  proved require are_for_choir(piece, endings)
+  proved require @is_for(piece) and not piece.melody.is_empty() and are_for_choir(piece, endings)
   claim are_singable(piece, piece.melody.size, result)
 
   var paths = advance.begin_next_verse(piece, endings, @steps[0], ceiling)
