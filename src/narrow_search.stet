@@ -66,7 +66,8 @@ fn follow(piece: Piece, margin: Int) -> Progress<Lead>? {
       and is_longest(piece, progress.steps())
   }
 
-  var leads = full_search.openings(piece).map(path => Lead.path(path))
+  var leads = List<Lead>()
+  for path in take full_search.openings(piece) { leads.push(:path(path)) }
   if leads.is_empty() { return Progress {} }
   var least_costs: List<Int> = [leads[0].base_cost()]
   for at in 1..piece.melody.size {

@@ -7,19 +7,14 @@ import ./path { Path, are_singable }
 import ./piece { Piece }
 import ./promises { is_fit_voicing, is_impossible }
 import ./rules { Voicing }
-import ./survey { Ending }
+import ./survey { Bounds, Ending }
 
-// The cheapest verse that can be repeated, or none if there isn't one. `endings` has each voicing
-// on which a verse can end, cheapest first.
-pub fn cheapest_verse(piece: Piece, endings: [Ending]) -> List<Voicing>? {
-  proved require piece.verses > 1 and not piece.melody.is_empty() and are_for_choir(piece, endings)
-  proved require every rival: List<Voicing> {
-    if repeats(piece, rival) { reaches(endings, rival[rival.size - 1]) }
-  }
-
+// The cheapest verse that can be repeated, or none if there isn't one.
+pub fn cheapest_verse(piece: Piece, bounds: Bounds) -> List<Voicing>? {
+  proved require bounds.are_for(piece)
   claim if result is some(verse) { repeats(piece, verse) } else { is_impossible(piece) }
 
-  var halves = Halving(endings, ceiling: none)
+  var halves = Halving(bounds.endings, ceiling: none)
   while halves.next_batch(piece) is some(batch) {
     invariant halves.is_for(piece)
 

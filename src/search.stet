@@ -9,7 +9,6 @@ import ./promises { is_complete, is_impossible, is_longest, is_singable }
 import ./repeat
 import ./rules { Voicing }
 import ./shortlist
-import ./survey { Survey }
 
 // These affect only time and memory. A wider margin is slower, and a narrower one is more often in
 // vain. The room is for a shortlist's voicings, which take about 200 bytes each.
@@ -48,8 +47,8 @@ pub fn arrange_in_full(piece: Piece) -> List<Voicing> {
   claim is_answer(piece, result)
 
   found = full_search.survey(piece)
-  if is_final(piece, found) { return found.best }
-  repeat.cheapest_verse(piece, found.endings) else found.best
+  bounds = found.bounds else return found.best
+  repeat.cheapest_verse(piece, bounds) else found.best
 }
 
 pub fn arrange_with_shortcuts(piece: Piece, margin: Int, room: Size) -> List<Voicing> {
@@ -57,23 +56,11 @@ pub fn arrange_with_shortcuts(piece: Piece, margin: Int, room: Size) -> List<Voi
   claim is_answer(piece, result)
 
   found = narrow_search.survey(piece, margin) else full_search.survey(piece)
-  if is_final(piece, found) { return found.best }
-  shortlist.cheapest_verse(piece, found, room)
-    else repeat.cheapest_verse(piece, found.endings)
+  bounds = found.bounds else return found.best
+
+  // If pins or the melody leave no way back, there's no sense in making every shortlist.
+  if not repeat.can_any_return(piece, bounds.endings) { return found.best }
+  shortlist.cheapest_verse(piece, bounds, room)
+    else repeat.cheapest_verse(piece, bounds)
     else found.best
-}
-
-// Whether there's no sense in looking for a verse that repeats. There isn't if the best one stops
-// short or repeats already, or if pins or the melody leave no way back from any ending.
-fn is_final(piece: Piece, found: Survey) -> Bool {
-  proved require not piece.melody.is_empty() and found.is_of(piece)
-  claim if result {
-    is_answer(piece, found.best)
-  } else {
-    piece.verses > 1 and found.best.size == piece.melody.size
-  }
-
-  found.best.size < piece.melody.size
-    or rules.is_repeatable(piece, found.best)
-    or not repeat.can_any_return(piece, found.endings)
 }

@@ -12,7 +12,7 @@ import ./halving { Halving, repeats }
 import ./path { Path, are_singable }
 import ./piece { Piece }
 import ./rules { Voicing }
-import ./survey { Ending, Survey }
+import ./survey { Bounds, Ending }
 import ./taste
 
 // How much dearer than the cheapest a verse may be, on each shortlist in turn.
@@ -27,13 +27,13 @@ spec fn Shortlist.is_for(self, piece: Piece) -> Bool {
 }
 
 // The cheapest verse that can be repeated, if it's on a shortlist of at most `room` voicings.
-pub fn cheapest_verse(piece: Piece, found: Survey, room: Size) -> List<Voicing>? {
-  proved require piece.verses > 1 and not piece.melody.is_empty() and found.is_of(piece)
+pub fn cheapest_verse(piece: Piece, bounds: Bounds, room: Size) -> List<Voicing>? {
+  proved require bounds.are_for(piece)
   claim if result is some(verse) { repeats(piece, verse) }
 
   for markup in markups {
-    list = try under(piece, found.least_costs, found.endings[0].least_cost + markup, room)
-    if list.cheapest_verse(piece, found.endings) is some(verse) { return verse }
+    list = try under(piece, bounds.least_costs, bounds.endings[0].least_cost + markup, room)
+    if list.cheapest_verse(piece, bounds.endings) is some(verse) { return verse }
   }
 
   none

@@ -1,9 +1,9 @@
-// What a search finds out about a verse, before any thought of repeating it.
+// What a search finds out about one verse.
 import ./approach { Start, are_for_choir, reaches }
 import ./note { Pitch }
 import ./path { Path }
 import ./piece { Piece }
-import ./promises { is_longest, is_singable }
+import ./promises { is_complete, is_longest, is_singable }
 import ./rules { Voicing }
 
 // How far a search has got.
@@ -31,21 +31,34 @@ pub Ending is Start {
   fn base_cost(self) -> Int { @least_cost }
 }
 
-// It holds no paths, so their memory is free for the search that repeats a verse.
+// What a search for a verse that repeats starts from. It holds no paths, so their memory is free.
+pub data Bounds {
+  // For each step, a cost that no way of singing that far is under.
+  least_costs: List<Int>,
+  // Each voicing on which a verse might end, cheapest first.
+  endings: List<Ending>,
+}
+
+// Whether the piece has a verse to repeat, and none of that verse's endings is missing.
+pub spec fn Bounds.are_for(self, piece: Piece) -> Bool {
+  piece.verses > 1
+    and not piece.melody.is_empty()
+    and are_for_choir(piece, @endings)
+    and misses_nothing(piece, piece.melody.size, @endings)
+}
+
 pub data Survey {
   // The cheapest way to sing as many steps as can be reached.
   best: List<Voicing> = [],
-  // These are a Progress's.
-  least_costs: List<Int> = [],
-  // Where that many steps might end, cheapest first.
-  endings: List<Ending> = [],
+  // These are only there if `best` is a whole verse that can't be repeated.
+  bounds: Bounds? = none,
 }
 
 pub spec fn Survey.is_of(self, piece: Piece) -> Bool {
-  is_singable(piece, @best)
-    and is_longest(piece, @best.size)
-    and are_for_choir(piece, @endings)
-    and misses_nothing(piece, @best.size, @endings)
+  is_singable(piece, @best) and is_longest(piece, @best.size) and match @bounds {
+    some(bounds) => bounds.are_for(piece)
+    none => @best.size < piece.melody.size or is_complete(piece, @best)
+  }
 }
 
 // `cheapest` is the first of the front, and the search has to have gone as far as any can.
@@ -54,9 +67,8 @@ pub fn Progress.survey(self, piece: Piece, cheapest: Path) -> Survey {
   proved require are_for_choir(piece, @front) and misses_nothing(piece, @steps(), @front)
   claim result.is_of(piece)
 
-  Survey {
-    best: cheapest.voicings(piece),
-    least_costs: @least_costs,
-    endings: @front.map(end => Ending { voicing: end.notes(), least_cost: end.base_cost() }),
-  }
+  best = cheapest.voicings(piece)
+  if best.size < piece.melody.size or rules.is_repeatable(piece, best) { return Survey { best } }
+  endings = @front.map(end => Ending { voicing: end.notes(), least_cost: end.base_cost() })
+  Survey { best, bounds: Bounds { least_costs: @least_costs, endings } }
 }
