@@ -28,14 +28,29 @@ pub fn Arrangement.with_meter(self, meter: Meter?) -> Arrangement {
   Arrangement { piece, voicings: @voicings }
 }
 
-// The first step that can't be reached, or none if the whole piece has been arranged. After a whole
-// verse that can't be repeated, that's the first step of the second verse.
-pub fn Arrangement.first_unreachable(self) -> Size? {
-  claim (result is none) == is_complete(@piece, @voicings)
-  claim if result is some(at) { at == @voicings.size % @piece.melody.size }
+// Where the choir is stopped.
+pub type Blockage =
+  // No arrangement reaches this step, even in the first verse.
+  | in_verse(at: Size)
+  // A whole verse can be sung, but none can lead into the next.
+  | between_verses
 
-  if @voicings.size < @piece.melody.size { return @voicings.size }
-  if rules.is_repeatable(@piece, @voicings) { none } else { 0 }
+// The first step that can't be reached, which may be that of the second verse.
+pub fn Blockage.step(self) -> Size {
+  match self {
+    :in_verse(at) => at
+    :between_verses => 0
+  }
+}
+
+// Returns none if the whole piece has been arranged.
+pub fn Arrangement.blockage(self) -> Blockage? {
+  claim (result is none) == is_complete(@piece, @voicings)
+  claim if result is some(:in_verse(at)) { at == @voicings.size < @piece.melody.size }
+  claim if result is some(:between_verses) { @voicings.size == @piece.melody.size }
+
+  if @voicings.size < @piece.melody.size { return :in_verse(@voicings.size) }
+  if rules.is_repeatable(@piece, @voicings) { none } else { :between_verses }
 }
 
 // Whatever the director has asked for, no section is left without a note, is sent outside its

@@ -93,7 +93,7 @@ fn cost(piece: Piece, rows: [Voicing]) -> Int {
 // Reads the printed parts back, as a row for each chord of the first verse. An impossible piece has
 // no parts, so its table is read instead, as far as it reaches.
 fn printed_rows(arrangement: Arrangement) -> List<Voicing> {
-  if arrangement.first_unreachable() is some(reach) { return table_rows(arrangement, reach) }
+  if arrangement.blockage() is some(blockage) { return table_rows(arrangement, blockage.step()) }
   var rows = List.filled(arrangement.voicings.size, Voicing())
   for line in score.parts(arrangement).lines() {
     // Every chord here lasts one beat.
@@ -139,7 +139,7 @@ fn compare_with_model(case: Case) -> Bool {
   compare_margins(piece, rows)
   expect allowed.has(rows)
   expect cost(piece, rows) == allowed.map(other => cost(piece, other)).min()
-  expect (arrangement.first_unreachable() else case.beats.size) == allowed[0].size
+  expect (arrangement.blockage()?.step() else case.beats.size) == allowed[0].size
   rows.size == case.beats.size
 }
 
@@ -316,7 +316,8 @@ fn compare_verses(case: Case, piece: Piece, lowest: Int?) -> Outcome {
   once = printed_rows(Arrangement(samples.piece(case.script() + "VERSES 1")))
   if lowest is none {
     is_whole = case.reach() == case.beats.size
-    expect arrangement.first_unreachable() == if is_whole { 0 } else { case.reach() }
+    expect arrangement.blockage()
+      == if is_whole { Blockage.between_verses } else { :in_verse(case.reach()) }
     expect arrangement.voicings == once
     return if is_whole { :blocked_between_verses } else { :blocked_in_verse }
   }

@@ -1,10 +1,17 @@
 // Tells a director what's in the way at a step that can't be reached.
+import ./arrangement { Blockage }
 import ./piece { Piece }
 import ./rules
 import ./score
 
-// `at` has to be the first step that can't be reached.
-pub fn explain(piece: Piece, at: Size) -> Text {
+pub fn explain(piece: Piece, blockage: Blockage) -> Text {
+  match blockage {
+    :in_verse(at) => explain_step(piece, at)
+    :between_verses => "every way from chord {piece.melody.size} into the next verse has {faults(piece, is_held: false)}"
+  }
+}
+
+fn explain_step(piece: Piece, at: Size) -> Text {
   for part in 0..piece.voices.size {
     if rules.choices(piece, at, part).is_empty() { return explain_silence(piece, at, part) }
   }
@@ -12,14 +19,16 @@ pub fn explain(piece: Piece, at: Size) -> Text {
   if must_cross(piece, at) { return "the parts would have to cross" }
 
   // The step can be sung by itself, so the trouble is in getting there.
+  "every way from chord {at} has {faults(piece, piece.holds.has(at))}"
+}
+
+// All that could be wrong with a move in this piece.
+fn faults(piece: Piece, is_held: Bool) -> Text {
   var causes = List<Text>()
   if not piece.forbidden.is_empty() { causes.push("a forbidden parallel") }
   if piece.voices.any(voice => voice.max_leap is not none) { causes.push("too wide a leap") }
-  if piece.holds.has(at) { causes.push("a move during a hold") }
-
-  // Nothing comes before the first step but the end of an earlier verse.
-  before = if at == 0 { "{piece.melody.size} into the next verse" } else { "{at}" }
-  "every way from chord {before} has {causes.join(" or ")}"
+  if is_held { causes.push("a move during a hold") }
+  causes.join(" or ")
 }
 
 // Each part leaves the most room for those below by taking its highest note. This doesn't list the

@@ -1,13 +1,13 @@
 import random
+import ./arrangement { Arrangement }
 import ./model { chords, written }
 import ./samples
-import ./search
 
 const trio = "VOICE a C4 G5\nVOICE b G3 C5\nVOICE c C3 E4\nMELODY G4:C A4:Dm\nARRANGE\n"
 
 fn obstacle(changes: Str) -> Text {
-  piece = samples.piece(trio + changes)
-  explain(piece, search.arrange(piece).size)
+  blocked = Arrangement(samples.piece(trio + changes))
+  explain(blocked.piece, blocked.blockage() else panic("the piece can be sung"))
 }
 
 expect obstacle("VOICE a C4 G4") == "the melody's A4 is out of range for a"

@@ -81,9 +81,10 @@ fn verdict(arrangement: Arrangement) -> Text {
     result.starts_with("IMPOSSIBLE at chord {arrangement.voicings.size + 1} (")
   }
 
-  at = arrangement.first_unreachable() else return "OK arranged\n"
+  blockage = arrangement.blockage() else return "OK arranged\n"
   piece = arrangement.piece
-  "IMPOSSIBLE at chord {at + 1} ({score.chord_text(piece, at)}): {obstacle.explain(piece, at)}\n"
+  at = blockage.step()
+  "IMPOSSIBLE at chord {at + 1} ({score.chord_text(piece, at)}): {obstacle.explain(piece, blockage)}\n"
 }
 
 const rhythm_help: List<Text> = [

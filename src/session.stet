@@ -202,7 +202,7 @@ fn revise(current: Arrangement, command: Command) -> Session {
     :melody(_) | :clear => fail Refusal.melody_is_settled
     :arrange | :help => return :revising(copy current)
     :parts | :finish => {
-      if current.first_unreachable() is some(at) { fail Refusal.unfinished(at + 1) }
+      if current.blockage() is some(blockage) { fail Refusal.unfinished(blockage.step() + 1) }
       return if command is :finish { :finished(copy current) } else { :revising(copy current) }
     }
     :quit => return :abandoned
