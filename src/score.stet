@@ -1,13 +1,13 @@
 // Writes an arrangement out for people to read. Every line is indented, as a reply's lines are.
 import ./arrangement { Arrangement }
 import ./length
+import ./meter { Meter }
 import ./note
 import ./piece { Piece }
 import ./rhythm { Mark, Span }
 import ./rules { Voicing }
 
 const steps_per_system = 12
-const bar_row = 2  // under the chords' numbers and names
 
 // A section's name, and then its own line for each verse.
 spec fn part_line(arrangement: Arrangement, part: Int) -> [u8] {
@@ -85,27 +85,43 @@ fn mark_text(piece: Piece, voicings: [Voicing], part: Size, mark: Mark) -> Text 
   text
 }
 
+// One row of a table, with a cell for each step.
+data Row { label: Text, cells: List<Text> }
+
 // A table to revise from, with a numbered column for each chord, cut into lengths that fit a
 // screen.
 pub fn overview(arrangement: Arrangement) -> Text {
   piece = arrangement.piece
-  var labels: List<Text> = ["", ""] + piece.voices.map(voice => copy voice.name)
-  var columns = List.filled_by(piece.melody.size, at => column(arrangement, at))
-  if piece.meter is some(meter) {
-    labels.insert(bar_row, "(bar)")
-    for span in rhythm.spans(piece.rhythm) {
-      if span.step is some(at) { columns[at].insert(bar_row, "{meter.bar_at(span.start)}") }
-    }
+  steps = piece.melody.size
+  var rows: List<Row> = [
+    Row { label: "", cells: List.filled_by(steps, at => "{at + 1}") },
+    Row { label: "", cells: List.filled_by(steps, at => chord_text(piece, at)) },
+  ]
+
+  if piece.meter is some(meter) { rows.push(bar_row(piece, meter)) }
+  for part in 0..piece.voices.size { rows.push(part_row(arrangement, part)) }
+
+  var systems = List<Text>()
+  for first in 0..steps by steps_per_system {
+    systems.push(lay_out(rows, first, min(first + steps_per_system, steps)))
   }
 
-  columns.chunks(steps_per_system).map(system => lay_out([copy labels] + system)).join("  \n")
+  systems.join("  \n")
 }
 
-fn column(arrangement: Arrangement, at: Size) -> List<Text> {
+// The bar in which each note begins.
+fn bar_row(piece: Piece, meter: Meter) -> Row {
+  notes = rhythm.spans(piece.rhythm).filter(span => span.step is not none)
+  Row { label: "(bar)", cells: notes.map(span => "{meter.bar_at(span.start)}") }
+}
+
+fn part_row(arrangement: Arrangement, part: Size) -> Row {
   piece = arrangement.piece
-  ["{at + 1}", chord_text(piece, at)] + List.filled_by(piece.voices.size, part => {
+  cells = List.filled_by(piece.melody.size, at => {
     "{if piece.is_held(at, part) { "~" } else { "" }}{cell(arrangement, at, part)}"
   })
+
+  Row { label: piece.voices[part].name, cells }
 }
 
 // A pin is marked with a star. From the first unreachable chord on, only what the director gave is
@@ -118,12 +134,17 @@ fn cell(arrangement: Arrangement, at: Size, part: Size) -> Text {
   note_text(piece, at, part, voicing[part])
 }
 
-fn lay_out(columns: [List<Text>]) -> Text {
-  widths = columns.map(cells => cells.map(cell => cell.size).max() else 0)
+// The labels, and the columns from step `first` up to step `end`.
+fn lay_out(rows: [Row], first: Size, end: Size) -> Text {
+  label_width = rows.map(row => row.label.size).max() else 0
+  widths = List.filled_by(
+    end - first,
+    column => rows.map(row => row.cells[first + column].size).max() else 0,
+  )
   var text = ""
-  for row in 0..columns[0].size {
-    var line = ""
-    for index, cells in columns { line.add("  {cells[row].pad_end(widths[index])}") }
+  for row in rows {
+    var line = "  {row.label.pad_end(label_width)}"
+    for column, cell in row.cells[first..end] { line.add("  {cell.pad_end(widths[column])}") }
     text.add("{line.trim_end()}\n")
   }
 
