@@ -134,7 +134,7 @@ fn parse_meter(beats_word: Str, pickup_word: Str?) -> Meter {
   number = beats_word.parse_digits(10) else fail Refusal.bad_meter
   beats = Beats.of(number) else fail Refusal.bad_meter
   word = pickup_word else return Meter { beats, pickup: 0 }
-  pickup = length.parse(word) else fail Refusal.bad_length("the pickup")
+  pickup = length.parse(word) else fail Refusal.bad_pickup
   if pickup >= beats * ticks_per_beat { fail Refusal.pickup_too_long }
   Meter { beats, pickup }
 }

@@ -12,6 +12,7 @@ pub type Refusal =
   | bad_length(Text)
   | rest_with_chord
   | bad_meter
+  | bad_pickup
   | pickup_too_long
   | bad_verses
   | bad_interval(Text)
@@ -39,6 +40,9 @@ pub type Refusal =
   | busy
   | server_bug
 
+const valid_length =
+  "a length like 2 or 3/2: above 0, at most 16, and whole or over 2, 3, 4, 6 or 8"
+
 pub fn Refusal.message(self) -> Text {
   match self {
     :not_text => "send plain text, in UTF-8"
@@ -47,10 +51,10 @@ pub fn Refusal.message(self) -> Text {
     :usage(form) => "write {form}"
     :bad_note(word) => "{word} isn't a note like C4, F#3 or Bb2"
     :bad_chord(word) => "{word} has no chord like C, F#m, Bb7 or G/B after its colon"
-    :bad_length(what) =>
-      "{what} needs a length like 2 or 3/2: above 0, at most 16, and whole or over 2, 3, 4, 6 or 8"
+    :bad_length(word) => "{word} needs {valid_length}"
     :rest_with_chord => "a rest has no chord"
     :bad_meter => "a meter is a whole number of beats from 2 to 12, or none"
+    :bad_pickup => "the pickup needs {valid_length}"
     :pickup_too_long => "a pickup has to be shorter than a bar"
     :bad_verses => "the number of verses is a whole number from 1 to 8"
     :bad_interval(word) => "{word} isn't one of {Interval.all.map(each => each.name).join(", ")}"
