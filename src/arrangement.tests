@@ -5,6 +5,7 @@ import ./model { Beat, Case, Singer, chords, interval_names, pitch_of, written }
 import ./note
 import ./samples
 import ./score
+import ./tables
 import ./taste
 
 fn random_case(seed: u64) -> Case {
@@ -93,7 +94,10 @@ fn cost(piece: Piece, rows: [Voicing]) -> Int {
 // Reads the printed parts back, as a row for each chord of the first verse. An impossible piece has
 // no parts, so its table is read instead, as far as it reaches.
 fn printed_rows(arrangement: Arrangement) -> List<Voicing> {
-  if arrangement.blockage() is some(blockage) { return table_rows(arrangement, blockage.step()) }
+  if arrangement.blockage() is some(blockage) {
+    return tables.read(score.overview(arrangement).lines()).rows(blockage.step())
+  }
+
   var rows = List.filled(arrangement.voicings.size, Voicing())
   for line in score.parts(arrangement).lines() {
     // Every chord here lasts one beat.
@@ -107,18 +111,6 @@ fn printed_rows(arrangement: Arrangement) -> List<Voicing> {
   }
 
   rows
-}
-
-// The piece has to fit in one table.
-fn table_rows(arrangement: Arrangement, reach: Size) -> List<Voicing> {
-  table = score.overview(arrangement)
-  voices = table.lines()[2..].map(line => line.words().list())
-  List.filled_by(
-    reach,
-    at => voices.map(
-      words => note.Pitch(pitch_of(words[1 + at].trim_prefix("~").trim_suffix("*")))
-    ),
-  )
 }
 
 // The usual margin seldom cuts off a path that matters, so narrow ones are tried too.

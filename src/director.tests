@@ -3,6 +3,7 @@
 import ./copyist { Barring, Fraction, Sound }
 import ./model { Beat, Case, Row, Singer, chords, pitch_of, split_name, written }
 import ./note { Pitch }
+import ./tables { Table, name_in }
 
 // `chord` is an index in model.chords.
 pub data Sung { pitch: Int, chord: Size }
@@ -246,11 +247,11 @@ pub fn Director.hear(edit self, order: Order, reply: Str) {
     expect status == "OK finished"
   } else if @stage is :trying(_) {
     expect rows[rows.size - 1].starts_with("  Trying ")
-    @check_tables(rows[..rows.size - 1], status)
+    @check_table(tables.read(rows[..rows.size - 1]), status)
   } else {
-    @check_tables(rows, status)
-    columns = @read_columns(rows)
-    @shown = List.filled_by(@choir.size, part => columns.map(column => name_in(column.cells[part])))
+    table = tables.read(rows)
+    @check_table(table, status)
+    @shown = table.voices.map(voice => table.cells_of(voice).map(name_in))
   }
 }
 
@@ -281,43 +282,16 @@ fn check_sung(case: Case, rows: [Row]) {
   for at, row in rows { expect case.allows(at, rows.get(at - 1) else [], row) }
 }
 
-data Column { number: Text, chord: Text, bar: Text?, cells: List<Text> }
-
-fn name_in(cell: Str) -> Text { cell.trim_prefix("~").trim_suffix("*") }
-
-fn Director.read_columns(self, lines: [Str]) -> List<Column> {
-  var columns = List<Column>()
-  for table_lines in lines.split_where(line => line.is_blank()) {
-    rows = table_lines.map(line => line.words().list())
-    has_bars = @barring is not none
-    (numbers, names, voices) = (rows[0], rows[1], rows[if has_bars { 3 } else { 2 }..])
-    if has_bars {
-      expect rows[2][0] == "(bar)" and rows[2].size == 1 + numbers.size
-    }
-
-    expect voices.map(words => Text(words[0])) == @choir.keys()
-    expect names.size == numbers.size and voices.all(words => words.size == 1 + numbers.size)
-    for at, number in numbers {
-      columns.push(Column {
-        number,
-        chord: names[at],
-        bar: if has_bars { Text(rows[2][1 + at]) } else { none },
-        cells: voices.map(words => Text(words[1 + at])),
-      })
-    }
-  }
-
-  columns
-}
-
-fn Director.check_tables(self, lines: [Str], status: Str) {
+fn Director.check_table(self, table: Table, status: Str) {
   case = @case()
   reach = case.reach()
-  columns = @read_columns(lines)
-  expect columns.size == case.beats.size
+  columns = table.columns
+  expect table.voices == @choir.keys() and columns.size == case.beats.size
   if @barring is some(barring) {
     expect columns.filter_map(column => copy column.bar)
       == barring.starts(@sounds).map(bar => "{bar}")
+  } else {
+    expect columns.all(column => column.bar is none)
   }
 
   for at, column in columns {
@@ -337,7 +311,7 @@ fn Director.check_tables(self, lines: [Str], status: Str) {
     }
   }
 
-  rows = columns[..reach].map(column => column.cells.map(cell => Pitch(pitch_of(name_in(cell)))))
+  rows = table.rows(reach)
   check_sung(case, rows)
   if columns.get(reach) is some(blocked) {
     expect status.starts_with("IMPOSSIBLE at chord {reach + 1} ({blocked.chord}): ")

@@ -6,6 +6,7 @@ import server/scenarios { checkpoint, send_sigterm, wait, write_bytes, write_byt
 import ./director { Director, Order }
 import ./rehearsal
 import ./reply
+import ./tables
 
 fn with_server(scenario: fn()) {
   scenarios.run(main, settings: ["--listen", "127.0.0.1:8090"], scenario)
@@ -229,18 +230,13 @@ test "only a lower part's note can be pinned, and a dropped voice takes its pins
 const soprano_and_alto = "VOICE soprano C4 G5\nVOICE alto G3 C5\n"
 const tune = "MELODY G4:G G4 F#4:D E4:Em D4:Bm G4:Em A4:D B4:G\n"
 
-// The voices that a table has rows for, from the top.
-fn row_names(answer: Str) -> List<Text> {
-  lines = answer.lines()
-  lines[2..lines.size - 1].map(line => Text(line.words().list()[0]))
-}
-
 test "a tenor who turns up late sings above the bass, which keeps its pin" with scenarios {
   with_server(() => {
     _ = send("a", soprano_and_alto + "VOICE bass F2 C4\nFORBID fifths octaves\n{tune}")
     _ = send("a", "ARRANGE\nPIN bass 1 G2\n")
     answer = send("a", "VOICE tenor C3 G4\n")
-    expect row_names(answer) == ["soprano", "alto", "tenor", "bass"]
+    expect tables.in_reply(answer).voices == ["soprano", "alto", "tenor", "bass"]
+    expect not answer.contains("Now allowed")
     expect answer.contains("\n  bass     G2* ") and answer.ends_with("\nOK arranged\n")
     expect send("a", "FINISH\n") == """
         soprano: G4 G4 F#4 E4 D4 G4 A4 B4
@@ -283,7 +279,8 @@ test "a higher voice that joins after ARRANGE doesn't take the melody" with scen
   with_server(() => {
     _ = send("a", soprano_and_alto + tune + "ARRANGE\n")
     answer = send("a", "VOICE treble D4 A5\n")
-    expect row_names(answer) == ["soprano", "treble", "alto"]
+    expect tables.in_reply(answer).voices == ["soprano", "treble", "alto"]
+    expect not answer.contains("Now allowed")
     expect answer.ends_with("\nOK arranged\n")
     expect send("a", "FINISH\n").starts_with("  soprano: G4 G4 F#4 E4 D4 G4 A4 B4\n")
   })
@@ -293,11 +290,13 @@ test "a director is told when VOICE takes a LEAP off, and only then" with scenar
   with_server(() => {
     _ = send("a", soprano_and_alto + "VOICE bass A2 A3 LEAP 5\n{tune}ARRANGE\n")
     wider = send("a", "VOICE bass G2 A3 LEAP 7\n")
-    expect row_names(wider) == ["soprano", "alto", "bass"] and wider.ends_with("\nOK arranged\n")
+    expect tables.in_reply(wider).voices == ["soprano", "alto", "bass"]
+      and wider.ends_with("\nOK arranged\n")
 
     lifted = send("a", "VOICE bass G2 A3\n")
     again = send("a", "VOICE bass G2 A3\n")
-    expect row_names(again) == ["soprano", "alto", "bass"]
+    expect tables.in_reply(again).voices == ["soprano", "alto", "bass"]
+    expect not wider.contains("Now allowed") and not again.contains("Now allowed")
     expect lifted
       == again.trim_suffix("OK arranged\n") + "  Now allowed: any leap in bass\nOK arranged\n"
   })

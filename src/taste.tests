@@ -4,6 +4,7 @@ import random
 import ./model { pitch_of, written }
 import ./samples { full_choir, reply_to }
 import ./search
+import ./tables
 
 test "in every lower part, up or down, a smaller step costs less" {
   before: Voicing = [84, 72, 60, 48]
@@ -20,8 +21,7 @@ test "in every lower part, up or down, a smaller step costs less" {
 fn bass_after(script: Str) -> Text {
   answer = reply_to("{full_choir}FORBID fifths octaves\n{script}")
   expect answer.ends_with("\nOK arranged\n")
-  rows = answer.lines().filter_map(line => line.strip_prefix("  bass "))
-  rows.flat_map(row => row.words().list()).join(" ")
+  tables.in_reply(answer).cells_of("bass").join(" ")
 }
 
 test "the bass takes the note after a slash when the melody has it too" {
