@@ -14,6 +14,8 @@ pub const full_choir = """
 
 pub const two_voices = "VOICE s C4 G5\nVOICE a G3 C5\n"
 
+pub const women_and_men = "VOICE women C4 G5\nVOICE men A2 C4\nMELODY E4:C F4:Bb G4:Eb\n"
+
 pub const chant = "MELODY E4:C F4:F G4:C=2\n"
 
 // The first two lines of the Old Hundredth.

@@ -1,6 +1,18 @@
 // Dialogues about submitting a melody, with its lengths and rests.
 import /src/samples { Dialogue, reply_to, two_voices }
 
+test "a melody is submitted a phrase at a time, and a bad phrase adds nothing" {
+  var director = Dialogue("")
+  expect director.ask("MELODY E4 D4:G") == "ERR the first note needs a chord, as in E4:C\n"
+  expect director.ask("MELODY E4:C D4:G7") == "OK 2 notes, ending on D4:G7\n"
+  expect director.ask("MELODY E4:C D4:Gx")
+    == "ERR D4:Gx has no chord like C, F#m, Bb7 or G/B after its colon\n"
+  expect director.ask("MELODY F4") == "OK 3 notes, ending on F4:G7\n"
+  expect director.ask("MELODY{" C4".repeat(998)}") == "ERR a melody can have at most 1,000 notes\n"
+  expect director.ask("MELODY{" C4".repeat(997)}") == "OK 1,000 notes, ending on C4:G7\n"
+  expect director.ask("CLEAR") == "OK no melody\n"
+}
+
 test "rests alone aren't a melody, and don't give the first note a chord" {
   var director = Dialogue(two_voices)
   expect director.ask("MELODY R R=2") == "OK no melody\n"

@@ -1,6 +1,26 @@
 // Dialogues about printing the table and the parts.
 import /src/samples { Dialogue, reply_to, two_voices }
 
+test "a long piece goes on in another table, and its parts are printed to the end" {
+  var director =
+    Dialogue("VOICE women C4 G5\nVOICE men C3 D3\nMELODY E4:C{" E4".repeat(11)} F4:Bb G4:C")
+  expect director.ask("ARRANGE") == """
+             1   2   3   4   5   6   7   8   9   10  11  12
+             C   C   C   C   C   C   C   C   C   C   C   C
+      women  E4  E4  E4  E4  E4  E4  E4  E4  E4  E4  E4  E4
+      men    C3  C3  C3  C3  C3  C3  C3  C3  C3  C3  C3  C3
+    {"  "}
+             13  14
+             Bb  C
+      women  F4  G4
+      men    D3  C3
+    OK arranged
+
+    """
+  expect director.ask("FINISH")
+    == "  women:{" E4".repeat(12)} F4 G4\n  men:{" C3".repeat(12)} D3 C3\nOK finished\n"
+}
+
 test "every part has the melody's lengths and rests, in lowest terms" {
   var director = Dialogue(two_voices)
   expect director.ask("MELODY R=2/4 G4:C=4/2 R R=3/2") == "OK 1 note, ending on G4:C\n"
