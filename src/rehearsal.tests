@@ -21,7 +21,7 @@ const slips: List<Text> = [
   "KEY 25",
 ]
 
-fn one_of<T: Copy>(edit rng: random.Rng, choices: [T]) -> T { choices[rng.below(choices.size)] }
+pub fn one_of<T: Copy>(edit rng: random.Rng, choices: [T]) -> T { choices[rng.below(choices.size)] }
 
 fn voice(edit rng: random.Rng, part: Int) -> Order {
   low = 58 - 6 * part + rng.below(4)

@@ -39,7 +39,7 @@ pub fn piece(script: Str) -> Piece {
 }
 
 // One director's dialogue, without the network.
-pub type Dialogue { current: Session }
+pub type Dialogue { pub readonly current: Session }
 
 // Every line of the opening has to be accepted.
 pub fn Dialogue.new(opening: Str) -> Dialogue {
@@ -48,12 +48,23 @@ pub fn Dialogue.new(opening: Str) -> Dialogue {
   dialogue
 }
 
+// Returns the reply to one line, which may be a refusal.
+pub fn Dialogue.answer(edit self, line: Str) -> Text {
+  @carry_out(line) catch refusal { reply.refused(refusal) }
+}
+
+fn Dialogue.carry_out(edit self, line: Str) -> Text {
+  request = command.parse(line)
+  before = replace(edit @current, @current.after(request))
+  reply.accepted(request, before, @current)
+}
+
 // Returns the reply to the last line. Those before it have to be accepted.
 pub fn Dialogue.ask(edit self, script: Str) -> Text {
   var last = ""
   for line in script.lines() {
     expect not last.starts_with("ERR")
-    last = @answer(line) catch refusal { reply.refused(refusal) }
+    last = @answer(line)
   }
 
   last
@@ -63,10 +74,4 @@ pub fn Dialogue.ask(edit self, script: Str) -> Text {
 pub fn reply_to(script: Str) -> Text {
   var dialogue = Dialogue("")
   dialogue.ask(script)
-}
-
-fn Dialogue.answer(edit self, line: Str) -> Text {
-  request = command.parse(line)
-  before = replace(edit @current, @current.after(request))
-  reply.accepted(request, before, @current)
 }

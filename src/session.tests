@@ -2,23 +2,20 @@
 import random
 import ./director { Director, Order, Place, Word }
 import ./model { Singer }
-import ./rehearsal
-import ./reply
+import ./rehearsal { one_of }
 import ./rules { Voicing }
-import ./samples
-
-fn pick(edit rng: random.Rng, words: [Str]) -> Text { words[rng.below(words.size)] }
+import ./samples { Dialogue }
 
 fn random_line(edit rng: random.Rng) -> Text {
-  voice = pick(edit rng, ["soprano", "alto", "bass", "descant"])
-  sung = pick(edit rng, ["Cbb0", "G2", "D3", "B#3", "D4", "Fb4", "G4", "B4", "B##8"])
-  chord = pick(edit rng, ["", ":G", ":Fbbdim7", ":B##aug/Cb", ":Em7/A", ":x"])
-  low = pick(edit rng, ["G2 E3", "B3 G4", "Cbb0 C0", "B8 B##8", "E4 C4"])
-  pick(edit rng, [
+  voice = one_of(edit rng, ["soprano", "alto", "bass", "descant"])
+  sung = one_of(edit rng, ["Cbb0", "G2", "D3", "B#3", "D4", "Fb4", "G4", "B4", "B##8"])
+  chord = one_of(edit rng, ["", ":G", ":Fbbdim7", ":B##aug/Cb", ":Em7/A", ":x"])
+  low = one_of(edit rng, ["G2 E3", "B3 G4", "Cbb0 C0", "B8 B##8", "E4 C4"])
+  one_of(edit rng, [
     "VOICE {voice} {low}",
     "VOICE {voice} {low} LEAP {rng.below(8)}",
     "DROP {voice}",
-    "FORBID {pick(edit rng, ["none", "fifths octaves", "thirds sixths"])}",
+    "FORBID {one_of(edit rng, ["none", "fifths octaves", "thirds sixths"])}",
     "MELODY {sung}{chord}",
     "ARRANGE",
     "ARRANGE",
@@ -27,23 +24,16 @@ fn random_line(edit rng: random.Rng) -> Text {
     "KEY {rng.below(51) - 25}",
     "AGREE",
     "HELP",
-    pick(edit rng, ["CLEAR", "FINISH", "{voice} {sung}"]),
+    one_of(edit rng, ["CLEAR", "FINISH", "{voice} {sung}"]),
   ])
-}
-
-fn answer(edit current: Session, line: Str) -> Text {
-  request = command.parse(line)
-  before = replace(edit current, current.after(request))
-  reply.accepted(request, before, current)
 }
 
 test "every line gets a reply that ends with its only status line" (seed: u64) {
   var rng = random.new(seed)
-  var current =
-    Session.drafting(samples.piece("VOICE soprano C4 G5\nVOICE alto G3 C5\nMELODY G4:G A4:D"))
+  var server = Dialogue("VOICE soprano C4 G5\nVOICE alto G3 C5\nMELODY G4:G A4:D")
   for _ in 0..60 {
-    if current.is_over() { break }
-    text = answer(edit current, random_line(edit rng)) catch refusal { reply.refused(refusal) }
+    if server.current.is_over() { break }
+    text = server.answer(random_line(edit rng))
     lines = text.lines()
     expect text.ends_with("\n") and lines[..lines.size - 1].all(line => line.starts_with("  "))
     expect lines[lines.size - 1].words().first() is some("OK" | "ERR" | "IMPOSSIBLE")
@@ -51,12 +41,12 @@ test "every line gets a reply that ends with its only status line" (seed: u64) {
 }
 
 // Gives an order, and has the director check the reply.
-fn give(edit current: Session, edit leader: Director, order: Order) {
-  leader.hear(order, answer(edit current, order.line()) catch refusal { reply.refused(refusal) })
+fn give(edit server: Dialogue, edit leader: Director, order: Order) {
+  leader.hear(order, server.answer(order.line()))
 }
 
 test "each revision leaves the earlier pins and parallels in force" {
-  var current = new(), leader = Director {}
+  var server = Dialogue(""), leader = Director {}
   (alto, bass) =
     (Singer { low: 55, high: 67, max_leap: none }, Singer { low: 45, high: 57, max_leap: none })
   orders: List<Order> = [
@@ -80,19 +70,19 @@ test "each revision leaves the earlier pins and parallels in force" {
     :forbid([]),
     :finish,
   ]
-  for order in orders { give(edit current, edit leader, order) }
+  for order in orders { give(edit server, edit leader, order) }
   expect leader.stage == :finished
 }
 
 // The ranges are close, so that their middles often tie, or are half a semitone apart.
 test "voices that come and go in any order are placed as the model says" (seed: u64) {
-  var rng = random.new(seed), current = new(), leader = Director {}
-  give(edit current, edit leader, :melody([
+  var rng = random.new(seed), server = Dialogue(""), leader = Director {}
+  give(edit server, edit leader, :melody([
     Word { pitch: 64, chord: 0 },
     Word { pitch: 62, chord: 2 },
   ]))
   for _ in 0..20 {
-    name = pick(edit rng, ["a", "b", "c", "d", "e"])
+    name = one_of(edit rng, ["a", "b", "c", "d", "e"])
     singer = Singer { low: 57 + rng.below(4), high: 64 + rng.below(4), max_leap: none }
     order: Order = match rng.below(10) {
       0 => :arrange
@@ -101,10 +91,10 @@ test "voices that come and go in any order are placed as the model says" (seed: 
       else => :voice(name, singer)
     }
 
-    give(edit current, edit leader, order)
+    give(edit server, edit leader, order)
 
     // A draft's order is seen by arranging a copy.
-    var shown = copy current, reader = copy leader
+    var shown = copy server, reader = copy leader
     give(edit shown, edit reader, :arrange)
   }
 }
@@ -112,10 +102,13 @@ test "voices that come and go in any order are placed as the model says" (seed: 
 // Gives random orders, and after each one tries FINISH on a copy. Returns the director as it was
 // after each order.
 fn rehearse(seed: u64, next_order: fn(edit random.Rng, Director) -> Order) -> List<Director> {
-  var rng = random.new(seed), current = new(), leader = Director {}, history = List<Director>()
+  var rng = random.new(seed)
+  var server = Dialogue("")
+  var leader = Director {}
+  var history = List<Director>()
   for _ in 0..50 {
-    give(edit current, edit leader, next_order(edit rng, leader))
-    var last = copy current, leaving = copy leader
+    give(edit server, edit leader, next_order(edit rng, leader))
+    var last = copy server, leaving = copy leader
     give(edit last, edit leaving, :finish)
     history.push(leaving)
   }
@@ -185,7 +178,7 @@ fn chosen_notes(current: Session) -> List<Voicing>? {
 
 test "lengths, rests and bars never change which notes are chosen" (seed: u64) {
   set_time_limit(120s)
-  var rng = random.new(seed), plain = new(), timed = new()
+  var rng = random.new(seed), plain = Dialogue(""), timed = Dialogue("")
   var plain_leader = Director {}, timed_leader = Director {}
   for turn in 0..30 {
     if turn % 10 == 0 {
@@ -195,6 +188,6 @@ test "lengths, rests and bars never change which notes are chosen" (seed: u64) {
     order = rehearsal.next_order(edit rng, plain_leader)
     give(edit plain, edit plain_leader, order)
     give(edit timed, edit timed_leader, rehearsal.with_rhythm(edit rng, order))
-    expect chosen_notes(timed) == chosen_notes(plain)
+    expect chosen_notes(timed.current) == chosen_notes(plain.current)
   }
 }
