@@ -4,8 +4,8 @@ import random
 import tasks
 import server/fakes
 import server/scenarios { checkpoint, send_sigterm, wait, write_bytes, write_bytes_until }
-import ./director { Director, Order }
-import ./rehearsal
+import ./director { Director }
+import ./rehearsal { Repertoire }
 import ./reply
 import ./samples { women_and_men }
 
@@ -101,11 +101,11 @@ test "directors who revise at once each get their own key and pins" with scenari
   })
 }
 
-fn rehearse(connection: Str, seed: u64, next_order: fn(edit random.Rng, Director) -> Order) {
+fn rehearse(connection: Str, seed: u64, repertoire: Repertoire) {
   var rng = random.new(seed), leader = Director {}
   connect(connection)
   for _ in 0..30 {
-    order = next_order(edit rng, leader)
+    order = rehearsal.next_order(edit rng, leader, repertoire)
     leader.hear(order, send(connection, "{order.line()}\n"))
   }
 
@@ -115,23 +115,9 @@ fn rehearse(connection: Str, seed: u64, next_order: fn(edit random.Rng, Director
 test "directors who use the same names at once are each answered as if alone" (seed: u64)
     with scenarios {
   set_time_limit(120s)
+  repertoire = each(Repertoire.all)
   with_server(() => {
-    _ = tasks.map_index(3, i => rehearse("{i}", seed +% u64(i), rehearsal.next_order))
-  })
-}
-
-test "directors who talk at once each have their own rhythm, meter and holds" (seed: u64)
-    with scenarios {
-  set_time_limit(120s)
-  with_server(() => {
-    _ = tasks.map_index(3, i => rehearse("{i}", seed +% u64(i), rehearsal.next_order_with_rhythm))
-  })
-}
-
-test "directors who talk at once each have their own number of verses" (seed: u64) with scenarios {
-  set_time_limit(120s)
-  with_server(() => {
-    _ = tasks.map_index(3, i => rehearse("{i}", seed +% u64(i), rehearsal.next_order_with_verses))
+    _ = tasks.map_index(3, i => rehearse("{i}", seed +% u64(i), repertoire))
   })
 }
 
@@ -257,7 +243,7 @@ test "wherever a file is cut, it's answered as if it ended in a newline" (seed: 
   set_time_limit(120s)
   var rng = random.new(seed), file = "{women_and_men}ARRANGE\n"
   for _ in 0..3 {
-    file.add(rehearsal.next_order(edit rng, Director { stage: :revising }).line())
+    file.add(rehearsal.next_order(edit rng, Director { stage: :revising }, :plain).line())
     file.add(["\n", "\r\n", " \n\n"][rng.below(3)])
   }
 

@@ -5,6 +5,9 @@ import ./copyist { Barring, Fraction }
 import ./director { Director, Order, Place, Word }
 import ./model { Singer, chords, interval_names }
 
+// What a run's orders are about. Each of these includes the ones before it.
+pub type Repertoire = plain | rhythm | verses
+
 const names: List<Text> = ["soprano", "alto", "tenor", "bass"]
 
 // Each of these is refused at any stage. Most begin as a good command would.
@@ -79,8 +82,7 @@ fn any_order(edit rng: random.Rng, leader: Director) -> Order {
   }
 }
 
-// This never finishes the piece, and has no rhythm.
-pub fn next_order(edit rng: random.Rng, leader: Director) -> Order {
+fn plain_order(edit rng: random.Rng, leader: Director) -> Order {
   match (leader.stage, rng.below(10)) {
     (:drafting, 0..=3) if not leader.choir.has("bass") => voice(edit rng, min(leader.choir.size, 3))
     (:drafting, 0..=1) => :arrange
@@ -120,7 +122,7 @@ pub fn with_rhythm(edit rng: random.Rng, order: Order) -> Order {
 }
 
 // Most holds are where the chord stays the same, and one that's in the way is soon freed.
-pub fn next_order_with_rhythm(edit rng: random.Rng, leader: Director) -> Order {
+fn rhythm_order(edit rng: random.Rng, leader: Director) -> Order {
   size = leader.melody.size
   repeats = List
     .filled_by(size, at => at)
@@ -137,20 +139,29 @@ pub fn next_order_with_rhythm(edit rng: random.Rng, leader: Director) -> Order {
     14..=24 if not leader.holds.is_empty() and leader.holds.has(leader.case().reach()) =>
       :unhold([leader.case().reach()])
     else => {
-      order = next_order(edit rng, leader)
+      order = plain_order(edit rng, leader)
       with_rhythm(edit rng, order)
     }
   }
 }
 
 // Some counts are out of range. Narrow leaps make it harder to get back to the start of a verse.
-pub fn next_order_with_verses(edit rng: random.Rng, leader: Director) -> Order {
+fn verses_order(edit rng: random.Rng, leader: Director) -> Order {
   match rng.below(12) {
     0 | 1 => :verses(rng.below(10))
     2 if leader.choir.size > 1 => {
       name = one_of(edit rng, leader.choir.keys()[1..])
       :voice(name, Singer { ..leader.choir[name], max_leap: 2 + rng.below(2) })
     }
-    else => next_order_with_rhythm(edit rng, leader)
+    else => rhythm_order(edit rng, leader)
+  }
+}
+
+// This never finishes the piece.
+pub fn next_order(edit rng: random.Rng, leader: Director, repertoire: Repertoire) -> Order {
+  match repertoire {
+    :plain => plain_order(edit rng, leader)
+    :rhythm => rhythm_order(edit rng, leader)
+    :verses => verses_order(edit rng, leader)
   }
 }

@@ -2,7 +2,7 @@
 import random
 import ./director { Director, Order, Place, Word }
 import ./model { Singer }
-import ./rehearsal { one_of }
+import ./rehearsal { Repertoire, one_of }
 import ./rules { Voicing }
 import ./samples { Dialogue }
 
@@ -101,13 +101,13 @@ test "voices that come and go in any order are placed as the model says" (seed: 
 
 // Gives random orders, and after each one tries FINISH on a copy. Returns the director as it was
 // after each order.
-fn rehearse(seed: u64, next_order: fn(edit random.Rng, Director) -> Order) -> List<Director> {
+fn rehearse(seed: u64, repertoire: Repertoire) -> List<Director> {
   var rng = random.new(seed)
   var server = Dialogue("")
   var leader = Director {}
   var history = List<Director>()
   for _ in 0..50 {
-    give(edit server, edit leader, next_order(edit rng, leader))
+    give(edit server, edit leader, rehearsal.next_order(edit rng, leader, repertoire))
     var last = copy server, leaving = copy leader
     give(edit last, edit leaving, :finish)
     history.push(leaving)
@@ -118,14 +118,12 @@ fn rehearse(seed: u64, next_order: fn(edit random.Rng, Director) -> Order) -> Li
 
 test "after each of a run of orders, the table and the parts agree with the model" (seed: u64) {
   set_time_limit(120s)
-  _ = rehearse(seed, rehearsal.next_order)
+  _ = rehearse(seed, each(Repertoire.all))
 }
 
 test "those runs include long pieces, with pins in a new key, that can and can't be finished" {
   set_time_limit(120s)
-  seen = List
-    .filled_by(30, seed => rehearse(u64(seed), rehearsal.next_order))
-    .flat_map(history => copy history)
+  seen = List.filled_by(30, seed => rehearse(u64(seed), :plain)).flat_map(history => copy history)
   rich = seen.filter(each => {
     each.melody.size > 12
       and each.pins.size > 1
@@ -137,30 +135,20 @@ test "those runs include long pieces, with pins in a new key, that can and can't
   expect rich.count(each => each.stage is :revising and each.case().reach() >= 12) >= 20
 }
 
-test "the table and the parts agree with the model when there's rhythm too" (seed: u64) {
-  set_time_limit(120s)
-  _ = rehearse(seed, rehearsal.next_order_with_rhythm)
-}
-
 test "those runs finish pieces with bars, rests and holds, and are also stopped by holds" {
   set_time_limit(120s)
   held = List
-    .filled_by(30, seed => rehearse(u64(seed), rehearsal.next_order_with_rhythm))
+    .filled_by(30, seed => rehearse(u64(seed), :rhythm))
     .flat_map(history => history.filter(each => not each.holds.is_empty() and each.choir.size > 1))
   rich = held.filter(each => each.barring is not none and each.sounds.size > each.melody.size)
   expect rich.count(each => each.stage is :finished) >= 20
   expect held.count(each => each.holds.has(each.case().reach())) >= 20
 }
 
-test "the table and the parts agree with the model when there are verses too" (seed: u64) {
-  set_time_limit(120s)
-  _ = rehearse(seed, rehearsal.next_order_with_verses)
-}
-
 test "those runs finish pieces with verses, bars and holds, and are also stopped between verses" {
   set_time_limit(120s)
   repeated = List
-    .filled_by(30, seed => rehearse(u64(seed), rehearsal.next_order_with_verses))
+    .filled_by(30, seed => rehearse(u64(seed), :verses))
     .flat_map(history => history.filter(each => each.verses > 1 and each.choir.size > 1))
   rich = repeated.filter(each => each.barring is not none and not each.holds.is_empty())
   expect rich.count(each => each.stage is :finished) >= 10
@@ -185,7 +173,7 @@ test "lengths, rests and bars never change which notes are chosen" (seed: u64) {
       give(edit timed, edit timed_leader, rehearsal.meter(edit rng))
     }
 
-    order = rehearsal.next_order(edit rng, plain_leader)
+    order = rehearsal.next_order(edit rng, plain_leader, :plain)
     give(edit plain, edit plain_leader, order)
     give(edit timed, edit timed_leader, rehearsal.with_rhythm(edit rng, order))
     expect chosen_notes(timed.current) == chosen_notes(plain.current)
