@@ -165,3 +165,54 @@ pub fn next_order(edit rng: random.Rng, leader: Director, repertoire: Repertoire
     :verses => verses_order(edit rng, leader)
   }
 }
+
+// Random orders seldom build a piece that has everything at once, so a run can begin with these.
+// The piece is long, with pins in a new key, and has all that the repertoire offers. Half of the
+// time it then meets a snag.
+pub fn head_start(edit rng: random.Rng, repertoire: Repertoire) -> List<Order> {
+  var orders = List.filled_by(3, part => Order.voice(names[part], roomy_singer(part)))
+  orders += [:forbid(["fifths"]), :melody(rising_phrase(edit rng))]
+  if repertoire is not :plain {
+    orders += [
+      :melody([Word { pitch: none, length: fraction(edit rng) }]),
+      :meter(Barring { beats: 2 + rng.below(3), pickup: none }),
+    ]
+  }
+
+  orders += [
+    :arrange,
+    :pin(Place { name: "alto", at: 0 }, 60),
+    :pin(Place { name: "tenor", at: 0 }, 52),
+    :key(one_of(edit rng, [-2, -1, 1, 2])),
+    :agree,
+  ]
+
+  if repertoire is not :plain { orders.push(:hold([1])) }
+  if repertoire is :verses { orders.push(:verses(2 + rng.below(7))) }
+  if rng.below(2) == 0 { orders.push(snag(repertoire)) }
+  orders
+}
+
+fn roomy_singer(part: Int) -> Singer {
+  Singer { low: 63 - 7 * part, high: 74 - 8 * part, max_leap: none }
+}
+
+// It climbs by semitones from F4 to C5, which takes more than one table. The chords begin C C Dm.
+fn rising_phrase(edit rng: random.Rng) -> List<Word> {
+  List.filled_by(15, at => {
+    chord = [0, 0, 1].get(at) else rng.below(chords.size)
+    Word { pitch: 65 + at / 2, chord: Size(chord) }
+  })
+}
+
+// An order that makes that piece impossible, in a way that's the repertoire's own.
+fn snag(repertoire: Repertoire) -> Order {
+  match repertoire {
+    // It's out of range, in the second table.
+    :plain => :pin(Place { name: "tenor", at: 12 }, 64)
+    // C and Dm have no note in common.
+    :rhythm => :hold([2])
+    // The melody can climb, but can't leap back down.
+    :verses => :voice("soprano", Singer { ..roomy_singer(0), max_leap: 4 })
+  }
+}

@@ -99,14 +99,17 @@ test "voices that come and go in any order are placed as the model says" (seed: 
   }
 }
 
-// Gives random orders, and after each one tries FINISH on a copy. Returns the director as it was
-// after each order.
-fn rehearse(seed: u64, repertoire: Repertoire) -> List<Director> {
-  var rng = random.new(seed)
-  var server = Dialogue("")
-  var leader = Director {}
-  var history = List<Director>()
-  for _ in 0..50 {
+// Gives these orders and then random ones, and after each random one tries FINISH on a copy.
+// Returns the director as it was after each of those tries.
+fn rehearse(
+  edit rng: random.Rng,
+  repertoire: Repertoire,
+  opening: [Order],
+  turns: Size,
+) -> List<Director> {
+  var server = Dialogue(""), leader = Director {}, history = List<Director>()
+  for order in opening { give(edit server, edit leader, order) }
+  for _ in 0..turns {
     give(edit server, edit leader, rehearsal.next_order(edit rng, leader, repertoire))
     var last = copy server, leaving = copy leader
     give(edit last, edit leaving, :finish)
@@ -116,44 +119,70 @@ fn rehearse(seed: u64, repertoire: Repertoire) -> List<Director> {
   history
 }
 
+fn rehearse_from_nothing(seed: u64, repertoire: Repertoire) -> List<Director> {
+  var rng = random.new(seed)
+  rehearse(edit rng, repertoire, opening: [], turns: 50)
+}
+
 test "after each of a run of orders, the table and the parts agree with the model" (seed: u64) {
   set_time_limit(120s)
-  _ = rehearse(seed, each(Repertoire.all))
+  _ = rehearse_from_nothing(seed, each(Repertoire.all))
 }
 
-test "those runs include long pieces, with pins in a new key, that can and can't be finished" {
-  set_time_limit(120s)
-  seen = List.filled_by(30, seed => rehearse(u64(seed), :plain)).flat_map(history => copy history)
-  rich = seen.filter(each => {
-    each.melody.size > 12
-      and each.pins.size > 1
-      and each.shift != 0
-      and not each.forbidden.is_empty()
-  })
-
-  expect rich.count(each => each.stage is :finished) >= 20
-  expect rich.count(each => each.stage is :revising and each.case().reach() >= 12) >= 20
+fn rehearse_with_head_start(seed: u64, repertoire: Repertoire) -> List<Director> {
+  var rng = random.new(seed)
+  opening = rehearsal.head_start(edit rng, repertoire)
+  rehearse(edit rng, repertoire, opening, turns: 5)
 }
 
-test "those runs finish pieces with bars, rests and holds, and are also stopped by holds" {
+test "the table and the parts agree with the model when a run has a head start" (seed: u64) {
   set_time_limit(120s)
-  held = List
-    .filled_by(30, seed => rehearse(u64(seed), :rhythm))
-    .flat_map(history => history.filter(each => not each.holds.is_empty() and each.choir.size > 1))
-  rich = held.filter(each => each.barring is not none and each.sounds.size > each.melody.size)
-  expect rich.count(each => each.stage is :finished) >= 20
-  expect held.count(each => each.holds.has(each.case().reach())) >= 20
+  _ = rehearse_with_head_start(seed, each(Repertoire.all))
 }
 
-test "those runs finish pieces with verses, bars and holds, and are also stopped between verses" {
+// Whether the director has asked for all that the repertoire offers.
+fn is_rich(leader: Director, repertoire: Repertoire) -> Bool {
+  has_holds = not leader.holds.is_empty() and leader.choir.size > 1 and leader.barring is not none
+  match repertoire {
+    :plain => leader.melody.size > 12
+      and leader.pins.size > 1
+      and leader.shift != 0
+      and not leader.forbidden.is_empty()
+    :rhythm => has_holds and leader.sounds.size > leader.melody.size
+    :verses => has_holds and leader.verses > 1
+  }
+}
+
+// Whether the piece is stopped beyond its first table, by a hold, or between verses.
+fn is_snagged(leader: Director, repertoire: Repertoire) -> Bool {
+  leader.stage is :revising and match repertoire {
+    :plain => leader.case().reach() >= 12
+    :rhythm => leader.holds.has(leader.case().reach())
+    :verses => leader.case().reach() == leader.melody.size
+  }
+}
+
+// Any seeds would do. In ten sets of 50, no count was under 40.
+test "runs with a head start often finish a rich piece, and are often stopped in one" {
   set_time_limit(120s)
-  repeated = List
-    .filled_by(30, seed => rehearse(u64(seed), :verses))
-    .flat_map(history => history.filter(each => each.verses > 1 and each.choir.size > 1))
-  rich = repeated.filter(each => each.barring is not none and not each.holds.is_empty())
-  expect rich.count(each => each.stage is :finished) >= 10
-  expect repeated.count(each => each.stage is :revising and each.case().reach() == each.melody.size)
-    >= 10
+  repertoire = each(Repertoire.all)
+  rich = List
+    .filled_by(50, seed => rehearse_with_head_start(u64(seed), repertoire))
+    .flat_map(history => history.filter(leader => is_rich(leader, repertoire)))
+  expect rich.count(leader => leader.stage is :finished) >= 20
+  expect rich.count(leader => is_snagged(leader, repertoire)) >= 20
+}
+
+test "runs that start from nothing finish pieces with pins, and with any holds and verses" {
+  set_time_limit(120s)
+  repertoire = each(Repertoire.all)
+  finished = List
+    .filled_by(30, seed => rehearse_from_nothing(u64(seed), repertoire))
+    .flat_map(history => history.filter(leader => leader.stage is :finished))
+  expect finished.count(leader => not leader.pins.is_empty()) >= 20
+  if repertoire is not :plain {
+    expect finished.count(leader => is_rich(leader, repertoire)) >= 20
+  }
 }
 
 fn chosen_notes(current: Session) -> List<Voicing>? {
