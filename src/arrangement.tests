@@ -1,7 +1,7 @@
 // Compares the printed parts with every arrangement that the model allows. The two share only the
 // costs in taste.stet.
 import random
-import ./model { Beat, Case, Singer, chords, interval_names, pitch_of, written }
+import ./model { Case, Singer, Step, chords, interval_names, pitch_of, written }
 import ./note
 import ./samples
 import ./score
@@ -11,7 +11,7 @@ import ./taste
 fn random_case(seed: u64) -> Case {
   var rng = random.new(seed)
   shift = rng.below(13) - 6
-  var singers = List<Singer>(), beats = List<Beat>(), forbidden = List<Text>()
+  var singers = List<Singer>(), steps = List<Step>(), forbidden = List<Text>()
   for part in 0..1 + rng.below(4) {
     low = 60 - 5 * part + rng.below(5)
     singers.push(
@@ -31,14 +31,14 @@ fn random_case(seed: u64) -> Case {
     }
 
     tones = classes.map(class => (class + shift).floor_mod(12))
-    beats.push(Beat { tune: 63 + rng.below(14), chord_name, tones, pins })
+    steps.push(Step { tune: 63 + rng.below(14), chord_name, tones, pins })
   }
 
   for name in interval_names {
     if rng.below(3) == 0 { forbidden.push(name) }
   }
 
-  Case { singers, beats, forbidden, shift }
+  Case { singers, steps, forbidden, shift }
 }
 
 fn Case.script(self) -> Text {
@@ -48,14 +48,14 @@ fn Case.script(self) -> Text {
   for part in 0..@singers.size { text.add("VOICE v{part} C4 C4\n") }
   for part, singer in @singers { text.add("VOICE v{part} {singer.words()}\n") }
 
-  for beat in @beats {
-    text.add("MELODY {written(beat.tune - @shift)}:{beat.chord_name}\n")
+  for step in @steps {
+    text.add("MELODY {written(step.tune - @shift)}:{step.chord_name}\n")
   }
 
   text.add("VERSES {@verses}\nARRANGE\nKEY {@shift}\nAGREE\n")
-  for at, beat in @beats {
-    for part, pitch in beat.pins { text.add("PIN v{part} {at + 1} {written(pitch)}\n") }
-    if beat.is_held { text.add("HOLD {at + 1}\n") }
+  for at, step in @steps {
+    for part, pitch in step.pins { text.add("PIN v{part} {at + 1} {written(pitch)}\n") }
+    if step.is_held { text.add("HOLD {at + 1}\n") }
   }
 
   text
@@ -64,7 +64,7 @@ fn Case.script(self) -> Text {
 // Every arrangement of as many chords as can be reached.
 fn Case.longest_arrangements(self) -> List<List<Voicing>> {
   var found: List<List<Voicing>> = [[]]
-  for _ in @beats {
+  for _ in @steps {
     var longer = List<List<Voicing>>()
     for rows in found {
       for row in @rows_after(rows.size, rows.last() else []) { longer.push(copy rows + [row]) }
@@ -131,8 +131,8 @@ fn compare_with_model(case: Case) -> Bool {
   compare_margins(piece, rows)
   expect allowed.has(rows)
   expect cost(piece, rows) == allowed.map(other => cost(piece, other)).min()
-  expect (arrangement.blockage()?.step() else case.beats.size) == allowed[0].size
-  rows.size == case.beats.size
+  expect (arrangement.blockage()?.step() else case.steps.size) == allowed[0].size
+  rows.size == case.steps.size
 }
 
 test "the parts are the cheapest that the model allows, and reach as far" (seed: u64) {
@@ -148,11 +148,11 @@ test "the model's cases include plenty of possible pieces, and of impossible one
 // Holds about half of the chords. Most of those repeat the chord before, so that they can be sung.
 fn with_holds(take case: Case, seed: u64) -> Case {
   var rng = random.new(~seed)
-  for at in 1..case.beats.size {
+  for at in 1..case.steps.size {
     if rng.below(2) == 0 { continue }
-    source = case.beats[if rng.below(4) == 0 { at } else { at - 1 }]
-    case.beats[at] = Beat {
-      ..case.beats[at],
+    source = case.steps[if rng.below(4) == 0 { at } else { at - 1 }]
+    case.steps[at] = Step {
+      ..case.steps[at],
       chord_name: source.chord_name,
       tones: source.tones,
       is_held: true,
@@ -172,7 +172,7 @@ test "those holds can often be sung, and often can't" {
   for seed in 0..1000 {
     free = random_case(u64(seed))
     held = with_holds(free, u64(seed))
-    if held == free or free.singers.size == 1 or free.reach() < free.beats.size { continue }
+    if held == free or free.singers.size == 1 or free.reach() < free.steps.size { continue }
     if compare_with_model(held) { sung += 1 } else { blocked += 1 }
   }
 
@@ -194,7 +194,7 @@ fn Case.lowest_cost(self, piece: Piece) -> Int? {
 // worked out a chord at a time.
 fn Case.ending_costs(self, piece: Piece, openings: [Voicing]) -> Map<Voicing, Int> {
   var costs = Map.of(openings, row => (copy row, taste.sound_cost(piece, 0, row)))
-  for at in 1..@beats.size {
+  for at in 1..@steps.size {
     var next = Map<Voicing, Int>()
     for before, so_far in costs {
       for row in @rows_after(at, before) {
@@ -214,16 +214,16 @@ test "a piece that's too long to try every arrangement is still the cheapest" (s
   var rng = random.new(seed)
   singers =
     List.filled_by(4, part => Singer { low: 60 - 6 * part, high: 73 - 6 * part, max_leap: none })
-  beats = List.filled_by(13 + rng.below(20), _ => {
+  steps = List.filled_by(13 + rng.below(20), _ => {
     (chord_name, tones) = chords[rng.below(chords.size)]
-    Beat { tune: 65 + rng.below(8), chord_name, tones, pins: Map() }
+    Step { tune: 65 + rng.below(8), chord_name, tones, pins: Map() }
   })
 
-  case = Case { singers, beats, forbidden: ["fifths", "octaves"], shift: 0 }
+  case = Case { singers, steps, forbidden: ["fifths", "octaves"], shift: 0 }
   piece = samples.piece(case.script())
   rows = printed_rows(Arrangement(piece))
   compare_margins(piece, rows)
-  expect rows.size == beats.size
+  expect rows.size == steps.size
   expect cost(piece, rows) == case.lowest_cost(piece)
 }
 
@@ -235,13 +235,13 @@ fn divided_case(seed: u64) -> Case {
     Singer { low: 65 - 3 * part, high: 72 - 3 * part, max_leap }
   })
 
-  beats = List.filled_by(4, _ => {
+  steps = List.filled_by(4, _ => {
     (chord_name, tones) = chords[rng.below(chords.size)]
-    Beat { tune: 67 + rng.below(6), chord_name, tones, pins: Map() }
+    Step { tune: 67 + rng.below(6), chord_name, tones, pins: Map() }
   })
 
   forbidden = List.filled_by(rng.below(3), _ => copy interval_names[rng.below(12)])
-  Case { singers, beats, forbidden, shift: 0 }
+  Case { singers, steps, forbidden, shift: 0 }
 }
 
 test "a divided choir's parts are the cheapest too, and reach as far" (seed: u64) {
@@ -258,7 +258,7 @@ fn compare_with_plain_search(case: Case) {
   piece = samples.piece(case.script())
   rows = printed_rows(Arrangement(piece))
   compare_margins(piece, rows)
-  if rows.size == case.beats.size {
+  if rows.size == case.steps.size {
     expect cost(piece, rows) == case.lowest_cost(piece)
   } else {
     expect rows.size == case.reach()
@@ -268,7 +268,7 @@ fn compare_with_plain_search(case: Case) {
 test "those divided choirs can usually sing their pieces" {
   set_time_limit(120s)
   cases = List.filled_by(20, seed => divided_case(u64(seed)))
-  expect cases.count(case => case.reach() == case.beats.size) >= 10
+  expect cases.count(case => case.reach() == case.steps.size) >= 10
 }
 
 // A choir that can usually sing a verse, but has enough rules that it often can't just repeat it.
@@ -279,20 +279,20 @@ fn case_with_verses(seed: u64, voices: Size, length: Size) -> Case {
     Singer { low: 63 - 4 * part, high: 72 - 4 * part, max_leap }
   })
 
-  beats = List.filled_by(length, _ => {
+  steps = List.filled_by(length, _ => {
     (chord_name, tones) = chords[rng.below(chords.size)]
-    Beat { tune: 67 + rng.below(6), chord_name, tones, pins: Map() }
+    Step { tune: 67 + rng.below(6), chord_name, tones, pins: Map() }
   })
 
   forbidden = List.filled_by(rng.below(5), _ => copy interval_names[rng.below(12)])
-  var case = Case { singers, beats, forbidden, shift: 0, verses: 2 + rng.below(7) }
+  var case = Case { singers, steps, forbidden, shift: 0, verses: 2 + rng.below(7) }
 
   // Pins at the two ends are what most often leaves no way back.
   pinned = 1 + rng.below(voices - 1)
   for at in [0, length - 1] {
     rows = case.rows_after(at, [])
     if rng.below(2) == 0 and rng.choice(rows) is some(row) {
-      case.beats[at].pins[pinned] = row[pinned]
+      case.steps[at].pins[pinned] = row[pinned]
     }
   }
 
@@ -307,7 +307,7 @@ fn compare_verses(case: Case, piece: Piece, lowest: Int?) -> Outcome {
   arrangement = Arrangement(piece)
   once = printed_rows(Arrangement(samples.piece(case.script() + "VERSES 1")))
   if lowest is none {
-    is_whole = case.reach() == case.beats.size
+    is_whole = case.reach() == case.steps.size
     expect arrangement.blockage()
       == if is_whole { Blockage.between_verses } else { :in_verse(case.reach()) }
     expect arrangement.voicings == once

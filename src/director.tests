@@ -1,7 +1,7 @@
 // A model of the whole dialogue, written from README.md and NOTES.md. The director remembers all
 // that the server has accepted, and checks each reply against that. Only text passes between them.
 import ./copyist { Barring, Fraction, Sound }
-import ./model { Beat, Case, Row, Singer, chords, pitch_of, split_name, written }
+import ./model { Case, Row, Singer, Step, chords, pitch_of, split_name, written }
 import ./note { Pitch }
 import ./tables { Table, name_in }
 
@@ -86,7 +86,7 @@ fn Word.text(self) -> Text {
 // The piece that's on show, which is in the key that's being tried if there is one.
 pub fn Director.case(self) -> Case {
   shift = if @stage is :trying(tried) { tried } else { @shift }
-  var beats = List<Beat>()
+  var steps = List<Step>()
   for at, sung in @melody {
     var pins = Map<Int, Int>()
     for part, name in @choir.keys() {
@@ -95,10 +95,10 @@ pub fn Director.case(self) -> Case {
 
     (chord_name, classes) = chords[sung.chord]
     tones = classes.map(class => (class + shift).floor_mod(12))
-    beats.push(Beat { tune: sung.pitch + shift, chord_name, tones, pins, is_held: @holds.has(at) })
+    steps.push(Step { tune: sung.pitch + shift, chord_name, tones, pins, is_held: @holds.has(at) })
   }
 
-  Case { singers: @choir.values(), beats, forbidden: @forbidden, shift, verses: @verses }
+  Case { singers: @choir.values(), steps, forbidden: @forbidden, shift, verses: @verses }
 }
 
 fn Director.is_lower(self, name: Text) -> Bool {
@@ -286,7 +286,7 @@ fn Director.check_table(self, table: Table, status: Str) {
   case = @case()
   reach = case.reach()
   columns = table.columns
-  expect table.voices == @choir.keys() and columns.size == case.beats.size
+  expect table.voices == @choir.keys() and columns.size == case.steps.size
   if @barring is some(barring) {
     expect columns.filter_map(column => copy column.bar)
       == barring.starts(@sounds).map(bar => "{bar}")
@@ -295,15 +295,15 @@ fn Director.check_table(self, table: Table, status: Str) {
   }
 
   for at, column in columns {
-    beat = case.beats[at]
+    step = case.steps[at]
     expect column.number == "{at + 1}"
-    expect chord_shape(column.chord, 0) == chord_shape(beat.chord_name, case.shift)
+    expect chord_shape(column.chord, 0) == chord_shape(step.chord_name, case.shift)
     for part, cell in column.cells {
-      expect cell.ends_with("*") == beat.pins.has(part)
-      expect cell.starts_with("~") == (part > 0 and beat.is_held)
+      expect cell.ends_with("*") == step.pins.has(part)
+      expect cell.starts_with("~") == (part > 0 and step.is_held)
       if part == 0 {
-        expect pitch_of(cell) == beat.tune
-      } else if beat.pins.get(part) is some(pinned) {
+        expect pitch_of(cell) == step.tune
+      } else if step.pins.get(part) is some(pinned) {
         expect pitch_of(name_in(cell)) == pinned
       } else {
         expect (name_in(cell) == ".") == (at >= reach)

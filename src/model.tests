@@ -4,8 +4,9 @@ import ./note { Pitch }
 
 pub data Singer { low: Int, high: Int, max_leap: Int? }
 
-// These are all in the key that's sung, except for `chord_name`.
-pub data Beat {
+// A note of the melody, and the chord under it. These are all in the key that's sung, except for
+// `chord_name`.
+pub data Step {
   tune: Int,
   chord_name: Text,
   tones: List<Int>,
@@ -15,7 +16,7 @@ pub data Beat {
 
 pub data Case {
   singers: List<Singer>,
-  beats: List<Beat>,
+  steps: List<Step>,
   forbidden: List<Text>,
   shift: Int,
   verses: Int = 1,
@@ -67,17 +68,17 @@ pub fn pitch_of(word: Str) -> Int {
   12 * (octave + 1) + semitones
 }
 
-// Whether these notes, for the top few parts, can be sung at this beat. At the very start,
+// Whether these notes, for the top few parts, can be sung at this step. At the very start,
 // `before` is empty.
 pub fn Case.allows(self, at: Size, before: [Pitch], row: [Pitch]) -> Bool {
-  beat = @beats[at]
+  step = @steps[at]
   for part, pitch in row {
     if pitch < @singers[part].low or pitch > @singers[part].high { return false }
-    if part == 0 and pitch != beat.tune { return false }
-    if part > 0 and (not beat.tones.has(pitch % 12) or pitch > row[part - 1]) { return false }
-    if beat.pins.get(part) is some(pinned) and pinned != pitch { return false }
+    if part == 0 and pitch != step.tune { return false }
+    if part > 0 and (not step.tones.has(pitch % 12) or pitch > row[part - 1]) { return false }
+    if step.pins.get(part) is some(pinned) and pinned != pitch { return false }
     if before.is_empty() { continue }
-    if beat.is_held and part > 0 and pitch != before[part] { return false }
+    if step.is_held and part > 0 and pitch != before[part] { return false }
     if @singers[part].max_leap is some(limit) and (pitch - before[part]).abs() > limit {
       return false
     }
@@ -93,7 +94,7 @@ pub fn Case.allows(self, at: Size, before: [Pitch], row: [Pitch]) -> Bool {
   true
 }
 
-// Every way to sing this beat, after the row before it.
+// Every way to sing this step, after the row before it.
 pub fn Case.rows_after(self, at: Size, before: [Pitch]) -> List<Row> {
   var partial: List<Row> = [[]]
   for singer in @singers {
@@ -111,20 +112,20 @@ pub fn Case.rows_after(self, at: Size, before: [Pitch]) -> List<Row> {
   partial
 }
 
-// How many beats some arrangement can get through.
+// How many steps some arrangement can get through.
 pub fn Case.reach(self) -> Size {
   var reached: List<Row> = [[]]
-  for at in 0..@beats.size {
+  for at in 0..@steps.size {
     var next = Set<Row>()
     for before in reached { next.extend(@rows_after(at, before)) }
     if next.is_empty() { return at }
     reached = next.keys()
   }
 
-  @beats.size
+  @steps.size
 }
 
-// Whether these rows, one for each beat, can be sung through every verse with no break.
+// Whether these rows, one for each step, can be sung through every verse with no break.
 pub fn Case.allows_all(self, rows: [Row]) -> Bool {
   var before = Row()
   for _ in 0..@verses {
@@ -134,16 +135,16 @@ pub fn Case.allows_all(self, rows: [Row]) -> Bool {
     }
   }
 
-  rows.size == @beats.size
+  rows.size == @steps.size
 }
 
 // Whether any arrangement gets to the end of the last verse. Every verse has the same notes, so it
 // has to come back to the row that it began with.
 pub fn Case.is_possible(self) -> Bool {
-  if @reach() < @beats.size { return false }
+  if @reach() < @steps.size { return false }
   @verses == 1 or @rows_after(0, []).any(first => {
     var reached: List<Row> = [copy first]
-    for at in 1..@beats.size {
+    for at in 1..@steps.size {
       reached = Set.of(reached.flat_map(before => @rows_after(at, before))).keys()
     }
 

@@ -55,10 +55,10 @@ fn pin(edit rng: random.Rng, leader: Director) -> Order {
   chosen = place(edit rng, leader)
   var pitch = 44 + rng.below(24)
   if leader.choir.get(chosen.name) is some(singer)
-      and leader.case().beats.get(chosen.at) is some(beat)
+      and leader.case().steps.get(chosen.at) is some(step)
       and rng.below(8) > 0 {
     pitch = singer.low + rng.below(6)
-    while not beat.tones.has(pitch % 12) { pitch += 1 }
+    while not step.tones.has(pitch % 12) { pitch += 1 }
   }
 
   :pin(chosen, pitch)
