@@ -1,95 +1,11 @@
-// Compares the printed parts with every arrangement that the model allows. The two share only the
-// costs in taste.stet.
-import random
-import ./model { Case, Singer, Step, chords, interval_names, pitch_of, written }
+// Compares the printed parts with the best that the model allows.
+import ./cases
+import ./judges { Verdict, cost, search_plainly, try_every_arrangement }
+import ./model { Case, Step, chords, pitch_of }
 import ./note
 import ./samples
 import ./score
 import ./tables
-import ./taste
-
-fn random_case(seed: u64) -> Case {
-  var rng = random.new(seed)
-  shift = rng.below(13) - 6
-  var singers = List<Singer>(), steps = List<Step>(), forbidden = List<Text>()
-  for part in 0..1 + rng.below(4) {
-    low = 60 - 5 * part + rng.below(5)
-    singers.push(
-      if part == 0 {
-        Singer { low, high: 75, max_leap: 10 }
-      } else {
-        Singer { low, high: low + 3 + rng.below(9), max_leap: 1 + rng.below(9) }
-      }
-    )
-  }
-
-  for _ in 0..1 + rng.below(4) {
-    (chord_name, classes) = chords[rng.below(chords.size)]
-    var pins = Map<Int, Int>()
-    for part in 1..singers.size {
-      if rng.below(12) == 0 { pins[part] = singers[part].low - 1 + rng.below(9) }
-    }
-
-    tones = classes.map(class => (class + shift).floor_mod(12))
-    steps.push(Step { tune: 63 + rng.below(14), chord_name, tones, pins })
-  }
-
-  for name in interval_names {
-    if rng.below(3) == 0 { forbidden.push(name) }
-  }
-
-  Case { singers, steps, forbidden, shift }
-}
-
-fn Case.script(self) -> Text {
-  var text = "FORBID {if @forbidden.is_empty() { "none" } else { @forbidden.join(" ") }}\n"
-
-  // The drawn ranges needn't be in order, so each voice takes its place before it gets its range.
-  for part in 0..@singers.size { text.add("VOICE v{part} C4 C4\n") }
-  for part, singer in @singers { text.add("VOICE v{part} {singer.words()}\n") }
-
-  for step in @steps {
-    text.add("MELODY {written(step.tune - @shift)}:{step.chord_name}\n")
-  }
-
-  text.add("VERSES {@verses}\nARRANGE\nKEY {@shift}\nAGREE\n")
-  for at, step in @steps {
-    for part, pitch in step.pins { text.add("PIN v{part} {at + 1} {written(pitch)}\n") }
-    if step.is_held { text.add("HOLD {at + 1}\n") }
-  }
-
-  text
-}
-
-// Every arrangement of as many chords as can be reached.
-fn Case.longest_arrangements(self) -> List<List<Voicing>> {
-  var found: List<List<Voicing>> = [[]]
-  for _ in @steps {
-    var longer = List<List<Voicing>>()
-    for rows in found {
-      for row in @rows_after(rows.size, rows.last() else []) { longer.push(copy rows + [row]) }
-    }
-
-    if longer.is_empty() { break }
-    found = longer
-  }
-
-  found
-}
-
-fn motion_cost(before: Voicing, after: Voicing) -> Int {
-  List.filled_by(after.size, part => taste.step_cost(part, before[part], after[part])).sum()
-}
-
-fn cost(piece: Piece, rows: [Voicing]) -> Int {
-  var total = 0
-  for at, row in rows {
-    total += taste.sound_cost(piece, at, row)
-    if at > 0 { total += motion_cost(rows[at - 1], row) }
-  }
-
-  total
-}
 
 // Reads the printed parts back, as a row for each chord of the first verse. An impossible piece has
 // no parts, so its table is read instead, as far as it reaches.
@@ -113,214 +29,37 @@ fn printed_rows(arrangement: Arrangement) -> List<Voicing> {
   rows
 }
 
-// The usual margin seldom cuts off a path that matters, so narrow ones are tried too.
-fn compare_margins(piece: Piece, rows: [Voicing]) {
-  for margin in [0, 8, 20, 40] {
-    expect search.arrange_with_shortcuts(piece, margin, search.usual_room) == rows
-  }
-
-  expect search.arrange_in_full(piece) == rows
-}
-
-// Returns whether the whole piece could be arranged.
-fn compare_with_model(case: Case) -> Bool {
-  piece = samples.piece(case.script())
-  arrangement = Arrangement(piece)
-  rows = printed_rows(arrangement)
-  allowed = case.longest_arrangements()
-  compare_margins(piece, rows)
-  expect allowed.has(rows)
-  expect cost(piece, rows) == allowed.map(other => cost(piece, other)).min()
-  expect (arrangement.blockage()?.step() else case.steps.size) == allowed[0].size
-  rows.size == case.steps.size
-}
-
-test "the parts are the cheapest that the model allows, and reach as far" (seed: u64) {
-  _ = compare_with_model(random_case(seed))
-}
-
-test "the model's cases include plenty of possible pieces, and of impossible ones" {
-  possible =
-    List.filled_by(1000, seed => compare_with_model(random_case(u64(seed)))).count(each => each)
-  expect 250 < possible < 750
-}
-
-// Holds about half of the chords. Most of those repeat the chord before, so that they can be sung.
-fn with_holds(take case: Case, seed: u64) -> Case {
-  var rng = random.new(~seed)
-  for at in 1..case.steps.size {
-    if rng.below(2) == 0 { continue }
-    source = case.steps[if rng.below(4) == 0 { at } else { at - 1 }]
-    case.steps[at] = Step {
-      ..case.steps[at],
-      chord_name: source.chord_name,
-      tones: source.tones,
-      is_held: true,
-    }
-  }
-
-  case
-}
-
-test "the parts are the cheapest that keep every hold, and reach as far" (seed: u64) {
-  _ = compare_with_model(with_holds(random_case(seed), seed))
-}
-
-test "those holds can often be sung, and often can't" {
-  set_time_limit(120s)
-  var sung = 0, blocked = 0
-  for seed in 0..1000 {
-    free = random_case(u64(seed))
-    held = with_holds(free, u64(seed))
-    if held == free or free.singers.size == 1 or free.reach() < free.steps.size { continue }
-    if compare_with_model(held) { sung += 1 } else { blocked += 1 }
-  }
-
-  expect sung >= 20 and blocked >= 20
-}
-
-// The lowest cost of any arrangement of the whole piece.
-fn Case.lowest_cost(self, piece: Piece) -> Int? {
-  openings = @rows_after(0, [])
-  if @verses == 1 { return @ending_costs(piece, openings).values().min() }
-  openings
-    .flat_map(first => {
-      @ending_costs(piece, [first]).filter((last, _) => @allows(0, last, first)).values()
-    })
-    .min()
-}
-
-// The lowest cost of a verse that has one of these openings, for each row that it can end on. It's
-// worked out a chord at a time.
-fn Case.ending_costs(self, piece: Piece, openings: [Voicing]) -> Map<Voicing, Int> {
-  var costs = Map.of(openings, row => (copy row, taste.sound_cost(piece, 0, row)))
-  for at in 1..@steps.size {
-    var next = Map<Voicing, Int>()
-    for before, so_far in costs {
-      for row in @rows_after(at, before) {
-        total = so_far + motion_cost(before, row) + taste.sound_cost(piece, at, row)
-        next[row] = min(total, next.get(row) else total)
-      }
-    }
-
-    costs = next
-  }
-
-  costs
-}
-
-test "a piece that's too long to try every arrangement is still the cheapest" (seed: u64) {
-  set_time_limit(120s)
-  var rng = random.new(seed)
-  singers =
-    List.filled_by(4, part => Singer { low: 60 - 6 * part, high: 73 - 6 * part, max_leap: none })
-  steps = List.filled_by(13 + rng.below(20), _ => {
-    (chord_name, tones) = chords[rng.below(chords.size)]
-    Step { tune: 65 + rng.below(8), chord_name, tones, pins: Map() }
-  })
-
-  case = Case { singers, steps, forbidden: ["fifths", "octaves"], shift: 0 }
-  piece = samples.piece(case.script())
-  rows = printed_rows(Arrangement(piece))
-  compare_margins(piece, rows)
-  expect rows.size == steps.size
-  expect cost(piece, rows) == case.lowest_cost(piece)
-}
-
-// Eight voices that overlap, of which some can't leap far.
-fn divided_case(seed: u64) -> Case {
-  var rng = random.new(seed)
-  singers = List.filled_by(8, part => {
-    max_leap: Int? = if part > 0 and rng.below(3) == 0 { 2 + rng.below(4) } else { none }
-    Singer { low: 65 - 3 * part, high: 72 - 3 * part, max_leap }
-  })
-
-  steps = List.filled_by(4, _ => {
-    (chord_name, tones) = chords[rng.below(chords.size)]
-    Step { tune: 67 + rng.below(6), chord_name, tones, pins: Map() }
-  })
-
-  forbidden = List.filled_by(rng.below(3), _ => copy interval_names[rng.below(12)])
-  Case { singers, steps, forbidden, shift: 0 }
-}
-
-test "a divided choir's parts are the cheapest too, and reach as far" (seed: u64) {
-  set_time_limit(120s)
-  compare_with_plain_search(divided_case(seed))
-}
-
-test "so are a divided choir's parts with holds" (seed: u64) {
-  set_time_limit(120s)
-  compare_with_plain_search(with_holds(divided_case(seed), seed))
-}
-
-fn compare_with_plain_search(case: Case) {
-  piece = samples.piece(case.script())
-  rows = printed_rows(Arrangement(piece))
-  compare_margins(piece, rows)
-  if rows.size == case.steps.size {
-    expect cost(piece, rows) == case.lowest_cost(piece)
-  } else {
-    expect rows.size == case.reach()
-  }
-}
-
-test "those divided choirs can usually sing their pieces" {
-  set_time_limit(120s)
-  cases = List.filled_by(20, seed => divided_case(u64(seed)))
-  expect cases.count(case => case.reach() == case.steps.size) >= 10
-}
-
-// A choir that can usually sing a verse, but has enough rules that it often can't just repeat it.
-fn case_with_verses(seed: u64, voices: Size, length: Size) -> Case {
-  var rng = random.new(seed)
-  singers = List.filled_by(voices, part => {
-    max_leap: Int? = if part > 0 and rng.below(3) > 0 { 2 + rng.below(3) } else { none }
-    Singer { low: 63 - 4 * part, high: 72 - 4 * part, max_leap }
-  })
-
-  steps = List.filled_by(length, _ => {
-    (chord_name, tones) = chords[rng.below(chords.size)]
-    Step { tune: 67 + rng.below(6), chord_name, tones, pins: Map() }
-  })
-
-  forbidden = List.filled_by(rng.below(5), _ => copy interval_names[rng.below(12)])
-  var case = Case { singers, steps, forbidden, shift: 0, verses: 2 + rng.below(7) }
-
-  // Pins at the two ends are what most often leaves no way back.
-  pinned = 1 + rng.below(voices - 1)
-  for at in [0, length - 1] {
-    rows = case.rows_after(at, [])
-    if rng.below(2) == 0 and rng.choice(rows) is some(row) {
-      case.steps[at].pins[pinned] = row[pinned]
-    }
-  }
-
-  if rng.below(3) == 0 { with_holds(case, seed) } else { case }
-}
-
-// What having several verses does to a piece.
+// What becomes of a piece. Its notes are the same if they're those that one verse would get.
 type Outcome = blocked_in_verse | same_notes | other_notes | blocked_between_verses
 
-// `lowest` is the cost of the best arrangement that the model allows.
-fn compare_verses(case: Case, piece: Piece, lowest: Int?) -> Outcome {
-  arrangement = Arrangement(piece)
-  once = printed_rows(Arrangement(samples.piece(case.script() + "VERSES 1")))
-  if lowest is none {
-    is_whole = case.reach() == case.steps.size
+// Checks the server's arrangement against the judge's verdict, for one verse and then for them all.
+fn compare(case: Case, judge: fn(Case, Piece) -> Verdict) -> Outcome {
+  single = Arrangement(samples.piece(cases.script(Case { ..case, verses: 1 })))
+  verdict = judge(case, single.piece)
+  once = printed_rows(single)
+  expect once.size == verdict.reach and case.allows_start(once)
+  expect cost(single.piece, once) == verdict.cost_once
+  compare_shortcuts_for_one_verse(single.piece, once)
+
+  arrangement = if case.verses == 1 {
+    single
+  } else {
+    Arrangement(samples.piece(cases.script(case)))
+  }
+
+  lowest = verdict.cost_repeated else {
+    is_whole = verdict.reach == case.steps.size
     expect arrangement.blockage()
-      == if is_whole { Blockage.between_verses } else { :in_verse(case.reach()) }
+      == if is_whole { Blockage.between_verses } else { :in_verse(verdict.reach) }
     expect arrangement.voicings == once
     return if is_whole { :blocked_between_verses } else { :blocked_in_verse }
   }
 
   rows = printed_rows(arrangement)
-  expect case.allows_all(rows) and cost(piece, rows) == lowest
-
-  // Pieces this small would otherwise never have an estimate that matters, or run out of room.
-  for (margin, room) in [(20, 1000), (20, 0), (80, 0), (80, 20)] {
-    other = search.arrange_with_shortcuts(piece, margin, Size(room))
-    expect case.allows_all(other) and cost(piece, other) == lowest
+  expect arrangement.blockage() is none
+  expect case.allows_all(rows) and cost(arrangement.piece, rows) == lowest
+  if case.verses > 1 {
+    compare_shortcuts_for_verses(case, arrangement.piece, lowest)
   }
 
   if not case.allows_all(once) { return :other_notes }
@@ -328,38 +67,158 @@ fn compare_verses(case: Case, piece: Piece, lowest: Int?) -> Outcome {
   :same_notes
 }
 
-fn compare_verses_with_every_arrangement(seed: u64) -> Outcome {
-  case = case_with_verses(seed, voices: 2 + Size(seed % 3), length: 1 + Size(seed / 3 % 5))
-  piece = samples.piece(case.script())
-  allowed = case.longest_arrangements().filter(rows => case.allows_all(rows))
-  compare_verses(case, piece, allowed.map(rows => cost(piece, rows)).min())
+// The usual margin seldom cuts off a path that matters, so narrow ones are tried too.
+fn compare_shortcuts_for_one_verse(piece: Piece, rows: [Voicing]) {
+  expect search.arrange_in_full(piece) == rows
+  for margin in [0, 8, 20, 40] {
+    expect search.arrange_with_shortcuts(piece, margin, search.usual_room) == rows
+  }
 }
 
-test "several verses get the cheapest parts that can be sung straight through" (seed: u64) {
-  set_time_limit(120s)
-  _ = compare_verses_with_every_arrangement(seed)
+// Pieces this small would otherwise never have an estimate that matters, or run out of room. The
+// shortcuts may settle on another verse of the same cost.
+fn compare_shortcuts_for_verses(case: Case, piece: Piece, lowest: Int) {
+  var verses: List<List<Voicing>> = [search.arrange_in_full(piece)]
+  for (margin, room) in [(20, 1000), (20, 0), (80, 0), (80, 20)] {
+    verses.push(search.arrange_with_shortcuts(piece, margin, Size(room)))
+  }
+
+  for rows in verses { expect case.allows_all(rows) and cost(piece, rows) == lowest }
 }
 
-test "those verses often change the notes, often don't, and sometimes can't be repeated" {
+test "a small piece's parts are the cheapest that the model allows, and reach as far" (seed: u64) {
+  _ = compare(cases.small(seed), try_every_arrangement)
+}
+
+test "plenty of the small pieces are possible, and plenty aren't" {
+  outcomes = List.filled_by(1000, seed => compare(cases.small(u64(seed)), try_every_arrangement))
+  expect 250 < outcomes.count(outcome => outcome is :same_notes) < 750
+}
+
+test "a small piece's parts are the cheapest that keep every hold, and reach as far" (seed: u64) {
+  _ = compare(cases.with_holds(cases.small(seed), seed), try_every_arrangement)
+}
+
+test "the small pieces' holds can often be sung, and often can't" {
   set_time_limit(120s)
-  outcomes = List.filled_by(1000, seed => compare_verses_with_every_arrangement(u64(seed)))
+  var sung = 0, blocked = 0
+  for seed in 0..1000 {
+    free = cases.small(u64(seed))
+    held = cases.with_holds(free, u64(seed))
+    if held == free or free.singers.size == 1 or free.reach() < free.steps.size { continue }
+    if compare(held, try_every_arrangement) is :same_notes { sung += 1 } else { blocked += 1 }
+  }
+
+  expect sung >= 20 and blocked >= 20
+}
+
+test "a piece that's too long to try every arrangement is still the cheapest" (seed: u64) {
+  set_time_limit(120s)
+  expect compare(cases.long(seed), search_plainly) is :same_notes
+}
+
+test "a divided choir's parts are the cheapest, and reach as far" (seed: u64) {
+  set_time_limit(120s)
+  _ = compare(cases.divided(seed), search_plainly)
+}
+
+test "a divided choir's parts are the cheapest that keep every hold, and reach as far" (seed: u64) {
+  set_time_limit(120s)
+  _ = compare(cases.with_holds(cases.divided(seed), seed), search_plainly)
+}
+
+test "the divided choirs can usually sing their pieces" {
+  set_time_limit(120s)
+  drawn = List.filled_by(20, seed => cases.divided(u64(seed)))
+  expect drawn.count(case => case.reach() == case.steps.size) >= 10
+}
+
+fn small_case_with_verses(seed: u64) -> Case {
+  cases.with_verses(seed, voices: 2 + Size(seed % 3), length: 1 + Size(seed / 3 % 5))
+}
+
+test "a small piece's verses get the cheapest parts that can be sung straight through" (seed: u64) {
+  set_time_limit(120s)
+  _ = compare(small_case_with_verses(seed), try_every_arrangement)
+}
+
+test "the small pieces' verses often change the notes, often don't, and sometimes can't be repeated" {
+  set_time_limit(120s)
+  outcomes =
+    List.filled_by(1000, seed => compare(small_case_with_verses(u64(seed)), try_every_arrangement))
   for outcome in Outcome.all { expect outcomes.count(each => each == outcome) >= 10 }
 }
 
-fn compare_verses_with_plain_search(case: Case) {
-  piece = samples.piece(case.script())
-  _ = compare_verses(case, piece, case.lowest_cost(piece))
-}
-
-test "so do a longer piece's verses, and a larger choir's" (seed: u64) {
+test "a longer piece's verses, or a larger choir's, get the cheapest parts that repeat" (
+  seed: u64,
+) {
   set_time_limit(120s)
   (voices, length) = [(4, 10), (6, 3), (6, 4)][Size(seed % 3)]
-  compare_verses_with_plain_search(case_with_verses(seed, Size(voices), Size(length)))
+  _ = compare(cases.with_verses(seed, Size(voices), Size(length)), search_plainly)
+}
+
+// A piece for stacked singers, one for each leap. A pin is a part, a chord's number and a note.
+fn chant(leaps: [Int?], forbidden: Str, melody: Str, pins: [(Int, Int, Str)], verses: Int) -> Case {
+  var steps = melody.words().map(word => {
+    (tune, name) = word.cut(':')
+    (chord_name, tones) =
+      chords.first_where(chord => chord.0 == (name else "")) else panic("the model has no {word}")
+    Step { tune: pitch_of(tune), chord_name, tones, pins: Map() }
+  })
+
+  for (part, number, name) in pins { steps[number - 1].pins[part] = pitch_of(name) }
+  singers = List.filled_by(leaps.size, part => cases.stacked_singer(part, leaps[part]))
+  Case { singers, steps, forbidden: forbidden.words().map(name => Text(name)), shift: 0, verses }
 }
 
 // About one short piece in a hundred needs this. Leaving out either half loses some of these.
-test "so do pieces whose best verse is only found by trying the endings in halves" {
+test "the cheapest verse that repeats is found when it takes trying the endings in halves" {
   set_time_limit(120s)
-  (voices, seed) = each((4, 625), (4, 669), (4, 729), (5, 763), (5, 774), (6, 183), (6, 1424))
-  compare_verses_with_plain_search(case_with_verses(u64(seed), Size(voices), length: 3))
+  case = each(
+    chant(
+      [none, 4, 3, none],
+      "fourths sixths sevenths",
+      "Ab4:F#dim7 Bb4:C C5:Dm",
+      [(1, 3, "F4")],
+      verses: 7,
+    ),
+    chant([none, none, none, 4], "seconds thirds octaves", "B4:C Ab4:F/A A4:G7", [], verses: 6),
+    chant(
+      [none, none, 3, 4],
+      "thirds sixths",
+      "A4:C/D B4:F/A A4:F#dim7",
+      [(2, 3, "C4")],
+      verses: 2,
+    ),
+    chant(
+      [none, 2, none, 2, 4],
+      "seconds fourths",
+      "C5:Dm G4:G7 A4:C/D",
+      [(1, 1, "D4")],
+      verses: 3,
+    ),
+    chant(
+      [none, 3, none, none, none],
+      "seconds thirds tritones",
+      "C5:F/A G4:F/A B4:G7",
+      [(2, 1, "C4"), (2, 3, "G3")],
+      verses: 5,
+    ),
+    chant(
+      [none, none, none, 3, none, 4],
+      "fourths sevenths",
+      "Ab4:F#dim7 Ab4:G7 G4:Dm",
+      [(5, 3, "A2")],
+      verses: 5,
+    ),
+    chant(
+      [none, 2, 3, 4, 2, 3],
+      "thirds sevenths",
+      "G4:Bb G4:G7 B4:F/A",
+      [(2, 3, "C4")],
+      verses: 8,
+    ),
+  )
+
+  expect compare(case, search_plainly) is :other_notes
 }

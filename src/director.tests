@@ -1,7 +1,7 @@
 // A model of the whole dialogue, written from README.md and NOTES.md. The director remembers all
 // that the server has accepted, and checks each reply against that. Only text passes between them.
 import ./copyist { Barring, Fraction, Sound }
-import ./model { Case, Row, Singer, Step, chords, pitch_of, split_name, written }
+import ./model { Case, Singer, Step, chords, pitch_of, split_name, written }
 import ./note { Pitch }
 import ./tables { Table, name_in }
 
@@ -278,10 +278,6 @@ fn Director.check_parts(self, lines: [Str]) {
   expect @case().allows_all(rows)
 }
 
-fn check_sung(case: Case, rows: [Row]) {
-  for at, row in rows { expect case.allows(at, rows.get(at - 1) else [], row) }
-}
-
 fn Director.check_table(self, table: Table, status: Str) {
   case = @case()
   reach = case.reach()
@@ -312,7 +308,7 @@ fn Director.check_table(self, table: Table, status: Str) {
   }
 
   rows = table.rows(reach)
-  check_sung(case, rows)
+  expect case.allows_start(rows)
   if columns.get(reach) is some(blocked) {
     expect status.starts_with("IMPOSSIBLE at chord {reach + 1} ({blocked.chord}): ")
   } else if case.allows_all(rows) {

@@ -125,6 +125,15 @@ pub fn Case.reach(self) -> Size {
   @steps.size
 }
 
+// Whether these rows can be sung at the first few steps.
+pub fn Case.allows_start(self, rows: [Row]) -> Bool {
+  for at, row in rows {
+    if not @allows(at, rows.get(at - 1) else [], row) { return false }
+  }
+
+  true
+}
+
 // Whether these rows, one for each step, can be sung through every verse with no break.
 pub fn Case.allows_all(self, rows: [Row]) -> Bool {
   var before = Row()
