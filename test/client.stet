@@ -101,8 +101,30 @@ pub fn returns_in(semitones: Int, tables: [Text]) -> Bool {
   false
 }
 
-// The note has to be natural or sharp.
+// How many semitones each letter is above C.
+table semitones_of(letter: u8) -> Int? {
+  'C'  => 0
+  'D'  => 2
+  'E'  => 4
+  'F'  => 5
+  'G'  => 7
+  'A'  => 9
+  'B'  => 11
+  else => none
+}
+
+// Reads a note such as F#3 or Bb2, as semitones above C0.
 fn pitch_of(name: Str) -> Int {
-  semitones = "C D EF G A B".find(name[0]) else panic("{name} isn't a note")
-  semitones + name.count("#") + 12 * (name[name.size - 1] - '0')
+  natural = semitones_of(name[0]) else panic("{name} isn't a note")
+  (sharps, flats) = (name.count("#"), name.count("b"))
+  octave = name[1 + sharps + flats..].to_int() else panic("{name} isn't a note")
+  12 * octave + natural + sharps - flats
+}
+
+test pitch_of {
+  "C0"   => 0
+  "F#3"  => 42
+  "Bb2"  => 34
+  "Cb4"  => 47
+  "Ebb4" => 50
 }

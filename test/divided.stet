@@ -2,7 +2,7 @@
 import net
 import tasks
 import server/listener
-import ./choirs { arrange, divided, hold, repeat_chant, wider, widest }
+import ./choirs { arrange, divided, hold, hymn_of_sevenths, repeat_chant, wider, widest }
 import ./client { notes_in, rows_for, with_director, with_server }
 
 // Has one director get a table alone, and then several at once, who have to get the same.
@@ -39,8 +39,7 @@ fn set_meter(edit director: listener.Connection, meter: Str, before: [Text]) -> 
 }
 
 fn bar_hymn(edit director: listener.Connection) {
-  line = " D5:G D5:D7 E5:Cmaj7 E5:Am7 D5:G7 C5:Am7 B4:Em7 C5:D7 D5:Bm7 B4:G"
-  table = arrange(edit director, divided, line.repeat(6))
+  table = arrange(edit director, divided, hymn_of_sevenths)
   for meter in ["4", "3 PICKUP 1"] { _ = set_meter(edit director, meter, table) }
   if set_meter(edit director, "none", table) != table { panic("METER none left a trace") }
 }

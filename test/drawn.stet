@@ -3,14 +3,12 @@
 import random
 import tasks
 import server/listener
-import ./choirs { arrange, divided, hold, repeat_chant, wider, widest }
+import ./choirs { arrange, divided, hold, one_of, repeat_chant, wider, widest }
 import ./client { check, with_director, with_server }
 
 // A chord of five notes, under a high melody, has the most voicings.
 const full_chords: List<Text> = ["Dm7/G", "Fmaj7/G", "Em7/A", "Am7/D", "G7/C", "Bm7b5/E"]
 const high_notes: List<Text> = ["D5", "E5", "F5", "G5"]
-
-fn one_of(edit rng: random.Rng, words: [Text]) -> Text { words[rng.below(words.size)] }
 
 // Draws sixteen notes over full chords, and holds the chord that lasts. The cases go through the
 // choirs.

@@ -4,28 +4,23 @@ import net
 import random
 import tasks
 import server/listener
+import ./choirs { declare, divided, hymn_of_sevenths, narrower, one_of }
 import ./client {
   ask, check, fifths, notes_in, read_greeting, returns_in, rows_for, with_director, with_server,
 }
 
 const phrase = " G4:G F#4:D E4:Em D4:Bm G4:Em A4:D7 B4:G C5:C B4:G A4:D7"
-const ordinary_ranges: List<Text> = ["C4 G5", "G3 C5", "C3 G4", "F2 C4"]
 const too_many = "ERR there are too many choices"
 
 // Declares the most voices and the longest melody that are allowed.
-fn draft_largest(edit director: listener.Connection, ranges: [Text]) {
-  for section, range in ranges {
-    for half in 0..2 {
-      check(edit director, "VOICE v{2 * section + half} {range}", "OK")
-    }
-  }
-
+fn draft_largest(edit director: listener.Connection, choir: [Text]) {
+  declare(edit director, choir)
   check(edit director, "FORBID fifths", "OK")
   check(edit director, "MELODY{phrase.repeat(100)}", "OK 1,000 notes")
 }
 
 fn arrange_largest(edit director: listener.Connection) {
-  draft_largest(edit director, ["C4 E5", "A3 B4", "D3 E4", "G2 B3"])
+  draft_largest(edit director, narrower)
   tables = rows_for(edit director, "ARRANGE", "OK arranged")
   parts = rows_for(edit director, "FINISH", "OK finished")
   if parts.size != 8 { panic("there are {parts.size} parts") }
@@ -41,7 +36,7 @@ fn arrange_largest(edit director: listener.Connection) {
 
 // With this first chord, the largest piece's best verse can't be repeated, and another is found.
 fn repeat_largest(edit director: listener.Connection) {
-  draft_largest(edit director, ["C4 E5", "A3 B4", "D3 E4", "G2 B3"])
+  draft_largest(edit director, narrower)
   check(edit director, "CLEAR", "OK")
   check(edit director, "MELODY B4:Em{phrase.repeat(100).trim_prefix(" G4:G")}", "OK 1,000 notes")
   if not returns_in(fifths, rows_for(edit director, "ARRANGE", "OK arranged")) {
@@ -62,10 +57,7 @@ fn repeat_largest(edit director: listener.Connection) {
 // The most voices, notes and rests, at the greatest length and in the shortest bars. Every other
 // note is a passing one.
 fn print_longest(edit director: listener.Connection, verses: Int) {
-  for part in 0..8 {
-    check(edit director, "VOICE v{part} {ordinary_ranges[part / 2]}", "OK")
-  }
-
+  declare(edit director, divided)
   for _ in 0..2 {
     check(edit director, "MELODY{" F#4:F#=16 G#4=16 R=16 R=16".repeat(250)}", "OK")
   }
@@ -102,15 +94,12 @@ fn print_longest(edit director: listener.Connection, verses: Int) {
   }
 }
 
-fn arrange_hymn_with_leaps(edit director: listener.Connection) {
-  check(edit director, "VOICE v0 C4 G5", "OK")
-  for part in 1..8 {
-    check(edit director, "VOICE v{part} {ordinary_ranges[part / 2]} LEAP 4", "OK")
-  }
+const lower_parts: List<Int> = [1, 2, 3, 4, 5, 6, 7]
 
-  line = " D5:G D5:D7 E5:Cmaj7 E5:Am7 D5:G7 C5:Am7 B4:Em7 C5:D7 D5:Bm7 B4:G"
+fn arrange_hymn_with_leaps(edit director: listener.Connection) {
+  declare(edit director, divided, leaps: Map.of(lower_parts, part => (part, 4)))
   check(edit director, "FORBID fifths octaves", "OK")
-  check(edit director, "MELODY{line.repeat(6)}", "OK 60 notes")
+  check(edit director, "MELODY{hymn_of_sevenths}", "OK 60 notes")
   check(edit director, "ARRANGE", "OK arranged")
 }
 
@@ -120,19 +109,15 @@ const high_steps: List<Text> = [
 ]
 
 // None, a high one, the lowest, or all of the lower parts.
-const uncertain_parts: List<List<Int>> = [[], [2], [7], [1, 2, 3, 4, 5, 6, 7]]
+const uncertain_parts: List<List<Int>> = [[], [2], [7], lower_parts]
 const forbidden_sets: List<Text> = ["none", "fifths octaves"]
 
 // Draws a hymn for eight voices. The cases go through each mix of leaps and parallels.
 fn arrange_drawn_hymn(edit director: listener.Connection, case: Size) {
   var rng = random.new(u64(case))
   uncertain = uncertain_parts[case / forbidden_sets.size]
-  for part in 0..8 {
-    leap = if uncertain.has(part) { " LEAP {3 + rng.below(3)}" } else { "" }
-    check(edit director, "VOICE v{part} {ordinary_ranges[part / 2]}{leap}", "OK")
-  }
-
-  melody = List.filled_by(60, _ => copy high_steps[rng.below(high_steps.size)])
+  declare(edit director, divided, leaps: Map.of(uncertain, part => (part, 3 + rng.below(3))))
+  melody = List.filled_by(60, _ => one_of(edit rng, high_steps))
   check(edit director, "FORBID {forbidden_sets[case % forbidden_sets.size]}", "OK")
   check(edit director, "MELODY {melody.join(" ")}", "OK 60 notes")
   check(edit director, "ARRANGE", "OK arranged")
@@ -152,7 +137,7 @@ fn revise_hymn(edit director: listener.Connection) {
 }
 
 fn run_out_of_memory(edit director: listener.Connection) {
-  for part in 0..8 { check(edit director, "VOICE v{part} C0 B8", "OK") }
+  declare(edit director, List.filled(4, Text("C0 B8")))
   check(edit director, "MELODY B8:G7", "OK")
   check(edit director, "ARRANGE", too_many)
   for part in 2..8 { check(edit director, "DROP v{part}", "OK v0") }
@@ -180,7 +165,7 @@ fn run_out_while_revising(edit director: listener.Connection) {
 }
 
 fn run_out_of_time(edit director: listener.Connection) {
-  draft_largest(edit director, ordinary_ranges)
+  draft_largest(edit director, divided)
   check(edit director, "ARRANGE", too_many)
   for part in [1, 3, 5, 7] { check(edit director, "DROP v{part}", "OK v0") }
   check(edit director, "ARRANGE", "OK arranged")
