@@ -110,15 +110,28 @@ const high_steps: List<Text> = [
 
 // None, a high one, the lowest, or all of the lower parts.
 const uncertain_parts: List<List<Int>> = [[], [2], [7], lower_parts]
-const forbidden_sets: List<Text> = ["none", "fifths octaves"]
 
-// Draws a hymn for eight voices. The cases go through each mix of leaps and parallels.
-fn arrange_drawn_hymn(edit director: listener.Connection, case: Size) {
-  var rng = random.new(u64(case))
-  uncertain = uncertain_parts[case / forbidden_sets.size]
-  declare(edit director, divided, leaps: Map.of(uncertain, part => (part, 3 + rng.below(3))))
+// A hymn for eight voices, in which the uncertain parts can't leap far. The seed draws its melody
+// and their leaps.
+data Hymn { seed: u64, uncertain: List<Int>, forbidden: Text }
+
+// One for each mix of leaps and parallels.
+fn drawn_hymns() -> List<Hymn> {
+  var hymns = List<Hymn>()
+  for uncertain in uncertain_parts {
+    for forbidden in ["none", "fifths octaves"] {
+      hymns.push(Hymn { seed: u64(hymns.size), uncertain, forbidden })
+    }
+  }
+
+  hymns
+}
+
+fn arrange_drawn_hymn(edit director: listener.Connection, hymn: Hymn) {
+  var rng = random.new(hymn.seed)
+  declare(edit director, divided, leaps: Map.of(hymn.uncertain, part => (part, 3 + rng.below(3))))
   melody = List.filled_by(60, _ => one_of(edit rng, high_steps))
-  check(edit director, "FORBID {forbidden_sets[case % forbidden_sets.size]}", "OK")
+  check(edit director, "FORBID {hymn.forbidden}", "OK")
   check(edit director, "MELODY {melody.join(" ")}", "OK 60 notes")
   check(edit director, "ARRANGE", "OK arranged")
 }
@@ -194,24 +207,46 @@ fn overfill(port: net.Port) {
   check(edit directors[0], "VOICE a G3 C5", "OK s C4-G5, a G3-C5")
 }
 
-fn main() {
-  with_server("100s", port => {
-    _ = tasks.map_index(100, index => with_director(port, director => match index {
-      0 => arrange_largest(edit director)
-      1 => run_out_of_memory(edit director)
-      2 => run_out_while_revising(edit director)
-      3 => print_longest(edit director, verses: 1)
-      4 => print_longest(edit director, verses: 8)
-      5 => repeat_largest(edit director)
-      else => revise_hymn(edit director)
-    }))
-  })
+type Job =
+  | arrange_largest
+  | repeat_largest
+  | print_longest(verses: Int)
+  | run_out_of_memory
+  | run_out_while_revising
+  | revise_hymn
 
+fn carry_out(edit director: listener.Connection, job: Job) {
+  match job {
+    :arrange_largest => arrange_largest(edit director)
+    :repeat_largest => repeat_largest(edit director)
+    :print_longest(verses) => print_longest(edit director, verses)
+    :run_out_of_memory => run_out_of_memory(edit director)
+    :run_out_while_revising => run_out_while_revising(edit director)
+    :revise_hymn => revise_hymn(edit director)
+  }
+}
+
+// A hundred directors talk at once. A few have heavy jobs, and the rest revise a hymn.
+fn crowd(port: net.Port) {
+  var jobs: List<Job> = [
+    :arrange_largest,
+    :run_out_of_memory,
+    :run_out_while_revising,
+    :print_longest(verses: 1),
+    :print_longest(verses: 8),
+    :repeat_largest,
+  ]
+
+  jobs.grow_to(100, :revise_hymn)
+  _ = tasks.map(jobs, job => with_director(port, director => carry_out(edit director, job)))
+}
+
+fn main() {
+  with_server("100s", crowd)
   with_server("20s", port => {
-    cases = uncertain_parts.size * forbidden_sets.size
-    _ = tasks.map_index(
-      cases,
-      case => with_director(port, director => arrange_drawn_hymn(edit director, case)),
+    _ = tasks.map(
+      drawn_hymns(),
+      hymn => with_director(port, director => arrange_drawn_hymn(edit director, hymn)),
     )
     with_director(port, director => arrange_hymn_with_leaps(edit director))
   })
