@@ -1,17 +1,20 @@
 # Harmony for Sunday's Singers
 
-A TCP dialogue that arranges a melody and its chords for the choir that's actually there. You say who
-is singing and what they can manage, and it writes the lower parts. Then you pin the notes that you
-prefer, or try another key, and it prints a line for each section.
+This is a server that arranges a melody and its chords for the choir that's actually there. You tell it
+who is singing and what they can manage, and it writes the lower parts. Then you can pin the notes that
+you prefer, or try another key, and it prints a line for each section.
+
+To build the server and start it, run these in the project's folder:
 
     stet build
     tmp/main --listen 127.0.0.1:7440
 
-Connect with `nc 127.0.0.1 7440`. The server is for a trusted network, and has no sign-in. Nothing is
-saved: a piece lasts as long as its connection.
+Then connect with `nc 127.0.0.1 7440`, and type a command on each line. The server is for a trusted
+network, and has no sign-in. Nothing is saved, so a piece lasts as long as its connection.
 
 ## A Sunday with no tenors, and one uncertain bass
-What the director types is marked with `>`.
+Each example on this page is a new connection, from just after the server's greeting. What the director
+types is marked with `>`.
 
     > VOICE soprano C4 E5
     OK soprano C4-E5
@@ -73,7 +76,7 @@ What the director types is marked with `>`.
     OK finished
 
 ## Commands
-Send one on each line. A reply is any number of indented lines, and then one that begins with `OK`,
+Send one command on each line. A reply is any number of indented lines, and then one that begins with `OK`,
 `IMPOSSIBLE` or `ERR`. After `ERR`, nothing has changed. After `IMPOSSIBLE`, your change stands, and
 you can go on revising. The server says `BYE` if it's full or stopping, or you're silent for an hour.
 If you close your sending side, whatever follows the last newline is answered as a line.
@@ -86,14 +89,14 @@ If you close your sending side, whatever follows the last newline is answered as
 | `METER beats [PICKUP length]` | Sets 2 to 12 whole beats to a bar, or `none`, which is how you start. It outlasts `CLEAR`, and can be changed after `ARRANGE`. |
 | `VERSES number` | Sets how many times the piece is sung, from 1, which is how you start, to 8. It outlasts `CLEAR`, and can be changed after `ARRANGE`. |
 | `MELODY note:chord=length ...` | Adds to the melody. A note with no chord keeps the one before, and one with no length lasts a beat. `R` is a rest. |
-| `CLEAR` | Starts the melody again. |
+| `CLEAR` | Starts the melody again, and leaves everything else as it was. |
 | `ARRANGE` | Settles the melody, with its lengths and rests, and starts revision, where each change is arranged at once. Later, it shows the arrangement again. |
 | `PIN name chord-number note` | Insists on a note in a lower part. |
 | `UNPIN name chord-number` | Lets it be chosen again. |
 | `HOLD chord-number ...` | Makes every lower part keep its note from the chord before, without singing it afresh. |
 | `HOLD passing` | Holds wherever the melody's note is outside its chord, that chord has the same name as the one before, and no rest comes between. |
 | `UNHOLD chord-number ...` | Frees those holds. |
-| `KEY semitones` | Tries the piece this far from the key that you submitted. `ARRANGE` goes back. |
+| `KEY semitones` | Tries the piece this far from the key that you submitted. Pins move with it, and ranges don't. `ARRANGE` goes back. |
 | `AGREE` | Adopts the key that was tried. |
 | `PARTS` | Prints or refuses as `FINISH` would, but keeps the connection. Before `ARRANGE` it prints the melody alone, and needs no voices. |
 | `FINISH` | Prints a line for each section, and closes the connection. |
@@ -120,13 +123,14 @@ You always get the best parts or a refusal. A command that needs more than 30 se
 or about 256 MB, gets `ERR there are too many choices to search`. `--search-time 2m` allows longer.
 `METER` searches for nothing, so it's answered at once, and is never refused in this way.
 
-Four parts take milliseconds. Eight, in ordinary ranges, take 1 to 6 seconds for a hymn of 60 notes,
-and longest with a high melody, seventh chords and forbidden parallels. A cadence or a short hold takes
-a second or two. For eight voices under a high melody, these are refused:
+Four voices take milliseconds. Eight voices in ordinary ranges, which means two in each of `C4 G5`,
+`G3 C5`, `C3 G4` and `F2 C4`, usually take 1 to 6 seconds for a hymn of 60 notes. They take longest with
+a high melody, seventh chords and forbidden parallels. A cadence or a short hold takes a second or two.
+For eight voices under a high melody, these pieces are refused:
 
 | The piece | Is refused from about | For lack of |
 |-|-|-|
-| Seventh chords, in ordinary ranges | 250 notes | time |
+| Seventh chords, in ordinary ranges | 160 notes, or 100 if it's tight | time |
 | Chords of five notes, such as `Dm7/G`, in ordinary ranges | 100 notes, or 35 if it's tight | time |
 | The same, in ranges of two octaves | 100 notes, or 12 if it's tight | time |
 | The same, in ranges of two and a half octaves or more | 1 or 2 notes | memory |
@@ -136,21 +140,48 @@ A piece is tight if a pin, a hold, a `LEAP` or a parallel forces a poor chord so
 way. That can make it several times slower. Plainer chords allow wider ranges, and a hold takes no more
 memory for being long. A piece of over 100 notes takes longer for each note.
 
+For example, with `FORBID fifths octaves` and a melody of seventh chords from `E5` to `G5`, 150 notes
+took 27 seconds and 170 were refused. With 100 notes, one hold near the end took 29 seconds.
+
 **Close to either limit, the answer can vary.** Time depends on the machine and its load, and memory is
 measured loosely, so the same line may be accepted once and refused the next time. Whenever it's
 accepted, it gets the same notes. Well inside the limits it's always accepted, unless the server is busy.
 
 ## Rhythm
-With the four voices `C4 G5`, `G3 C5`, `C3 G4` and `F2 C4`, and `FORBID fifths octaves`:
+A melody can have lengths, rests and bars, and the lower parts can hold a note while it moves.
 
+    > VOICE soprano C4 G5
+    OK soprano C4-G5
+    > VOICE alto G3 C5
+    OK soprano C4-G5, alto G3-C5
+    > VOICE tenor C3 G4
+    OK soprano C4-G5, alto G3-C5, tenor C3-G4
+    > VOICE bass F2 C4
+    OK soprano C4-G5, alto G3-C5, tenor C3-G4, bass F2-C4
+    > FORBID fifths octaves
+    OK no parallel fifths or octaves
     > METER 3 PICKUP 1
     OK meter 3 pickup 1
     > MELODY D4:G G4=2 B4=1/2 G4=1/2 B4:G7=2 A4 G4:C=2 E4 D4:G=2 R
     OK 9 notes, ending on D4:G
     > ARRANGE
-    ...
+               1   2   3   4   5   6   7   8   9
+               G   G   G   G   G7  G7  C   C   G
+      (bar)    0   1   1   1   2   2   3   3   4
+      soprano  D4  G4  B4  G4  B4  A4  G4  E4  D4
+      alto     B3  B3  B3  B3  D4  B3  C4  C4  B3
+      tenor    D3  D3  D3  D3  F3  F3  E3  G3  G3
+      bass     G2  G2  G2  G2  G2  G2  C3  C3  G2
+    OK arranged
     > HOLD 4
-    ...
+               1   2   3   4    5   6   7   8   9
+               G   G   G   G    G7  G7  C   C   G
+      (bar)    0   1   1   1    2   2   3   3   4
+      soprano  D4  G4  B4  G4   B4  A4  G4  E4  D4
+      alto     B3  B3  B3  ~B3  D4  B3  C4  C4  B3
+      tenor    D3  D3  D3  ~D3  F3  F3  E3  G3  G3
+      bass     G2  G2  G2  ~G2  G2  G2  C3  C3  G2
+    OK arranged
     > HOLD passing
                1   2   3   4    5   6    7   8   9
                G   G   G   G    G7  G7   C   C   G
@@ -186,8 +217,12 @@ its whole length, and is spelled as at its start. A note or a rest is split at e
 every piece of a note but the last ends in `~`.
 
 ## Verses
-With the voices `s C4 G5` and `a G3 C5`:
+A piece can be sung several times over, with the same notes in every verse.
 
+    > VOICE s C4 G5
+    OK s C4-G5
+    > VOICE a G3 C5
+    OK s C4-G5, a G3-C5
     > MELODY E4:C F4:F G4:C=2
     OK 3 notes, ending on G4:C
     > VERSES 3
@@ -208,9 +243,20 @@ written as it would be alone, with its own pickup, and `||` stands between verse
 `PARTS` prints the melody once.
 
 **There's no break between verses,** so your leaps and forbidden parallels also apply from the last chord
-back to the first. If the notes for one verse keep those rules there, they stay. Otherwise you get the
-best notes that do. If there are none, the table shows the first verse, and the second can't begin:
+back to the first, even for the melody, and even across a rest. If the notes for one verse keep those
+rules there, they stay. Otherwise you get the best notes that do. If there are none, the table shows the
+first verse, and the second can't begin:
 
+    > VOICE s C4 G5 LEAP 2
+    OK s C4-G5 leap 2
+    > MELODY C4:C D4 E4
+    OK 3 notes, ending on E4:C
+    > VERSES 2
+    OK 2 verses
+    > ARRANGE
+         1   2   3
+         C   C   C
+      s  C4  D4  E4
     IMPOSSIBLE at chord 1 (C): every way from chord 3 into the next verse has too wide a leap
 
 Finding other notes takes a hymn up to about twice as long. For eight voices, a chant of three to five
@@ -218,7 +264,9 @@ chords usually takes under two seconds. If repeating it costs the bass its prope
 take 5 to 20, and with pins or more forbidden parallels it may rarely be refused.
 
 ## What's proved
-The notes that are chosen (src/promises.stet has the exact rules):
+`stet prove` proves what follows for every piece and every command.
+
+These rules hold of the notes that are chosen, and src/promises.stet states them exactly:
 - The top voice has the melody, every added note belongs to its chord, and every pinned note is sung.
   Nobody goes outside their range or their leap.
 - No parts cross, and no two move in a forbidden parallel.
@@ -228,7 +276,7 @@ The notes that are chosen (src/promises.stet has the exact rules):
   The chord that's named is the first that can't be reached, or chord 1 if the piece can be sung once
   but can't be repeated. An impossible piece has no parts, and can't be finished.
 
-What each command does (src/edits.stet):
+These rules hold of what each command does, and src/edits.stet states them exactly:
 - `MELODY` adds just its phrase, `CLEAR` empties the melody, and no other command changes its notes,
   chords, lengths or rests. Both are refused after `ARRANGE`, and from then on the same voice has the melody.
 - The meter is that of the last `METER`, and the number of verses is that of the last `VERSES`, or else 1.
@@ -245,7 +293,7 @@ What each command does (src/edits.stet):
 - A line that's refused changes nothing, whether it couldn't be understood, wasn't valid or ran into
   a limit on time or memory. For a line that's too long, this is only tested.
 
-What's printed (src/timing.stet has the rules on rhythm):
+These rules hold of what's printed, and src/timing.stet states the ones about rhythm:
 - `FINISH`, or `PARTS` after `ARRANGE`, gives each section a line with all of its notes, in order. It has
   as many verses as you asked for, all written the same, with `||` between.
 - In each verse, the melody's line has the rhythm that was submitted. Every other line is just as long,
@@ -272,28 +320,38 @@ All of these proofs have the same limits:
 - Each command's time and memory are limited.
 
 ## What's only tested
-- Which notes each chord has, the interval between every two pitches, and that a spelled note reads
+`stet test --scripts` runs the tests. They check the following, which no proof covers:
+- The arrangement is the best by the costs in src/taste.stet, which favor small steps, whole chords and
+  a firm bass. Small pieces are compared with every arrangement, and pieces of up to 32 chords with a
+  plain search, both with and without the shortcuts that a piece of up to 100 notes gets.
+- The lowest part is steered to a slash note from outside the chord, whatever the melody has.
+- Lengths, rests and bars never change which notes are chosen, and verses change them only if they
+  couldn't be repeated.
+- Each chord has the right notes, every two pitches make the right interval, and a spelled note reads
   back as its pitch.
-- Reading commands, including a last one with no newline.
-- The table, with its bars' numbers and marks for holds, the chords' names, a new key's sharps or flats,
-  and the words that say why a chord is unreachable.
-- How a length is read and written, and the line that `PARTS` prints before `ARRANGE`.
-- That lengths, rests and bars never change which notes are chosen, and that verses change them only
-  if they couldn't be repeated.
-- That the arrangement is the best by the costs in src/taste.stet, which favor small steps, whole
-  chords and a firm bass. Small pieces are compared with every arrangement, and pieces of up to 32
-  chords with a plain search. So are the shortcuts that a piece of up to 100 notes gets.
-- That the lowest part is steered to a slash note from outside the chord, whatever the melody has.
-- That short pieces for eight voices are accepted, and that `METER` is quick.
-- That directors don't affect each other's pieces, that a pause of under an hour loses nothing, and
-  that the limits on time and memory work.
-- That a director is told when the server is full, or is too short of memory for their search. The
-  second is tested from the runtime's report of the stop, and not by using the memory up.
+- Commands are read as they're written, including a last one with no newline.
+- Lengths are read and written correctly, and so is the line that `PARTS` prints before `ARRANGE`.
+- The table is right, with its bars' numbers, its marks for holds, its chords' names and a new key's
+  sharps or flats. So are the words that say why a chord is unreachable.
+- Short pieces for eight voices are accepted, and `METER` is quick.
+- Directors don't affect each other's pieces, a pause of under an hour loses nothing, and the limits on
+  time and memory work.
+- A director is told when the server is full, or is too short of memory for their search. The second is
+  tested from the runtime's report of the stop, and not by using the memory up.
+- The examples on this page get the replies that are shown.
 
-src/director.tests is a model of the dialogue that calls none of the server's code. After each of a
-run of random commands, it reads the table and the parts back, and checks them against all that was
-asked for. src/copyist.tests writes out the lines that it expects. Three such directors also talk to a
-simulated server at once. test/run.stet gives the built server the largest piece, with and without
-rhythm, for one verse and for eight, and reads all of its parts. It also times hymns for eight
-voices. test/divided.stet and test/drawn.stet give it short cadences, holds and chants for eight voices,
-some from several directors at once.
+## Where to read the code
+src/talk.stet handles a connection, and src/session.stet carries out its commands. src/search.stet
+chooses the notes, and its comment names the rest of the search. NOTES.md has the rules that must always
+hold, and the smaller ones that this page leaves out.
+
+src/dialogues/ has examples of each subject's rules, and src/main.tests has those that need a network.
+src/director.tests is a model of the dialogue that calls none of the server's code. After each of a run
+of random commands, it reads the table and the parts back, and checks them against all that was asked
+for. Three such directors also talk to a simulated server at once. src/arrangement.tests compares the
+notes with those of slower searches.
+
+The scripts in test/ talk to the built server. test/run.stet gives it the largest piece, with and without
+rhythm, for one verse and for eight, and reads all of its parts. It also times hymns for eight voices.
+test/divided.stet and test/drawn.stet give it short cadences, holds and chants for eight voices, some
+from several directors at once.

@@ -1,7 +1,8 @@
-// Finds the best arrangement. One verse is surveyed, and if its best notes can't be sung as many
-// times as was asked, the best that can are looked for.
+// Finds the best arrangement. full_search surveys one verse, and if its best notes can't be sung as
+// many times as was asked, repeat looks for the best that can.
 //
-// A short piece gets a shortcut for each of those jobs, and the full search only if that's in vain.
+// A short piece first gets a shortcut for each of those jobs, which are narrow_search and
+// shortlist.
 import ./full_search
 import ./narrow_search
 import ./piece { Piece }
