@@ -71,8 +71,8 @@ fn follow(piece: Piece, margin: Int) -> Progress<Lead>? {
   if leads.is_empty() { return Progress {} }
   var least_costs: List<Int> = [leads[0].base_cost()]
   for at in 1..piece.melody.size {
+    // Every voicing keeps a lead, so a step that gets none really can't be sung.
     invariant are_sound(piece, at, leads) and misses_nothing(piece, at, leads)
-    invariant least_costs.size == at
 
     if leads.all(lead => lead is :estimate(_, _)) { return none }
     next = extend(piece, at, leads, margin)

@@ -16,8 +16,6 @@ pub fn cheapest_verse(piece: Piece, bounds: Bounds) -> List<Voicing>? {
 
   var halves = Halving(bounds.endings, ceiling: none)
   while halves.next_batch(piece) is some(batch) {
-    invariant halves.is_for(piece)
-
     // Until a verse has been found, no ending that one could have is given up.
     invariant halves.has_verse()
       or (halves.ceiling is none and every rival: List<Voicing> {

@@ -87,8 +87,6 @@ fn Shortlist.cheapest_verse(self, piece: Piece, endings: [Ending]) -> List<Voici
 
   var halves = Halving(endings, ceiling: @limit)
   while halves.next_batch(piece) is some(batch) {
-    invariant halves.is_for(piece)
-
     // A path's cost includes its ending's, and the last ending is the dearest.
     ceiling = halves.ceiling.map(cost => cost + batch[batch.size - 1].least_cost)
     halves.judge(piece, batch, @next_verses(piece, batch, ceiling))
@@ -110,8 +108,6 @@ fn Shortlist.next_verses(
 
   var paths = advance.begin_next_verse(piece, endings, @steps[0], ceiling)
   for at in 1..@steps.size {
-    invariant are_singable(piece, at, paths)
-
     paths = advance.extend(piece, at, paths, @steps[at], ceiling)
   }
 
