@@ -11,9 +11,9 @@ pub const widest: List<Text> = ["C4 A5", "F3 F5", "C3 A4", "E2 E4"]
 // Ranges in which the longest melody is arranged in good time.
 pub const narrower: List<Text> = ["C4 E5", "A3 B4", "D3 E4", "G2 B3"]
 
-// Sixty notes under a high melody, most of them with seventh chords.
-pub const hymn_of_sevenths: Text =
-  " D5:G D5:D7 E5:Cmaj7 E5:Am7 D5:G7 C5:Am7 B4:Em7 C5:D7 D5:Bm7 B4:G".repeat(6)
+// Ten notes of a high melody, most of them with seventh chords.
+pub const phrase_of_sevenths = " D5:G D5:D7 E5:Cmaj7 E5:Am7 D5:G7 C5:Am7 B4:Em7 C5:D7 D5:Bm7 B4:G"
+pub const hymn_of_sevenths: Text = phrase_of_sevenths.repeat(6)
 
 pub fn one_of(edit rng: random.Rng, words: [Text]) -> Text { words[rng.below(words.size)] }
 
@@ -25,11 +25,15 @@ pub fn declare(edit director: listener.Connection, choir: [Text], leaps: Map<Int
   }
 }
 
-// Returns the table.
-pub fn arrange(edit director: listener.Connection, choir: [Text], melody: Str) -> List<Text> {
+pub fn draft(edit director: listener.Connection, choir: [Text], melody: Str) {
   declare(edit director, choir)
   check(edit director, "FORBID fifths octaves", "OK")
   check(edit director, "MELODY {melody}", "OK")
+}
+
+// Returns the table.
+pub fn arrange(edit director: listener.Connection, choir: [Text], melody: Str) -> List<Text> {
+  draft(edit director, choir, melody)
   rows_for(edit director, "ARRANGE", "OK arranged")
 }
 

@@ -3,8 +3,11 @@
 import exec
 import net
 import settings
+import tasks
 import unix
 import server/listener
+
+pub const too_many = "ERR there are too many choices to search, so narrow the ranges or drop a voice"
 
 // The status is a reply's last line, which is the only one that isn't indented.
 pub data Reply { rows: List<Text>, status: Text }
@@ -53,6 +56,15 @@ pub fn with_server<E>(
   limits: [exec.ResourceLimit] = [],
   scenario: fn(net.Port) fails E,
 ) {
+  _ = time_server(search_time, limits, scenario)
+}
+
+// Returns all the processor time that the server used.
+pub fn time_server<E>(
+  search_time: Str,
+  limits: [exec.ResourceLimit] = [],
+  scenario: fn(net.Port) fails E,
+) -> Duration {
   program = Env.get("PROGRAM") else panic("PROGRAM isn't set")
   port = settings.port("PORT") else panic("PORT isn't set")
   command =
@@ -63,11 +75,35 @@ pub fn with_server<E>(
 
   scenario(port)
 
+  _ = Exec.signal(server, :term, false)
+  _ = tasks.limit_waits(10s, () => Exec.wait_without_reaping(server))
+  :ok(user, system, _) = Exec.resource_usage(server) else panic("the server didn't stop")
+
   // On Windows, :term is a kill.
-  stopped = exec.stop(server, :term, 10s)
-  if stopped is not :exited(0) and Process.system() is not :windows {
+  if exec.wait_for_end(server) is not :exited(0) and Process.system() is not :windows {
     panic("the server didn't stop cleanly")
   }
+
+  Duration.from_ms((user + system) / 1000)
+}
+
+// After the delay, another director keeps the server busy for a moment, with long lines that are
+// slow to read and start no search. Returns how long that took, which is the most processor time
+// that it can have cost.
+pub fn interrupt(port: net.Port, delay: Duration) -> Duration {
+  _ = tasks.sleep(delay)
+  lines = "MELODY{" C4".repeat(5400)} ?\n".repeat(8)
+  start = Clock.monotonic()
+  with_director(port, director => {
+    while Clock.monotonic() - start < 500ms {
+      director.send(lines)
+      for _ in 0..8 {
+        if not read_reply(edit director).status.starts_with("ERR") { panic("? was read as a note") }
+      }
+    }
+  })
+
+  Clock.monotonic() - start
 }
 
 // All that follows the label, in the rows that begin with it.

@@ -6,11 +6,11 @@ import tasks
 import server/listener
 import ./choirs { declare, divided, hymn_of_sevenths, narrower, one_of }
 import ./client {
-  ask, check, fifths, notes_in, read_greeting, returns_in, rows_for, with_director, with_server,
+  ask, check, fifths, notes_in, read_greeting, returns_in, rows_for, too_many, with_director,
+  with_server,
 }
 
 const phrase = " G4:G F#4:D E4:Em D4:Bm G4:Em A4:D7 B4:G C5:C B4:G A4:D7"
-const too_many = "ERR there are too many choices"
 
 // Declares the most voices and the longest melody that are allowed.
 fn draft_largest(edit director: listener.Connection, choir: [Text]) {
