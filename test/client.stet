@@ -7,7 +7,8 @@ import tasks
 import unix
 import server/listener
 
-pub const too_many = "ERR there are too many choices to search, so narrow the ranges or drop a voice"
+pub const too_many =
+  "ERR there are too many choices to search, so narrow the ranges or drop a voice"
 
 // The status is a reply's last line, which is the only one that isn't indented.
 pub data Reply { rows: List<Text>, status: Text }
