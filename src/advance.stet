@@ -1,7 +1,7 @@
 // Takes paths on by one step, to every voicing of that step or to those on a shortlist.
 import ./approach { Start, Starts, are_for_choir, can_approach, reaches }
 import ./note { Pitch }
-import ./path { Path, are_singable, lengthen }
+import ./path { Path, Paths }
 import ./piece { Piece }
 import ./promises { is_fit_move, is_fit_voicing }
 import ./rules { Voicing }
@@ -93,26 +93,26 @@ fn best_moves<S: Start>(
   moves
 }
 
-// The cheapest path to each of this step's candidates, cheapest first.
+// The cheapest way to take one of these paths on to each of this step's candidates, cheapest first.
 pub fn extend(
   piece: Piece,
   at: Size,
-  paths: [Frozen<Path>],
+  paths: Paths,
   candidates: [Candidate],
   ceiling: Int? = none,
-) -> List<Frozen<Path>> {
-  proved require 0 < at < piece.melody.size and are_singable(piece, at, paths)
+) -> List<Path> {
+  proved require 0 < at < piece.melody.size and paths.are_singable(piece, at)
   proved require are_fit(piece, at, candidates)
-  claim are_singable(piece, at + 1, result)
+  claim paths.lead_to(piece, at, result)
   claim every candidate in candidates {
-    if ceiling is none and can_approach(piece, piece.holds.has(at), paths, candidate.voicing) {
+    if ceiling is none
+        and can_approach(piece, piece.holds.has(at), paths.front, candidate.voicing) {
       reaches(result, candidate.voicing)
     }
   }
 
-  best_moves(piece, at, paths, candidates, ceiling).map(move => {
-    Frozen.of(lengthen(piece, at, paths[move.from], candidates[move.to].voicing, move.cost))
-  })
+  best_moves(piece, at, paths.front, candidates, ceiling)
+    .map(move => Path { last: candidates[move.to].voicing, from: move.from, cost: move.cost })
 }
 
 // A new path at each of the first step's candidates that can follow one of these endings, cheapest
@@ -122,16 +122,16 @@ pub fn begin_next_verse(
   endings: [Ending],
   candidates: [Candidate],
   ceiling: Int? = none,
-) -> List<Frozen<Path>> {
+) -> Paths {
   proved require not piece.melody.is_empty() and are_for_choir(piece, endings)
   proved require are_fit(piece, 0, candidates)
-  claim are_singable(piece, 1, result)
+  claim result.are_singable(piece, 1)
   claim every candidate in candidates {
     if ceiling is none and can_approach(piece, false, endings, candidate.voicing) {
-      reaches(result, candidate.voicing)
+      reaches(result.front, candidate.voicing)
     }
   }
 
-  best_moves(piece, 0, endings, candidates, ceiling)
-    .map(move => Frozen.of(Path(candidates[move.to].voicing, move.cost)))
+  moves = best_moves(piece, 0, endings, candidates, ceiling)
+  Paths(moves.map(move => Path { last: candidates[move.to].voicing, cost: move.cost }))
 }

@@ -13,11 +13,6 @@ pub trait Start {
   base_cost(self) -> Int
 }
 
-Frozen<S: Start + Owned> is Start {
-  fn notes(self) -> [Pitch] { @value.notes() }
-  fn base_cost(self) -> Int { @value.base_cost() }
-}
-
 // Whether each of these has a note for every voice.
 pub spec fn are_for_choir<S: Start>(piece: Piece, starts: [S]) -> Bool {
   every start in starts { start.notes().size == piece.voices.size }

@@ -7,7 +7,7 @@
 // better are tried in halves. A batch of one is always settled, as any path back to it is a verse
 // that repeats.
 import ./approach { are_for_choir, reaches }
-import ./path { Path, are_singable }
+import ./path { Paths }
 import ./piece { Piece }
 import ./promises { is_complete, is_singable }
 import ./rules { Voicing }
@@ -18,7 +18,7 @@ pub type Halving {
   // The endings that are still to be tried. The last batch is next.
   batches: List<List<Ending>>,
   // The cheapest verse so far that can be repeated.
-  best: Frozen<Path>? = none,
+  pub readonly best: List<Voicing>? = none,
   // A verse is only wanted if it costs less than this by itself.
   pub readonly ceiling: Int?,
 }
@@ -29,7 +29,7 @@ pub spec fn repeats(piece: Piece, verse: [Voicing]) -> Bool {
 
 pub spec fn Halving.is_for(self, piece: Piece) -> Bool {
   (every batch in @batches { are_for_choir(piece, batch) })
-    and (if @best is some(path) { repeats(piece, path.sung(piece)) })
+    and (if @best is some(verse) { repeats(piece, verse) })
 }
 
 pub spec fn Halving.has_verse(self) -> Bool { @best is not none }
@@ -43,8 +43,6 @@ pub spec fn Halving.awaits(self, voicing: Voicing) -> Bool {
 pub fn Halving.new(endings: [Ending], ceiling: Int?) -> Halving {
   Halving { batches: [copy endings], ceiling }
 }
-
-pub fn Halving.verse(self, piece: Piece) -> List<Voicing>? { @best?.voicings(piece) }
 
 fn Halving.is_wanted(self, cost: Int) -> Bool {
   ceiling = @ceiling else return true
@@ -73,25 +71,25 @@ pub fn Halving.next_batch(edit self, piece: Piece) -> List<Ending>? {
 // `verses` has the cheapest path to each end of a verse that follows this batch, and each cost
 // includes that of the ending it follows. This keeps the best that can be repeated, and puts back
 // the endings that a still better one might have.
-pub fn Halving.judge(edit self, piece: Piece, batch: [Ending], verses: [Frozen<Path>]) {
+pub fn Halving.judge(edit self, piece: Piece, batch: [Ending], verses: Paths) {
   proved require piece.verses > 1 and @is_for(piece) and are_for_choir(piece, batch)
-  proved require are_singable(piece, piece.melody.size, verses)
+  proved require verses.are_singable(piece, piece.melody.size)
   claim @is_for(piece)
   claim @has_verse() or (not (old self).has_verse() and @ceiling == old @ceiling)
   claim every voicing: Voicing {
     if (old self).awaits(voicing)
-        or (@ceiling is none and reaches(batch, voicing) and reaches(verses, voicing)) {
+        or (@ceiling is none and reaches(batch, voicing) and reaches(verses.front, voicing)) {
       @awaits(voicing)
     }
   }
 
   var costs = Map<Voicing, Int>()
-  for path in verses {
+  for index, path in verses.front {
     costs[path.last] = path.cost
-    opening = path.opening()
+    opening = verses.opening(index)
     cost = path.cost - opening.cost + taste.sound_cost(piece, 0, opening.last)
     if @is_wanted(cost) and rules.may_return(piece, path.last, opening.last) {
-      @best = path
+      @best = verses.voicings(piece, index)
       @ceiling = cost
     }
   }

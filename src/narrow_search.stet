@@ -7,40 +7,26 @@
 import ./approach { Start, Starts, are_for_choir, reaches }
 import ./full_search
 import ./note { Pitch }
-import ./path { Path, lengthen }
+import ./path { Path, Paths }
 import ./piece { Piece }
 import ./promises { is_fit_voicing, is_longest }
 import ./rules { Voicing }
 import ./survey { Progress, Survey, misses_nothing }
 import ./taste
 
-// What's known about getting to one voicing.
-type Lead =
-  // The cheapest way there.
-  | path(Frozen<Path>)
-  // No way there costs less than this, and there may be no way at all.
-  | estimate(voicing: Voicing, least_cost: Int)
+// What's known about getting to one voicing. If `path` is the index of a path, that's the cheapest
+// way there. Otherwise this is an estimate: no way there costs less, and there may be none at all.
+type Lead { voicing: Voicing, cost: Int, path: Size? = none }
 
 Lead is Start {
-  fn notes(self) -> [Pitch] {
-    match self {
-      :path(path) => path.last
-      :estimate(voicing, _) => voicing
-    }
-  }
-
-  fn base_cost(self) -> Int {
-    match self {
-      :path(path) => path.cost
-      :estimate(_, least_cost) => least_cost
-    }
-  }
+  fn notes(self) -> [Pitch] { @voicing }
+  fn base_cost(self) -> Int { @cost }
 }
 
-// Each lead has a note for every voice, and each path is a singable start of this many steps.
-spec fn are_sound(piece: Piece, steps: Int, leads: [Lead]) -> Bool {
+// Each lead has a note for every voice, and any path that it names ends on its voicing.
+spec fn are_sound(piece: Piece, paths: [Path], leads: [Lead]) -> Bool {
   are_for_choir(piece, leads) and every lead in leads {
-    if lead is :path(path) { path.sings(piece, steps) }
+    if lead.path is some(index) { index < paths.size and paths[index].last == lead.voicing }
   }
 }
 
@@ -49,60 +35,73 @@ pub fn survey(piece: Piece, margin: Int) -> Survey? {
   proved require not piece.melody.is_empty()
   claim if result is some(found) { found.is_of(piece) }
 
-  progress = try follow(piece, margin)
-  first = progress.front.first() else return Survey {}
-  :path(cheapest) = first else return none
-  progress.survey(piece, cheapest)
+  (progress, leads) = try follow(piece, margin)
+  first = leads.first() else return Survey {}
+  progress.survey(piece, leads, cheapest: try first.path)
 }
 
-// Goes on until the verse ends, or a step has no voicing. Returns none if only estimates are left
-// before then.
-fn follow(piece: Piece, margin: Int) -> Progress<Lead>? {
+// Goes on until the verse ends, or a step has no voicing, and returns the last leads too. Returns
+// none if only estimates are left before then.
+fn follow(piece: Piece, margin: Int) -> (Progress, List<Lead>)? {
   proved require not piece.melody.is_empty()
-  claim if result is some(progress) {
-    progress.front.is_empty() == (progress.steps() == 0)
-      and are_sound(piece, progress.steps(), progress.front)
-      and misses_nothing(piece, progress.steps(), progress.front)
+  claim if result is some((progress, leads)) {
+    leads.is_empty() == (progress.steps() == 0)
+      and progress.paths.are_singable(piece, progress.steps())
+      and are_sound(piece, progress.paths.front, leads)
+      and misses_nothing(piece, progress.steps(), leads)
       and is_longest(piece, progress.steps())
   }
 
-  var leads = List<Lead>()
-  for path in take full_search.openings(piece) { leads.push(:path(path)) }
-  if leads.is_empty() { return Progress {} }
-  var least_costs: List<Int> = [leads[0].base_cost()]
+  var paths = full_search.openings(piece)
+  var leads = List.filled_by(paths.front.size, index => {
+    Lead { voicing: paths.front[index].last, cost: paths.front[index].cost, path: index }
+  })
+
+  if leads.is_empty() { return (Progress {}, leads) }
+  var least_costs: List<Int> = [leads[0].cost]
   for at in 1..piece.melody.size {
     // Every voicing keeps a lead, so a step that gets none really can't be sung.
-    invariant are_sound(piece, at, leads) and misses_nothing(piece, at, leads)
+    invariant paths.are_singable(piece, at) and are_sound(piece, paths.front, leads)
+    invariant misses_nothing(piece, at, leads)
 
-    if leads.all(lead => lead is :estimate(_, _)) { return none }
-    next = extend(piece, at, leads, margin)
+    if paths.front.is_empty() { return none }
+    (next, longer) = extend(piece, at, paths, leads, margin)
     if next.is_empty() { break }
     leads = next
-    least_costs.push(leads[0].base_cost())
+    paths.lengthen(piece, at, longer)
+    least_costs.push(leads[0].cost)
   }
 
-  Progress { least_costs, front: leads }
+  (Progress { least_costs, paths }, leads)
 }
 
-// A lead for every voicing of this step, cheapest first.
-fn extend(piece: Piece, at: Size, leads: [Lead], margin: Int) -> List<Lead> {
-  proved require 0 < at < piece.melody.size and are_sound(piece, at, leads)
-  claim are_sound(piece, at + 1, result)
+// A lead for every voicing of this step, cheapest first, and the paths that they name.
+fn extend(
+  piece: Piece,
+  at: Size,
+  paths: Paths,
+  leads: [Lead],
+  margin: Int,
+) -> (List<Lead>, List<Path>) {
+  proved require 0 < at < piece.melody.size and are_sound(piece, paths.front, leads)
+  claim are_sound(piece, result.1, result.0) and paths.lead_to(piece, at, result.1)
   claim every voicing: Voicing {
-    if is_fit_voicing(piece, at, voicing) { reaches(result, voicing) }
+    if is_fit_voicing(piece, at, voicing) { reaches(result.0, voicing) }
   }
 
-  least = leads[0].base_cost()
+  least = leads[0].cost
   cutoff = least + margin
-  followed = leads[..leads.partition_point(lead => lead.base_cost() < cutoff)]
+  followed = leads[..leads.partition_point(lead => lead.cost < cutoff)]
   starts = Starts(piece, followed)
   is_held = piece.holds.has(at)
 
-  var next = List<Lead>(), cheapest: Int? = none
+  var next = List<Lead>(), longer = List<Path>(), cheapest: Int? = none
   voicings = rules.voicings(piece, at)
-  for done, voicing in voicings {
-    invariant are_sound(piece, at + 1, next)
-    invariant every seen in voicings[..done] { reaches(next, seen) }
+  spec all = voicings
+  next.reserve(voicings.size)
+  for done, voicing in take voicings {
+    invariant are_sound(piece, longer, next) and paths.lead_to(piece, at, longer)
+    invariant every seen in all[..done] { reaches(next, seen) }
 
     // A way here is only worth finding if it would be within the margin of this step's cheapest so
     // far. The ceiling becomes the estimate if there's none, which is why it has two bounds. Above
@@ -116,18 +115,20 @@ fn extend(piece: Piece, at: Size, leads: [Lead], margin: Int) -> List<Lead> {
     }
 
     way = starts.best_approach(piece, is_held, voicing, ceiling) else {
-      next.push(:estimate(voicing, ceiling + sound))
+      next.push(Lead { voicing, cost: ceiling + sound })
       continue
     }
 
     cost = way.cost + sound
     cheapest = min(cheapest else cost, cost)
-    next.push(match followed[way.index] {
-      :path(path) => :path(Frozen.of(lengthen(piece, at, path, voicing, cost)))
-      :estimate(_, _) => :estimate(voicing, cost)
-    })
+    if followed[way.index].path is some(from) {
+      longer.push(Path { last: voicing, from, cost })
+      next.push(Lead { voicing, cost, path: longer.size - 1 })
+    } else {
+      next.push(Lead { voicing, cost })
+    }
   }
 
-  next.sort_by_int(lead => lead.base_cost())
-  next
+  next.sort_by_int(lead => lead.cost)
+  (next, longer)
 }

@@ -12,21 +12,22 @@ test "a path costs what the cheapest does, and an estimate never costs more" (se
 
   piece = samples.piece(script)
   full = full_search.follow(piece, full_search.openings(piece))
-  narrow = follow(piece, margin: 20 + rng.below(60)) else return
+  (narrow, front) = follow(piece, margin: 20 + rng.below(60)) else return
   if narrow.steps() != full.steps() { return }
   for at, cost in narrow.least_costs { expect cost <= full.least_costs[at] }
-  leads = Map.of(narrow.front, lead => (copy lead.notes(), copy lead))
-  for best in full.front {
-    expect match leads[best.last] {
-      :path(path) => path.cost == best.cost
-      :estimate(_, least_cost) => least_cost <= best.cost
+  leads = Map.of(front, lead => (copy lead.notes(), copy lead))
+  for best in full.paths.front {
+    lead = leads[best.last]
+    expect match lead.path {
+      some(index) => lead.cost == best.cost and narrow.paths.front[index].cost == best.cost
+      none => lead.cost <= best.cost
     }
   }
 }
 
 test "a hymn is settled within the usual margin, though it passes over some paths" {
   piece = samples.piece("{full_choir}FORBID fifths octaves\n{hymn}")
-  expect follow(piece, usual_margin) is some(progress)
-    and progress.front[0] is :path(_)
-    and progress.front.any(lead => lead is :estimate(_, _))
+  expect follow(piece, usual_margin) is some((_, leads))
+    and leads[0].path is not none
+    and leads.any(lead => lead.path is none)
 }

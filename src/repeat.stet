@@ -3,7 +3,7 @@ import ./advance
 import ./approach { Starts, are_for_choir, can_approach, reaches }
 import ./full_search
 import ./halving { Halving, repeats }
-import ./path { Path, are_singable }
+import ./path { Paths }
 import ./piece { Piece }
 import ./promises { is_fit_voicing, is_impossible }
 import ./rules { Voicing }
@@ -25,23 +25,23 @@ pub fn cheapest_verse(piece: Piece, bounds: Bounds) -> List<Voicing>? {
     halves.judge(piece, batch, next_verses(piece, batch))
   }
 
-  halves.verse(piece)
+  halves.best
 }
 
 // The cheapest path to each end of a verse that follows one of these endings. Its cost includes
 // that ending's.
-fn next_verses(piece: Piece, endings: [Ending]) -> List<Frozen<Path>> {
+fn next_verses(piece: Piece, endings: [Ending]) -> Paths {
   proved require piece.verses > 1 and not piece.melody.is_empty() and are_for_choir(piece, endings)
-  claim are_singable(piece, piece.melody.size, result)
+  claim result.are_singable(piece, piece.melody.size)
   claim every rival: List<Voicing> {
     if repeats(piece, rival) and reaches(endings, rival[rival.size - 1]) {
-      reaches(result, rival[rival.size - 1])
+      reaches(result.front, rival[rival.size - 1])
     }
   }
 
   openings = advance.begin_next_verse(piece, endings, advance.all_candidates(piece, 0))
   progress = full_search.follow(piece, openings)
-  if progress.steps() == piece.melody.size { progress.front } else { [] }
+  if progress.steps() == piece.melody.size { progress.paths } else { Paths([]) }
 }
 
 // Whether any of these endings can move to any way of singing the first step.

@@ -9,7 +9,7 @@
 import ./advance { Candidate, are_fit }
 import ./approach { Starts, are_for_choir }
 import ./halving { Halving, repeats }
-import ./path { Path, are_singable }
+import ./path { Paths }
 import ./piece { Piece }
 import ./rules { Voicing }
 import ./survey { Bounds, Ending }
@@ -92,23 +92,19 @@ fn Shortlist.cheapest_verse(self, piece: Piece, endings: [Ending]) -> List<Voici
     halves.judge(piece, batch, @next_verses(piece, batch, ceiling))
   }
 
-  halves.verse(piece)
+  halves.best
 }
 
 // The cheapest path to each end of a verse that follows one of these endings, if that costs less
 // than the ceiling. Its cost includes that ending's.
-fn Shortlist.next_verses(
-  self,
-  piece: Piece,
-  endings: [Ending],
-  ceiling: Int?,
-) -> List<Frozen<Path>> {
+fn Shortlist.next_verses(self, piece: Piece, endings: [Ending], ceiling: Int?) -> Paths {
   proved require @is_for(piece) and not piece.melody.is_empty() and are_for_choir(piece, endings)
-  claim are_singable(piece, piece.melody.size, result)
+  claim result.are_singable(piece, piece.melody.size)
 
   var paths = advance.begin_next_verse(piece, endings, @steps[0], ceiling)
   for at in 1..@steps.size {
-    paths = advance.extend(piece, at, paths, @steps[at], ceiling)
+    longer = advance.extend(piece, at, paths, @steps[at], ceiling)
+    paths.lengthen(piece, at, longer)
   }
 
   paths

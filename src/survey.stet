@@ -1,17 +1,17 @@
 // What a search finds out about one verse.
 import ./approach { Start, are_for_choir, reaches }
 import ./note { Pitch }
-import ./path { Path }
+import ./path { Paths }
 import ./piece { Piece }
 import ./promises { is_complete, is_longest, is_singable }
 import ./rules { Voicing }
 
 // How far a search has got.
-pub data Progress<S: Start> {
+pub data Progress {
   // For each step that was reached, a cost that no way of singing that far is under.
   least_costs: List<Int> = [],
-  // What the search has for each voicing at the last of those steps, cheapest first.
-  front: List<S> = [],
+  // The paths that have reached the last of those steps.
+  paths: Paths = Paths([]),
 }
 
 pub fn Progress.steps(self) -> Size { @least_costs.size }
@@ -61,14 +61,16 @@ pub spec fn Survey.is_of(self, piece: Piece) -> Bool {
   }
 }
 
-// `cheapest` is the first of the front, and the search has to have gone as far as any can.
-pub fn Progress.survey(self, piece: Piece, cheapest: Path) -> Survey {
-  proved require cheapest.sings(piece, @steps()) and is_longest(piece, @steps())
-  proved require are_for_choir(piece, @front) and misses_nothing(piece, @steps(), @front)
+// The search has to have gone as far as any can. `front` is what it has for each voicing there,
+// cheapest first, and `cheapest` is the index of the first one's path.
+pub fn Progress.survey<S: Start>(self, piece: Piece, front: [S], cheapest: Size) -> Survey {
+  proved require @paths.are_singable(piece, @steps()) and cheapest < @paths.front.size
+  proved require is_longest(piece, @steps())
+  proved require are_for_choir(piece, front) and misses_nothing(piece, @steps(), front)
   claim result.is_of(piece)
 
-  best = cheapest.voicings(piece)
+  best = @paths.voicings(piece, cheapest)
   if best.size < piece.melody.size or rules.is_repeatable(piece, best) { return Survey { best } }
-  endings = @front.map(end => Ending { voicing: end.notes(), least_cost: end.base_cost() })
+  endings = front.map(end => Ending { voicing: end.notes(), least_cost: end.base_cost() })
   Survey { best, bounds: Bounds { least_costs: @least_costs, endings } }
 }
