@@ -1,5 +1,10 @@
 # Notes
 
+## Open question
+With more searches than processors, should an extra one wait for a processor of its own? Today it starts
+at once, and may begin again when one comes free, so it can use more than `--search-time`. Waiting would
+keep it to the limit, but a short command could then be stuck behind other directors' long ones.
+
 ## Rules that must always hold
 1. The melody is the one I submitted, with its rhythm, moved only by the shift of key that I agreed to.
 2. Every added note belongs to its chord, and nobody gets a note or a leap that I said they can't sing.
@@ -18,6 +23,8 @@
     too many choices.
 13. Every section sings the number of verses that I asked for. Its verses are all the same, and have the
     notes that the table shows.
+14. A command does its search once, and never uses much more processor time than `--search-time`, except
+    in the two cases that README.md gives with that limit.
 
 ## Other rules
 - A chord is unreachable if its melody note is outside the top voice's range, or if it has a pin that

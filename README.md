@@ -123,6 +123,14 @@ You always get the best parts or a refusal. A command that needs more than 30 se
 or about 256 MB, gets `ERR there are too many choices to search`. `--search-time 2m` allows longer.
 `METER` searches for nothing, so it's answered at once, and is never refused in this way.
 
+**In two cases a search may begin again,** and its first attempt then isn't counted toward the limit. It
+gets the same notes, but can use up to about twice the processor time. Stet's runtime decides this.
+- More searches are running than the machine has processors. The extra ones share a processor, and may
+  begin again on one that comes free. Six searches on four processors, with 3 seconds each, used 19 to
+  21 seconds in all.
+- A search is within about 15 MB of the limit on memory, or the machine is so overloaded that its
+  threads keep waiting several milliseconds for a turn.
+
 Four voices take milliseconds. Eight voices in ordinary ranges, which means two in each of `C4 G5`,
 `G3 C5`, `C3 G4` and `F2 C4`, usually take 1 to 6 seconds for a hymn of 60 notes. They take longest with
 a high melody, seventh chords and forbidden parallels. A cadence or a short hold takes a second or two.
@@ -134,7 +142,7 @@ For eight voices under a high melody, these pieces are refused:
 | Chords of five notes, such as `Dm7/G`, in ordinary ranges | 100 notes, or 35 if it's tight | time |
 | The same, in ranges of two octaves | 100 notes, or 12 if it's tight | time |
 | The same, in ranges of two and a half octaves or more | 1 or 2 notes | memory |
-| One seventh chord, with `LEAP 0` in every lower voice | 100 notes, or 60 if it's tight | memory |
+| One seventh chord, with `LEAP 0` in every lower voice | 100 notes, or 95 if it's tight | memory |
 
 A piece is tight if a pin, a hold, a `LEAP` or a parallel forces a poor chord somewhere, or blocks the
 way. That can make it several times slower. Plainer chords allow wider ranges, and a hold takes no more
@@ -335,7 +343,7 @@ All of these proofs have the same limits:
   sharps or flats. So are the words that say why a chord is unreachable.
 - Short pieces for eight voices are accepted, and `METER` is quick.
 - Directors don't affect each other's pieces, a pause of under an hour loses nothing, and the limits on
-  time and memory work.
+  time and memory work. A search keeps to its time while another director floods the server with lines.
 - A director is told when the server is full, or is too short of memory for their search. The second is
   tested from the runtime's report of the stop, and not by using the memory up.
 - The examples on this page get the replies that are shown.
@@ -354,4 +362,6 @@ notes with those of slower searches.
 The scripts in test/ talk to the built server. test/run.stet gives it the largest piece, with and without
 rhythm, for one verse and for eight, and reads all of its parts. It also times hymns for eight voices.
 test/divided.stet and test/drawn.stet give it short cadences, holds and chants for eight voices, some
-from several directors at once.
+from several directors at once. test/long.stet checks which tables three long pieces get, and
+test/interrupted.stet measures the processor time of a search that's refused. slow/usual_time.stet times
+those three pieces, and is run by hand, as its comment says.
